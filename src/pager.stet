@@ -1,0 +1,296 @@
+// A file of pages that changes by atomic, durable commits.
+//
+// A commit goes to the journal. A checkpoint later copies the journal's pages into the page file,
+// and then removes the journal. So a journal that's there at the start means that a run was cut
+// short, and it's replayed.
+import io
+import ./journal
+import ./pages { Damaged, Page, page_bytes }
+
+pub type Access = reading | writing
+pub type Problem = no_store | already_a_store | unknown_version
+
+// Both are counts of pages. Uncommitted pages stay in memory, however many there are.
+pub data Limits { cache: Size = 16_384, journal: Size = 16_384 }
+
+// Page 0, which is in every commit. `first_free` starts a chain of free pages, or is 0.
+data Header { commits: Size, page_count: Size, first_free: Size }
+
+const magic = 0x706f_7468_6f6c_6573  // "potholes"
+const version = 1
+const free_mark = -1
+
+// The journal that this run is writing, and how many pages it has written there.
+type OpenJournal { head: journal.Head, file: io.File, page_count: Size }
+
+// After a call fails, drop the pager. The next one to be opened recovers.
+pub type Pager {
+  folder: Path,
+  lock: io.Lock,
+  file: io.File,
+  limits: Limits,
+  header: Header,
+  checkpointed: Header,
+  clean: Map<Int, Page> = Map(),    // the same as in the page file
+  changed: Map<Int, Page> = Map(),  // newer than the page file
+  uncommitted: Set<Int> = Set(),
+  journal: OpenJournal? = none,
+}
+
+fn page_file(folder: Path) -> Path { "{folder}/pages" }
+fn journal_file(folder: Path) -> Path { "{folder}/journal" }
+
+fn Header.page(self) -> Page {
+  var page = pages.blank()
+  page[..5].copy_from([magic, version, @commits, @page_count, @first_free])
+  page
+}
+
+fn header_of(page: Page) -> Header {
+  if page[0] != magic or page[1] != version { fail Problem.unknown_version }
+  if not 0 <= page[4] < page[3] <= 1 << 48 { fail unreadable(0) }
+  Header {
+    commits: Size.of(page[2]) else fail unreadable(0),
+    page_count: page[3],
+    first_free: page[4],
+  }
+}
+
+fn unreadable(number: Int) -> Damaged { Damaged { what: "page {number} is unreadable" } }
+
+// Returns none if the page is missing or fails its checksum.
+fn load(file: io.File, number: Size) -> Page? {
+  bytes = try file.read_exact(number * page_bytes, page_bytes)
+  try pages.unseal(bytes, number)
+}
+
+// Makes a store whose pages, from page 1 on, are these.
+pub fn create(folder: Path, first_pages: [Page]) {
+  io.make_folders(folder)
+  _lock = io.lock("{folder}/")
+  if io.exists(page_file(folder)) or io.exists(journal_file(folder)) {
+    io.sync(folder)  // The run that made it may have been killed before it synced the name.
+    fail Problem.already_a_store
+  }
+
+  header = Header { commits: 0, page_count: first_pages.size + 1, first_free: 0 }
+  var bytes = List<u8>()
+  pages.seal(edit bytes, header.page(), 0)
+  for at, page in first_pages { pages.seal(edit bytes, page, at + 1) }
+  io.save(page_file(folder), bytes)
+}
+
+// Waits for its turn. Readers share the store, and a writer has it alone.
+pub fn open(folder: Path, access: Access, limits: Limits = Limits {}) -> Pager {
+  if not io.exists(page_file(folder)) { fail Problem.no_store }
+  if access is :reading {
+    shared_lock = io.lock("{folder}/", shared: true)
+    if not io.exists(journal_file(folder)) {
+      return from_page_file(folder, shared_lock, io.open(page_file(folder)), limits)
+    }
+  }
+
+  lock = io.lock("{folder}/")
+  file = io.open_to_write(page_file(folder), create: false)
+  if not io.exists(journal_file(folder)) { return from_page_file(folder, lock, file, limits) }
+  recover(folder, lock, file, limits, access)
+}
+
+fn from_page_file(folder: Path, take lock: io.Lock, take file: io.File, limits: Limits) -> Pager {
+  header = header_of(load(file, 0) else fail unreadable(0))
+  Pager { folder, lock, file, limits, header, checkpointed: header }
+}
+
+fn recover(
+  folder: Path,
+  take lock: io.Lock,
+  take file: io.File,
+  limits: Limits,
+  access: Access,
+) -> Pager {
+  bytes = io.read(journal_file(folder))
+  journal.Contents { head, commits, pages: changed, size } = journal.read(bytes)
+  header = header_of(changed.get(0) else fail unreadable(0))
+
+  // A checkpoint that was cut short may have torn page 0, and then there's nothing to compare.
+  if load(file, 0) is some(page) and not head.commits <= header_of(page).commits <= commits {
+    fail Damaged { what: "the journal doesn't belong to the page file" }
+  }
+
+  var pager = Pager { folder, lock, file, limits, header, checkpointed: header, changed }
+  pager.replay(bytes[..size], head.page_count) catch e {
+    // On a full disk, a reader can still answer from the journal's pages, which are in memory.
+    if access is :writing or e.reason is not :full { fail e }
+    io.sync_all([journal_file(folder), folder])
+  }
+
+  pager
+}
+
+// After a failed sync, bytes can read back without being on the disk, and no later sync saves them.
+// So this makes a new copy of the journal, and cuts off the pages that it adds to the page file.
+fn Pager.replay(edit self, whole_commits: [u8], old_page_count: Size) {
+  claim before io.File.resize(_, _) { io.save returned _ }
+  claim before io.File.write_at(_, _, _) { io.save returned _ }
+
+  io.save(journal_file(@folder), whole_commits)
+  @file.resize(old_page_count * page_bytes)
+  @write_back()
+}
+
+pub fn Pager.page_count(self) -> Size { @header.page_count }
+
+// Lends the page to `look`, and returns its answer.
+pub fn Pager.read<R: Owned, E>(edit self, number: Int, look: fn(Page) -> R fails E) -> R {
+  if @changed.get(number) is some(page) { return look(page) }
+  if @clean.get(number) is some(page) { return look(page) }
+  if @clean.size >= @limits.cache { @clean.clear() }
+  page = @load(number)
+  answer = look(page)
+  @clean[number] = page
+  answer
+}
+
+fn Pager.load(self, number: Int) -> Page {
+  if not 0 < number < @header.page_count { fail Damaged { what: "there's no page {number}" } }
+  load(@file, number) else fail unreadable(number)
+}
+
+// Returns the page to be changed as part of the next commit.
+pub fn Pager.change(edit self, number: Int) -> edit Page fails Damaged | io.Error {
+  if not @changed.has(number) {
+    @changed[number] = @clean.swap_remove(number) else @load(number)
+  }
+
+  @uncommitted.add(number)
+  @changed.get(number) else panic("the page was just added")
+}
+
+// Stores the page in a free place, and returns its number. A first word of -1 marks a free page.
+pub fn Pager.allocate(edit self, take page: Page) -> Int {
+  require page[0] != free_mark
+
+  var number = @header.first_free
+  if number == 0 {
+    number = @header.page_count
+    @header.page_count += 1
+  } else {
+    @header.first_free = @next_free(number)
+  }
+
+  @put(number, page)
+  number
+}
+
+pub fn Pager.free(edit self, number: Size) {
+  var page = pages.blank()
+  (page[0], page[1]) = (free_mark, @header.first_free)
+  @put(number, page)
+  @header.first_free = number
+}
+
+pub fn Pager.put(edit self, number: Int, take page: Page) {
+  _ = @clean.swap_remove(number)
+  @changed[number] = page
+  @uncommitted.add(number)
+}
+
+fn Pager.next_free(edit self, number: Int) -> Size {
+  (mark, next) = @read(number, page => (page[0], page[1]))
+  if mark != free_mark {
+    fail Damaged { what: "page {number} is both free and in use" }
+  }
+
+  Size.of(next) else fail unreadable(number)
+}
+
+pub fn Pager.free_pages(edit self) -> Set<Int> {
+  var found = Set<Int>(), number = @header.first_free
+  while number != 0 {
+    if found.has(number) { fail Damaged { what: "page {number} is free twice" } }
+    found.add(number)
+    number = @next_free(number)
+  }
+
+  found
+}
+
+// Makes all the changes since the last commit durable, as one.
+pub fn Pager.commit(edit self) {
+  // It doesn't return before the journal is on the disk.
+  claim if succeeds and not (old @uncommitted).is_empty() {
+    io.save returned _ or io.File.sync returned _
+  }
+
+  if @uncommitted.is_empty() { return }
+  @header.commits += 1
+  @put(0, @header.page())
+  if edit @journal is some(current) {
+    var bytes = List<u8>()
+    put_commit(edit bytes, current.head, @header.commits, @uncommitted, @changed)
+    current.file.add(bytes)
+    current.file.sync()
+    current.page_count += @uncommitted.size
+  } else {
+    @start_journal()
+  }
+
+  @uncommitted.clear()
+}
+
+fn Pager.start_journal(edit self) {
+  head = journal.Head {
+    salt: Random.below(Int.max_value()),
+    commits: @checkpointed.commits,
+    page_count: @checkpointed.page_count,
+  }
+
+  var bytes = List<u8>()
+  journal.put_head(edit bytes, head)
+  put_commit(edit bytes, head, @header.commits, @uncommitted, @changed)
+  io.save(journal_file(@folder), bytes)
+  file = io.open_to_write(journal_file(@folder), create: false)
+  @journal = OpenJournal { head, file, page_count: @uncommitted.size }
+}
+
+fn put_commit(
+  edit out: List<u8>,
+  head: journal.Head,
+  commit: Int,
+  numbers: Set<Int>,
+  changed: Map<Int, Page>,
+) {
+  for at, number in numbers.keys() {
+    page = changed.get(number) else panic("an uncommitted page stays in memory")
+    journal.put_page(edit out, head, commit, at == numbers.size - 1, number, page)
+  }
+}
+
+pub fn Pager.is_checkpoint_due(self) -> Bool {
+  @journal is some(current) and current.page_count >= @limits.journal
+}
+
+// Moves the committed pages from the journal to the page file.
+pub fn Pager.checkpoint(edit self) {
+  require @uncommitted.is_empty()
+
+  if @journal.take() is not none { @write_back() }
+}
+
+fn Pager.write_back(edit self) {
+  // The journal is only removed once all that was written to the page file is on the disk.
+  claim before io.remove(_, _) { io.File.sync returned _ }
+  claim before io.File.write_at(_, _, _) { io.File.sync never called }
+
+  var bytes = List<u8>()
+  for number in @changed.keys().sorted() {
+    bytes.clear()
+    pages.seal(edit bytes, @changed.get(number) else panic("it's one of the keys"), number)
+    @file.write_at(number * page_bytes, bytes)
+  }
+
+  @file.sync()
+  io.remove(journal_file(@folder))
+  @changed.clear()
+  @checkpointed = @header
+}

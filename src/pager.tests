@@ -1,0 +1,91 @@
+import system { FakeDisk }
+
+with Fs, Disk, FileInfo, FileControl = FakeDisk.new()
+
+fn filled(word: Int) -> Page { List.filled(pages.page_words, word) }
+
+fn first_words(access: Access) -> List<Int> {
+  var pager = open("db", access, Limits { cache: 1 })
+  range_of(1, pager.page_count()).map(number => pager.read(number, page => page[0]))
+}
+
+fn range_of(low: Int, high: Int) -> List<Int> { List.filled_by(high - low, at => low + at) }
+
+// Leaves two commits in the journal and a third change unfinished, as a killed run would.
+fn crash_after_two_commits() {
+  create("db", [filled(1)])
+  var pager = open("db", :writing)
+  pager.change(1)[0] = 2
+  pager.commit()
+  _ = pager.allocate(filled(3))
+  pager.commit()
+  pager.change(1)[0] = 4
+}
+
+test "a reader or a writer recovers what was committed, and nothing else" {
+  crash_after_two_commits()
+  Disk.restart(each(0..4))
+  expect first_words(each(Access.all)) == [2, 3]
+  expect not io.exists("db/journal")
+  expect first_words(:reading) == [2, 3]
+}
+
+test "on a full disk, a reader answers from the journal and a writer fails" {
+  crash_after_two_commits()
+  Fs.free_bytes = 0
+  expect first_words(:reading) == [2, 3]
+  expect first_words(:writing) fails io.Error { reason: :full, .. }
+}
+
+test "a power cut at any point leaves a whole commit, and no older than the last that returned" {
+  create("db", [filled(0)])
+  Disk.garbles_torn_writes = true
+  Disk.power_loss_after = each(0..40)
+  var done = 0
+  {
+    var pager = open("db", :writing, Limits { journal: 6 })
+    for round in 1..=4 {
+      pager.put(1, filled(round))
+      _ = pager.allocate(filled(round))
+      pager.commit()
+      done = round
+      if pager.is_checkpoint_due() { pager.checkpoint() }
+    }
+  } catch io.Error(_) {}
+
+  Disk.restart(each(0..6))
+  words = first_words(:reading)
+  expect done <= words[0] <= done + 1
+  expect words[1..] == range_of(1, words[0] + 1)
+}
+
+test "a freed page is used again" {
+  create("db", [filled(1), filled(2), filled(3)])
+  var pager = open("db", :writing)
+  pager.free(1)
+  pager.free(3)
+  expect pager.free_pages() == Set.of([1, 3])
+  expect [pager.allocate(filled(5)), pager.allocate(filled(6)), pager.allocate(filled(7))]
+    == [3, 1, 4]
+}
+
+test "a journal isn't replayed onto a later page file" {
+  crash_after_two_commits()
+  stale = io.read("db/journal")
+  {
+    var pager = open("db", :writing)
+    pager.put(1, filled(9))
+    pager.commit()
+    pager.checkpoint()
+  }
+
+  io.save("db/journal", stale)
+  expect first_words(:reading) fails Damaged { what: "the journal doesn't belong to the page file" }
+}
+
+test "a store isn't made over another, or opened where there's none" {
+  expect first_words(:reading) fails Problem.no_store
+  create("db", [filled(1)])
+  expect create("db", [filled(2)]) fails Problem.already_a_store
+  expect first_words(:reading) == [1]
+}
