@@ -1,0 +1,187 @@
+// The store's tables, and what their rows mean. Nothing here is durable until `commit`.
+import ./density { Density, Membership, OrderNumber, Report, ReportNumber, Threshold }
+import ./grid { Cell, Coordinate, Grid, Point, Radius, Window }
+import ./pager { Pager }
+import ./pages { Damaged }
+import ./tree { Tree }
+
+// In each comment, the key comes before the bar. A 0 stands for none.
+
+// 0 | radius, min_neighbors, orders made
+const summary = Tree { root: 1, key_columns: 1, columns: 4 }
+
+// column, row, report | x, y, neighbors, order, core
+// These are the grid cell pages. A crowded cell takes several, and quiet cells share one.
+const cells = Tree { root: 2, key_columns: 3, columns: 8 }
+
+// order | reports, cores
+const orders = Tree { root: 3, key_columns: 1, columns: 3 }
+
+// order, report | x, y
+const members = Tree { root: 4, key_columns: 2, columns: 4 }
+
+const trees = [summary, cells, orders, members]
+
+pub data Order { number: OrderNumber, reports: Size = 0, cores: Size = 0 }
+
+pub type Store { file: Pager, pub readonly density: Density, pub readonly orders_made: Size }
+
+pub fn create(folder: Path, rule: Density) {
+  first_row = [0, rule.grid.radius, rule.min_neighbors, 0]
+  pager.create(
+    folder,
+    trees.map(each => each.page(if each == summary { first_row[..] } else { [] })),
+  )
+}
+
+pub fn open(folder: Path, access: pager.Access, limits: pager.Limits = pager.Limits {}) -> Store {
+  var file = pager.open(folder, access, limits)
+  row = summary.get(edit file, [0]) else fail bad_row("the summary")
+  radius = Radius.of(row[1]) else fail bad_row("the summary")
+  min_neighbors = Threshold.of(row[2]) else fail bad_row("the summary")
+  orders_made = Size.of(row[3]) else fail bad_row("the summary")
+  Store { file, density: Density { grid: Grid { radius }, min_neighbors }, orders_made }
+}
+
+fn bad_row(what: Str) -> Damaged { Damaged { what: "the row for {what} is missing or invalid" } }
+
+pub fn Store.commit(edit self) { @file.commit() }
+pub fn Store.is_checkpoint_due(self) -> Bool { @file.is_checkpoint_due() }
+pub fn Store.checkpoint(edit self) { @file.checkpoint() }
+
+// Reports
+
+fn point_of(x: Int, y: Int) -> Point? { Point { x: try Coordinate.of(x), y: try Coordinate.of(y) } }
+
+fn try_report_of(row: [Int]) -> Report? {
+  var report = Report {
+    number: try ReportNumber.of(row[2]),
+    at: try point_of(row[3], row[4]),
+    neighbors: try Size.of(row[5]),
+  }
+
+  if row[6] != 0 {
+    report.membership = Membership {
+      order: try OrderNumber.of(row[6]),
+      core: try ReportNumber.of(row[7]),
+    }
+  }
+
+  report
+}
+
+fn report_of(row: [Int]) -> Report { try_report_of(row) else fail bad_row("report {row[2]}") }
+
+fn Store.key_of(self, number: ReportNumber, at: Point) -> [Int; 3] {
+  cell = @density.grid.cell_of(at)
+  [cell.column, cell.row, number]
+}
+
+// The report has to be open.
+pub fn Store.report(edit self, number: ReportNumber, at: Point) -> Report {
+  report_of(cells.get(edit @file, @key_of(number, at)) else fail bad_row("report {number}"))
+}
+
+pub fn Store.reports_in(edit self, window: Window) -> List<Report> {
+  var found = List<Report>()
+  for column in window.low.column..=window.high.column {
+    (low, high) = ([column, window.low.row], [column, window.high.row])
+    cells.scan(edit @file, low, high, row => found.push(report_of(row)))
+  }
+
+  found
+}
+
+// Includes any report at the point itself.
+pub fn Store.reports_near(edit self, point: Point) -> List<Report> {
+  map = @density.grid
+  var found = @reports_in(map.around_point(point))
+  found.retain(report => map.is_near(point, report.at))
+  found
+}
+
+// Returns every open report, by number.
+pub fn Store.reports(edit self) -> List<Report> {
+  var found = List<Report>()
+  cells.scan(edit @file, [], [], row => found.push(report_of(row)))
+  found.sort_by_int(report => report.number)
+  found
+}
+
+// Adds or replaces the report, and keeps the work orders' lists and totals in step with it.
+pub fn Store.put_report(edit self, report: Report) {
+  key = @key_of(report.number, report.at)
+  (order, core) = (report.membership?.order else 0, report.membership?.core else 0)
+  row = [key[0], key[1], key[2], report.at.x, report.at.y, report.neighbors, order, core]
+  before = cells.get(edit @file, key).map(old_row => report_of(old_row))
+  cells.put(edit @file, row)
+  if before?.membership == report.membership { return }
+  if before is some(earlier) { @leave_order(earlier) }
+  @enter_order(report)
+}
+
+pub fn Store.remove_report(edit self, number: ReportNumber, at: Point) -> Report {
+  report = @report(number, at)
+  cells.remove(edit @file, @key_of(number, at))
+  @leave_order(report)
+  report
+}
+
+// Work orders. Each has a row for as long as it has a report.
+
+fn Store.enter_order(edit self, report: Report) {
+  Membership { order: number, core } = report.membership else return
+  order = @order(number) else Order { number }
+  orders.put(edit @file, [number, order.reports + 1, order.cores + Int(core == report.number)])
+  members.put(edit @file, [number, report.number, report.at.x, report.at.y])
+}
+
+fn Store.leave_order(edit self, report: Report) {
+  Membership { order: number, core } = report.membership else return
+  order = @open_order(number)
+  members.remove(edit @file, [number, report.number])
+  if order.reports == 1 {
+    orders.remove(edit @file, [number])
+  } else {
+    orders.put(edit @file, [number, order.reports - 1, order.cores - Int(core == report.number)])
+  }
+}
+
+fn order_of(row: [Int]) -> Order {
+  if row[0] < 1 or not 0 <= row[2] <= row[1] <= 1 << 48 { fail bad_row("order {row[0]}") }
+  Order { number: row[0], reports: row[1], cores: row[2] }
+}
+
+pub fn Store.order(edit self, number: OrderNumber) -> Order? {
+  order_of(try orders.get(edit @file, [number]))
+}
+
+// For an order that some report belongs to.
+pub fn Store.open_order(edit self, number: OrderNumber) -> Order {
+  @order(number) else fail bad_row("order {number}")
+}
+
+pub fn Store.orders(edit self) -> List<Order> {
+  var found = List<Order>()
+  orders.scan(edit @file, [], [], row => found.push(order_of(row)))
+  found
+}
+
+// Returns the order's reports, by number.
+pub fn Store.members(edit self, order: OrderNumber) -> List<Report> {
+  var places = List<(ReportNumber, Point)>()
+  members.scan(edit @file, [order], [order], row => {
+    number = ReportNumber.of(row[1]) else fail bad_row("order {order}")
+    places.push((number, point_of(row[2], row[3]) else fail bad_row("order {order}")))
+  })
+
+  places.map(((number, at)) => @report(number, at))
+}
+
+pub fn Store.new_order_number(edit self) -> OrderNumber {
+  claim if succeeds { result == old @orders_made + 1 and @orders_made == result }
+
+  @orders_made += 1
+  summary.put(edit @file, [0, @density.grid.radius, @density.min_neighbors, @orders_made])
+  @orders_made
+}
