@@ -74,6 +74,25 @@ pub fn Model.add(edit self, number: Int, at: Point) -> List<Announcement> {
   announcements
 }
 
+pub fn Model.close(edit self, number: Int) -> List<Announcement> {
+  before = replace(edit @order_of_core, Map())
+  _ = @places.swap_remove(number)
+  clusters = @clusters()
+  var announcements = List<Announcement>()
+  for order in Set.of(before.values()).keys().sorted() {
+    pieces = clusters.filter(cores => before.get(cores[0]) == order)
+    if pieces.is_empty() { announcements.push(:dissolved(order)) }
+    for at, cores in pieces {
+      stays = pieces.find_min_by(each => (-each.size, each[0])) == at
+      piece_order = if stays { order } else { @next_order() }
+      if not stays { announcements.push(:divided(piece_order, order)) }
+      for core in cores { @order_of_core[core] = piece_order }
+    }
+  }
+
+  announcements
+}
+
 pub fn Model.reports(self) -> List<Report> {
   @places.keys().sorted().map(number => {
     at = @place(number)

@@ -1,0 +1,86 @@
+import random
+import system { FakeDisk }
+import ./density { Density }
+import ./grid { Grid }
+import ./joining
+import ./model { Model }
+
+with Fs, Disk, FileInfo, FileControl = FakeDisk.new()
+
+// Makes a store whose reports are at these places, and numbered from 1.
+fn store_with(radius: Int, min_neighbors: Int, places: [(Int, Int)]) -> Store {
+  store.create("db", Density { grid: Grid { radius }, min_neighbors })
+  var db = store.open("db", :writing)
+  for at, (x, y) in places { _ = joining.add(edit db, at + 1, Point { x, y }) }
+  db
+}
+
+fn close_number(edit db: Store, number: Int) -> List<Announcement> {
+  report = db.reports().first_where(each => each.number == number) else panic("it's open")
+  close(edit db, number, report.at)
+}
+
+fn orders_of(edit db: Store) -> List<Int> {
+  db.reports().map(each => each.membership?.order else 0)
+}
+
+test "a street that's cut divides, and the longer end keeps the order" {
+  var db = store_with(10, 1, [(0, 0), (10, 0), (20, 0), (30, 0), (40, 0), (50, 0)])
+  expect close_number(edit db, 3) == [:divided(2, 1)]
+  expect orders_of(edit db) == [2, 2, 1, 1, 1]
+  expect close_number(edit db, 1) == [:dissolved(2)]
+  expect orders_of(edit db) == [0, 1, 1, 1]
+}
+
+test "a short, crowded end keeps the order from a long, thin one" {
+  street = List.filled_by(8, at => (10 * at, 0))
+  var db = store_with(10, 1, street + List.filled(6, (0, 0)))
+  expect close_number(edit db, 2) == [:divided(2, 1)]
+  expect orders_of(edit db) == [1] + List.filled(6, 2) + List.filled(6, 1)
+}
+
+test "a crossing divides in four, and of equal arms the one with the first core keeps the order" {
+  arms = [(20, 0), (10, 0), (-10, 0), (-20, 0), (0, 10), (0, 20), (0, -10), (0, -20)]
+  var db = store_with(10, 1, [(0, 0)] + arms)
+  expect close_number(edit db, 1) == [:divided(2, 1), :divided(3, 1), :divided(4, 1)]
+  expect orders_of(edit db) == [1, 1, 2, 2, 3, 3, 4, 4]
+}
+
+test "a ring road holds after one cut, and divides at the second" {
+  ring = List
+    .filled_by(20, at => 10 * at)
+    .flat_map(n => [(n, 0), (200, n), (200 - n, 200), (0, 200 - n)])
+  var db = store_with(10, 1, ring)
+  first = db.orders()[0].number
+  expect close_number(edit db, 41).is_empty()
+  expect close_number(edit db, 43) == [:divided(db.orders_made, first)]
+  expect db.orders().map(order => Int(order.cores)) == [39, 39]
+}
+
+test "closing a report that's no core can dissolve two orders" {
+  var db = store_with(10, 3, [(10, 0), (15, 0), (16, 0), (-10, 0), (-15, 0), (-16, 0), (0, 0)])
+  expect close_number(edit db, 7) == [:dissolved(1), :dissolved(2)]
+  expect db.orders().is_empty()
+}
+
+test "additions and closures agree with the model" (seed: u16) {
+  var rng = random.new(seed)
+  (radius, min_neighbors) = (1 + rng.below(12), rng.below(6))
+  (width, height) = (1 + rng.below(12 * radius), 1 + rng.below(4 * radius))
+  left = rng.choice([-grid.max_coordinate, -radius, grid.max_coordinate - width]) else 0
+  var db = store_with(radius, min_neighbors, []), plain = Model { radius, min_neighbors }
+
+  // The numbers are shuffled, so that a lower number isn't always an earlier report.
+  var numbers = List.filled_by(120, at => at + 1)
+  rng.shuffle(edit numbers)
+  while not (numbers.is_empty() and plain.places.is_empty()) {
+    if rng.below(60) >= plain.places.size and numbers.pop() is some(number) {
+      at = Point { x: left + rng.below(width), y: rng.below(height) - radius }
+      expect joining.add(edit db, number, at) == plain.add(number, at)
+    } else if rng.choice(plain.places.keys()) is some(number) {
+      expect close_number(edit db, number) == plain.close(number)
+    }
+
+    expect db.reports() == plain.reports() and db.orders() == plain.orders()
+  }
+}
