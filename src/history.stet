@@ -1,5 +1,24 @@
 // What happens to a store, and what it announces.
-import ./density { OrderNumber }
+import ./density { OrderNumber, ReportNumber }
+import ./grid { Point }
+
+pub type ChangeNumber = Int where it >= 1
+pub type Change = add(ReportNumber, Point) | close(ReportNumber)
+
+pub fn Change.report(self) -> ReportNumber {
+  match self {
+    :add(number, _) | :close(number) => number
+  }
+}
+
+pub Change is Shown {
+  fn text(self) -> Text {
+    match self {
+      :add(number, at) => "add {number} {at}"
+      :close(number) => "close {number}"
+    }
+  }
+}
 
 pub type Announcement =
   | created(OrderNumber)
@@ -17,3 +36,9 @@ pub Announcement is Shown {
     }
   }
 }
+
+// One change in the log.
+pub data Entry { number: ChangeNumber, change: Change, announcements: List<Announcement> = [] }
+
+// What's kept for good about a report, even once it's closed.
+pub data Filing { at: Point, added_by: ChangeNumber, closed_by: ChangeNumber? = none }

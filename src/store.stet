@@ -1,14 +1,15 @@
 // The store's tables, and what their rows mean. Nothing here is durable until `commit`.
 import ./density { Density, Membership, OrderNumber, Report, ReportNumber, Threshold }
 import ./grid { Cell, Coordinate, Grid, Point, Radius, Window }
+import ./history { Announcement, Change, ChangeNumber, Entry, Filing }
 import ./pager { Pager }
 import ./pages { Damaged }
 import ./tree { Tree }
 
 // In each comment, the key comes before the bar. A 0 stands for none.
 
-// 0 | radius, min_neighbors, orders made
-const summary = Tree { root: 1, key_columns: 1, columns: 4 }
+// 0 | radius, min_neighbors, orders made, changes made
+const summary = Tree { root: 1, key_columns: 1, columns: 5 }
 
 // column, row, report | x, y, neighbors, order, core
 // These are the grid cell pages. A crowded cell takes several, and quiet cells share one.
@@ -20,14 +21,25 @@ const orders = Tree { root: 3, key_columns: 1, columns: 3 }
 // order, report | x, y
 const members = Tree { root: 4, key_columns: 2, columns: 4 }
 
-const trees = [summary, cells, orders, members]
+// report | x, y, added by, closed by
+const filings = Tree { root: 5, key_columns: 1, columns: 5 }
+
+// change, line | kind, and up to three values. Line 0 is the change, and the rest announce.
+const log = Tree { root: 6, key_columns: 2, columns: 6 }
+
+const trees = [summary, cells, orders, members, filings, log]
 
 pub data Order { number: OrderNumber, reports: Size = 0, cores: Size = 0 }
 
-pub type Store { file: Pager, pub readonly density: Density, pub readonly orders_made: Size }
+pub type Store {
+  file: Pager,
+  pub readonly density: Density,
+  pub readonly orders_made: Size,
+  pub readonly changes_made: Size,
+}
 
 pub fn create(folder: Path, rule: Density) {
-  first_row = [0, rule.grid.radius, rule.min_neighbors, 0]
+  first_row = [0, rule.grid.radius, rule.min_neighbors, 0, 0]
   pager.create(
     folder,
     trees.map(each => each.page(if each == summary { first_row[..] } else { [] })),
@@ -40,7 +52,13 @@ pub fn open(folder: Path, access: pager.Access, limits: pager.Limits = pager.Lim
   radius = Radius.of(row[1]) else fail bad_row("the summary")
   min_neighbors = Threshold.of(row[2]) else fail bad_row("the summary")
   orders_made = Size.of(row[3]) else fail bad_row("the summary")
-  Store { file, density: Density { grid: Grid { radius }, min_neighbors }, orders_made }
+  changes_made = Size.of(row[4]) else fail bad_row("the summary")
+  Store {
+    file,
+    density: Density { grid: Grid { radius }, min_neighbors },
+    orders_made,
+    changes_made,
+  }
 }
 
 fn bad_row(what: Str) -> Damaged { Damaged { what: "the row for {what} is missing or invalid" } }
@@ -182,6 +200,106 @@ pub fn Store.new_order_number(edit self) -> OrderNumber {
   claim if succeeds { result == old @orders_made + 1 and @orders_made == result }
 
   @orders_made += 1
-  summary.put(edit @file, [0, @density.grid.radius, @density.min_neighbors, @orders_made])
+  @put_summary()
   @orders_made
+}
+
+fn Store.put_summary(edit self) {
+  summary.put(edit @file, [
+    0,
+    @density.grid.radius,
+    @density.min_neighbors,
+    @orders_made,
+    @changes_made,
+  ])
+}
+
+// Filings
+
+fn try_filing_of(row: [Int]) -> Filing? {
+  var filing = Filing { at: try point_of(row[1], row[2]), added_by: try ChangeNumber.of(row[3]) }
+  if row[4] != 0 { filing.closed_by = try ChangeNumber.of(row[4]) }
+  filing
+}
+
+pub fn Store.filing(edit self, number: ReportNumber) -> Filing? {
+  row = try filings.get(edit @file, [number])
+  try_filing_of(row) else fail bad_row("report {number}")
+}
+
+pub fn Store.put_filing(edit self, number: ReportNumber, filing: Filing) {
+  filings.put(edit @file, [
+    number,
+    filing.at.x,
+    filing.at.y,
+    filing.added_by,
+    filing.closed_by else 0,
+  ])
+}
+
+// The log
+
+pub fn Store.append_to_log(edit self, change: Change, announcements: [Announcement]) -> Entry {
+  claim if succeeds {
+    result.number == old @changes_made + 1 and @changes_made == result.number
+  }
+
+  @changes_made += 1
+  @put_summary()
+  number = @changes_made
+  log.put(edit @file, match change {
+    :add(report, at) => [number, 0, 1, report, at.x, at.y]
+    :close(report) => [number, 0, 2, report, 0, 0]
+  })
+
+  for at, announcement in announcements {
+    log.put(edit @file, match announcement {
+      :created(order) => [number, at + 1, 3, order, 0, 0]
+      :merged(order, into) => [number, at + 1, 4, order, into, 0]
+      :divided(order, out_of) => [number, at + 1, 5, order, out_of, 0]
+      :dissolved(order) => [number, at + 1, 6, order, 0, 0]
+    })
+  }
+
+  Entry { number, change, announcements }
+}
+
+fn change_of(row: [Int]) -> Change? {
+  report = try ReportNumber.of(row[3])
+  match row[2] {
+    1 => :add(report, try point_of(row[4], row[5]))
+    2 => :close(report)
+    else => none
+  }
+}
+
+fn announcement_of(row: [Int]) -> Announcement? {
+  order = try OrderNumber.of(row[3])
+  match row[2] {
+    3 => :created(order)
+    4 => :merged(order, try OrderNumber.of(row[4]))
+    5 => :divided(order, try OrderNumber.of(row[4]))
+    6 => :dissolved(order)
+    else => none
+  }
+}
+
+// Returns the changes that came after this many.
+pub fn Store.log_after(edit self, count: Int) -> List<Entry> {
+  require count >= 0
+
+  var entries = List<Entry>()
+  if count >= @changes_made { return entries }
+  log.scan(edit @file, [count + 1], [], row => {
+    number = ChangeNumber.of(row[0]) else fail bad_row("change {row[0]}")
+    if row[1] == 0 {
+      entries.push(Entry { number, change: change_of(row) else fail bad_row("change {number}") })
+    } else if edit entries.last() is some(entry) and entry.number == number {
+      entry.announcements.push(announcement_of(row) else fail bad_row("change {number}"))
+    } else {
+      fail bad_row("change {number}")
+    }
+  })
+
+  entries
 }

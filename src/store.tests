@@ -45,3 +45,21 @@ test "an order's list and totals follow its reports" {
   expect store.orders() == [Order { number: 7, reports: 1, cores: 1 }]
   expect store.order(1) is none and store.members(1).is_empty()
 }
+
+test "a filing reads back" (number: ReportNumber, filing: Filing) {
+  var store = new_store()
+  expect store.filing(number) is none
+  store.put_filing(number, filing)
+  expect store.filing(number) == filing
+}
+
+test "the log reads back from any point" (
+  changes: List<(Change, List<Announcement>)>,
+  skipped: u8,
+) {
+  var store = new_store()
+  entries = changes.map(((change, announcements)) => store.append_to_log(change, announcements))
+  expect entries.map(entry => (entry.change, copy entry.announcements)) == changes
+  expect store.log_after(skipped) == entries.filter(entry => entry.number > skipped)
+  expect store.log_after(Int.max_value()).is_empty()
+}

@@ -1,0 +1,59 @@
+// The one path by which a store changes.
+import ./density { ReportNumber }
+import ./dividing
+import ./grid { Point }
+import ./history { Change, ChangeNumber, Entry, Filing }
+import ./joining
+import ./store { Store }
+
+// A change that has been recorded before is a repeat, and does nothing. So a caller who doesn't
+// know whether a change got through can send it again.
+pub type Outcome = recorded(Entry) | repeated(ChangeNumber, Change)
+
+pub type Refusal = number_taken(ReportNumber, Point) | unknown_report(ReportNumber)
+
+// Updates the clusters and logs the change with its announcements, all for the next commit.
+pub fn record(edit db: Store, change: Change) -> Outcome {
+  // A report is added only if its number has never been used, and closed only if it's open.
+  claim before joining.add(_, number, _) { last Store.filing(_, number) returned none }
+  claim before dividing.close(_, number, _) {
+    last Store.filing(_, number) returned some(filing) and filing.closed_by is none
+  }
+
+  // What's logged is this change and just what it caused, and it's logged exactly once.
+  claim before Store.append_to_log(_, logged, announcements) {
+    logged == change
+      and (joining.add returned announcements or dividing.close returned announcements)
+  }
+
+  claim if succeeds {
+    Store.append_to_log.calls.size == Int(result is :recorded(_))
+  }
+
+  // A repeat changes no cluster, and nothing is committed halfway.
+  claim if succeeds and result is :repeated(_, _) {
+    joining.add never called and dividing.close never called
+  }
+
+  claim Store.commit never called
+
+  number = change.report()
+  match (change, db.filing(number)) {
+    (:add(_, at), none) => {
+      entry = db.append_to_log(change, joining.add(edit db, number, at))
+      db.put_filing(number, Filing { at, added_by: entry.number })
+      :recorded(entry)
+    }
+    (:add(_, at), some(filing)) => {
+      if filing.at != at { fail Refusal.number_taken(number, filing.at) }
+      :repeated(filing.added_by, change)
+    }
+    (:close(_), none) => fail Refusal.unknown_report(number)
+    (:close(_), some(filing)) => {
+      if filing.closed_by is some(earlier) { return :repeated(earlier, change) }
+      entry = db.append_to_log(change, dividing.close(edit db, number, filing.at))
+      db.put_filing(number, Filing { ..filing, closed_by: entry.number })
+      :recorded(entry)
+    }
+  }
+}
