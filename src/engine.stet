@@ -12,6 +12,15 @@ pub type Outcome = recorded(Entry) | repeated(ChangeNumber, Change)
 
 pub type Refusal = number_taken(ReportNumber, Point) | unknown_report(ReportNumber)
 
+pub Refusal is Shown {
+  fn text(self) -> Text {
+    match self {
+      :number_taken(number, at) => "report {number} was already added, at {at}"
+      :unknown_report(number) => "there's no report {number}"
+    }
+  }
+}
+
 // Updates the clusters and logs the change with its announcements, all for the next commit.
 pub fn record(edit db: Store, change: Change) -> Outcome {
   // A report is added only if its number has never been used, and closed only if it's open.
