@@ -39,8 +39,8 @@ pub fn record(edit db: Store, change: Change) -> Outcome {
     Store.append_to_log.calls.size == Int(result is :recorded(_))
   }
 
-  // A repeat changes no cluster, and nothing is committed halfway.
-  claim if succeeds and result is :repeated(_, _) {
+  // A repeat or a refusal changes no cluster, and nothing is committed halfway.
+  claim if fails Refusal or (succeeds and result is :repeated(_, _)) {
     joining.add never called and dividing.close never called
   }
 

@@ -2,10 +2,10 @@
 import cli
 import io
 import system
+import ./batch { Request }
 import ./density { Density, OrderNumber, ReportNumber, Threshold }
 import ./engine { Refusal }
 import ./grid { Coordinate, Grid, Point, Radius }
-import ./history { Change }
 import ./lines
 import ./pager
 import ./pages { Damaged }
@@ -21,6 +21,7 @@ type Command =
   | init(Settings)                                           // make a new store
   | add(report: ReportNumber, x: Coordinate, y: Coordinate)  // add a report
   | close(report: ReportNumber)                              // close a repaired report
+  | apply(ApplyOptions)                                      // make the changes on standard input
   | orders                                                   // list the work orders
   | order(order: OrderNumber)                                // show a work order and its reports
   | reports                                                  // list the open reports
@@ -32,27 +33,50 @@ data Settings {
   neighbors: Threshold,  // a report with at least this many neighbors is a core
 }
 
+data ApplyOptions {
+  group: GroupSize = 1,  // how many changes share a commit, for a faster load
+}
+
 data LogOptions {
   after: Count = 0,  // leave out the changes up to this number
 }
 
+type GroupSize = Int where it >= 1, "has to be 1 or more"
 type Count = Int where it >= 0, "can't be negative"
 
 Options is cli.Cli { folder as "STORE", command as "COMMAND" }
 
 type NoSuchOrder { number: OrderNumber }
 
-fn make_change(folder: Path, change: Change) {
+type RefusedRequest { line: Int?, refusal: Refusal }
+
+// Makes the changes in order, and stops at one that's refused. Each commit has `group` of them.
+fn make_changes(folder: Path, requests: [Request], group: GroupSize = 1) {
   // Nothing is announced before it's on the disk.
   claim before io.write_stdout(_) {
     after engine.record(_, _) returned _ { Store.commit returned _ }
   }
 
-  var db = store.open(folder, :writing), out = ""
-  lines.add_outcome(edit out, engine.record(edit db, change))
-  db.commit()
-  io.write_stdout(out)
+  var db = store.open(folder, :writing), refused: RefusedRequest? = none
+  for together in requests.chunks(group) {
+    var out = ""
+    for request in together {
+      outcome = engine.record(edit db, request.change) catch Refusal(refusal) {
+        refused = RefusedRequest { line: request.line, refusal }
+        break
+      }
+
+      lines.add_outcome(edit out, outcome)
+    }
+
+    db.commit()
+    io.write_stdout(out)
+    if refused is not none { break }
+    if db.is_checkpoint_due() { db.checkpoint() }
+  }
+
   db.checkpoint()
+  if refused is some(request) { fail request }
 }
 
 // The store is let go before the answer is printed, so a slow reader of that holds nobody up.
@@ -74,8 +98,9 @@ fn run(folder: Path, command: Command) {
         min_neighbors: settings.neighbors,
       })
     }
-    :add(number, x, y) => make_change(folder, :add(number, Point { x, y }))
-    :close(number) => make_change(folder, :close(number))
+    :add(number, x, y) => make_changes(folder, [Request { change: :add(number, Point { x, y }) }])
+    :close(number) => make_changes(folder, [Request { change: :close(number) }])
+    :apply(options) => make_changes(folder, batch.parse(io.read_stdin()), options.group)
     :orders => query(folder, (edit db, edit out) => {
       for order in db.orders() { lines.add_order(edit out, order) }
     })
@@ -111,6 +136,16 @@ fn main() -> u8 {
   run(options.folder.path(), options.command) catch e {
     return match e {
       Refusal(refusal) => stop(:refused, "{refusal}")
+      RefusedRequest(request) => {
+        place = if request.line is some(line) { "line {line}: " } else { "" }
+        stop(:refused, "{place}{request.refusal}")
+      }
+      batch.BadLine(bad) => {
+        stop(
+          :misused,
+          "line {bad.line}: expected add REPORT X Y or close REPORT, with numbers in range",
+        )
+      }
       NoSuchOrder(missing) => stop(:refused, "there's no open order {missing.number}")
       pager.Problem(:already_a_store) => stop(:refused, "there's a store there already")
       pager.Problem(:no_store) => stop(:misused, "there's no store there. Make one with init")

@@ -98,3 +98,44 @@ test "the largest numbers work" with scenarios {
     expect ok("close {last}") == "change 4: close {last}\nchange 4: order 1 dissolved\n"
   })
 }
+
+const street = "add 7 0 0\n\nclose 7\nadd 8 0 5\nadd 8 0 5\nclose 1\n"
+
+test "apply records what the single commands would, however its changes are grouped"
+    with scenarios {
+  with_two_orders(() => {
+    printed = ok("apply --group {each(1, 2, Int.max_value())}", street)
+    expect printed == """
+      change 7: add 7 0 0
+      change 7: order 2 merged into order 1
+      change 8: close 7
+      change 8: order 3 divided from order 1
+      change 9: add 8 0 5
+      repeat of change 9: add 8 0 5
+      change 10: close 1
+      change 10: order 1 dissolved
+
+      """
+
+    log = ok("log")
+    expect ok("apply", street).lines().all(line => line.starts_with("repeat of change"))
+    expect ok("apply", "") == "" and ok("log") == log
+  })
+}
+
+test "apply keeps what came before a refused line, and nothing after it" with scenarios {
+  with_two_orders(() => {
+    kept = "change 7: add 7 99 0\n"
+    expect run_command("db apply --group {each(1, 9)}", input: "add 7 99 0\nclose 8\nadd 8 0 0\n")
+      == failure(1, "line 2: there's no report 8", stdout: kept)
+    expect ok("log --after 6") == kept
+  })
+}
+
+test "apply changes nothing if a line can't be read" with scenarios {
+  with_two_orders(() => {
+    expect run_command("db apply", input: "add 7 0 0\nadd 8\n")
+      == failure(2, "line 2: expected add REPORT X Y or close REPORT, with numbers in range")
+    expect ok("log --after 6") == ""
+  })
+}

@@ -1,0 +1,41 @@
+// Reads changes from text, a line for each, in the words of the command line.
+import ./density { ReportNumber }
+import ./grid { Coordinate, Point }
+import ./history { Change }
+
+// `line` is none for a change from the command line.
+pub data Request { change: Change, line: Int? = none }
+
+pub data BadLine { line: Int }
+
+fn parse_change(line: [u8]) -> Change? {
+  match line.words().list() {
+    ["add", number, x, y] => {
+      at = Point { x: try Coordinate.of(try x.to_int()), y: try Coordinate.of(try y.to_int()) }
+      :add(try ReportNumber.of(try number.to_int()), at)
+    }
+    ["close", number] => :close(try ReportNumber.of(try number.to_int()))
+    else => none
+  }
+}
+
+// Skips blank lines.
+pub fn parse(input: [u8]) -> List<Request> {
+  var requests = List<Request>()
+  for at, text in input.lines() {
+    if text.trim().is_empty() { continue }
+    line = at + 1
+    requests.push(Request { change: parse_change(text) else fail BadLine { line }, line })
+  }
+
+  requests
+}
+
+test "a change reads back as the log prints it" (change: Change) {
+  expect parse("\n{change}\r\n") == [Request { change, line: 2 }]
+}
+
+test "a line that's no change is named" {
+  text = each("add 1 2", "add 1 2 3 4", "add 0 0 0", "add 1 0 -1000000001", "close x", "open 1")
+  expect parse("close 1\n{text}") fails BadLine { line: 2 }
+}
