@@ -1,4 +1,5 @@
 // The lines that the command prints.
+import ./audit { Totals }
 import ./density { Report, ReportNumber }
 import ./engine { Outcome }
 import ./history { Entry }
@@ -30,6 +31,12 @@ pub fn add_report(edit out: Text, report: Report) {
     some(member) if member.core == report.number => out.add("core of order {member.order}\n")
     some(member) => out.add("attached to core {member.core} of order {member.order}\n")
   }
+}
+
+pub fn add_totals(edit out: Text, totals: Totals) {
+  reports = totals.reports.with_noun("open report", "open reports")
+  orders = totals.orders.with_noun("order", "orders")
+  out.add("ok: {reports}, {orders}, {totals.changes.with_noun("change", "changes")}\n")
 }
 
 // Describes a report whether it's open or closed. Returns none if there has never been one.

@@ -2,6 +2,7 @@
 import cli
 import io
 import system
+import ./audit
 import ./batch { Request }
 import ./density { Density, OrderNumber, ReportNumber, Threshold }
 import ./engine { Refusal }
@@ -27,6 +28,7 @@ type Command =
   | reports                                                  // list the open reports
   | report(report: ReportNumber)                             // show a report
   | log(LogOptions)                                          // list the changes and announcements
+  | check                                                    // compare all with a fresh calculation
 
 data Settings {
   radius: Radius,        // reports at most this far apart are neighbors
@@ -117,6 +119,7 @@ fn run(folder: Path, command: Command) {
     :log(options) => query(folder, (edit db, edit out) => {
       for entry in db.log_after(options.after) { lines.add_entry(edit out, entry) }
     })
+    :check => query(folder, (edit db, edit out) => lines.add_totals(edit out, audit.check(edit db)))
   }
 }
 

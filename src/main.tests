@@ -1,5 +1,5 @@
 // These tests run the real main on a simulated machine.
-import server/scenarios { CommandResult, run_command }
+import server/scenarios { CommandResult, read_file_bytes, run_command, write_file }
 
 // Runs a command that has to succeed, and returns what it prints.
 fn ok(command: Str, input: Str = "") -> Text {
@@ -137,5 +137,26 @@ test "apply changes nothing if a line can't be read" with scenarios {
     expect run_command("db apply", input: "add 7 0 0\nadd 8\n")
       == failure(2, "line 2: expected add REPORT X Y or close REPORT, with numbers in range")
     expect ok("log --after 6") == ""
+  })
+}
+
+test "whichever page is damaged, check says so, and no query gives a wrong answer" with scenarios {
+  with_two_orders(() => {
+    expect ok("check") == "ok: 6 open reports, 2 orders, 6 changes\n"
+    queries = ["orders", "order 1", "reports", "report 2", "log"]
+    answers = queries.map(command => ok(command))
+
+    page = each(0..7)
+    var bytes = read_file_bytes("db/pages") else panic("the store has been made")
+    if each(false, true) { bytes[page * 4096 + 40] ^= 1 } else { bytes.truncate(page * 4096 + 40) }
+    write_file("db/pages", bytes)
+
+    damaged = failure(4, "the store is damaged: page {page} is unreadable")
+    expect run_command("db check") == damaged
+    for at, command in queries {
+      result = run_command("db {command}")
+      expect result == CommandResult { stdout: answers[at] }
+        or (result.exit_code == 4 and result.stdout == "")
+    }
   })
 }

@@ -67,6 +67,15 @@ pub fn Store.commit(edit self) { @file.commit() }
 pub fn Store.is_checkpoint_due(self) -> Bool { @file.is_checkpoint_due() }
 pub fn Store.checkpoint(edit self) { @file.checkpoint() }
 
+// Reads every page, and checks that each is either free or in its place in one table.
+pub fn Store.check_pages(edit self) {
+  var seen = @file.free_pages()
+  for each in trees { each.check(edit @file, edit seen) }
+  if seen.size != @file.page_count() - 1 {
+    fail Damaged { what: "a page is neither free nor in use" }
+  }
+}
+
 // Reports
 
 fn point_of(x: Int, y: Int) -> Point? { Point { x: try Coordinate.of(x), y: try Coordinate.of(y) } }
