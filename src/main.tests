@@ -1,5 +1,9 @@
 // These tests run the real main on a simulated machine.
-import server/scenarios { CommandResult, read_file_bytes, run_command, write_file }
+import tasks
+import server/scenarios {
+  CommandResult, check_all_or_nothing, check_concurrent, power_loss, read_file_bytes, run_command,
+  write_file,
+}
 
 // Runs a command that has to succeed, and returns what it prints.
 fn ok(command: Str, input: Str = "") -> Text {
@@ -158,5 +162,83 @@ test "whichever page is damaged, check says so, and no query gives a wrong answe
       expect result == CommandResult { stdout: answers[at] }
         or (result.exit_code == 4 and result.stdout == "")
     }
+  })
+}
+
+const state: [Text] = ["db log", "db reports", "db check"]
+
+test "whatever fails, a store is made whole or not at all" with scenarios {
+  scenarios.run(main, autostart: false, () => {
+    check_all_or_nothing("db init --radius 10 --neighbors 2", reads: ["db check"])
+  })
+}
+
+test "whatever fails, a merger happens whole or not at all" with scenarios {
+  with_two_orders(() => check_all_or_nothing("db add 7 0 0", reads: state))
+}
+
+test "whatever fails, a division happens whole or not at all" with scenarios {
+  with_two_orders(() => {
+    _ = ok("add 7 0 0")
+    check_all_or_nothing("db close 7", reads: state)
+  })
+}
+
+test "whatever fails, a commit that adds pages happens whole or not at all" with scenarios {
+  with_two_orders(() => {
+    changes = List.filled_by(70, at => "add {at + 7} {5 * at} 0\n").join("")
+    check_all_or_nothing("db apply --group 70", input: changes, reads: state)
+  })
+}
+
+test "whatever fails in a batch, what was shown is kept, and a second try logs each once"
+    with scenarios {
+  with_two_orders(() => {
+    changes = "add 7 0 0\nclose 7\nclose 1\n"
+    printed = simulate(() => run_command("db apply", input: changes)).stdout
+    shown = ok("log --after 6")
+    power_loss()
+    expect shown.starts_with(printed) and ok("log --after 6") == shown
+    _ = ok("check")
+
+    _ = ok("apply", changes)
+    power_loss()
+    expect ok("log --after 6") == """
+      change 7: add 7 0 0
+      change 7: order 2 merged into order 1
+      change 8: close 7
+      change 8: order 3 divided from order 1
+      change 9: close 1
+      change 9: order 1 dissolved
+
+      """
+    expect ok("check") == "ok: 5 open reports, 1 order, 9 changes\n"
+  })
+}
+
+table Concurrent | arguments: Str {
+  merge          | "db add 7 0 0"
+  dissolve       | "db close 2"
+  read           | "db reports"
+}
+
+test "two commands at once act as if one ran after the other" with scenarios {
+  set_time_limit(120s)
+  (first, second) = (each(Concurrent.all), each(Concurrent.all))
+  with_two_orders(() => check_concurrent(first.arguments, second.arguments, reads: state))
+}
+
+test "of two inits at once, one makes the store" with scenarios {
+  scenarios.run(main, autostart: false, () => {
+    check_concurrent("db init --radius 1 --neighbors 1", "db init --radius 2 --neighbors 2")
+  })
+}
+
+test "when three callers send one change at once, one of them announces it" with scenarios {
+  with_two_orders(() => {
+    printed = simulate(only: [], () => tasks.map_index(3, _ => ok("add 7 0 0")))
+    merger = "change 7: add 7 0 0\nchange 7: order 2 merged into order 1\n"
+    repeat = "repeat of change 7: add 7 0 0\n"
+    expect printed.sorted() == [merger, repeat, repeat] and ok("log --after 6") == merger
   })
 }
