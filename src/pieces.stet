@@ -17,15 +17,18 @@ type Flood {
   order: OrderNumber,
   searches: List<Search> = [],
   owners: Map<Cell, Size> = Map(),
-  cores: Map<Cell, List<Report>> = Map(),  // the order's cores in each cell that has been read
+  cores: Map<Cell, List<Report>> = Map(),  // the order's cores that have been read so far
+  strips_read: Set<Cell> = Set(),          // the first cell of each
 }
+
+// Cells are read in strips of this many rows, since finding their page costs more than reading it.
+const strip_rows = 8
 
 // Returns the pieces that have to leave the order, by their first cores. The one that stays has the
 // most cores, or else the first core. Every piece has to have a core in one of the `seeds`.
 pub fn leaving(edit db: Store, order: Order, seeds: Set<Cell>) -> List<Piece> {
   var flood = Flood { order: order.number }
   for cell in seeds {
-    flood.read(edit db, cell)
     flood.searches.push(Search {})
     flood.reach(flood.searches.size - 1, cell)
   }
@@ -53,13 +56,14 @@ fn Flood.take_turns(edit self, edit db: Store) {
 
 fn Flood.spread(edit self, edit db: Store, search: Size, cell: Cell) {
   window = grid.around_cell(cell)
+  @read(edit db, window)
   for column in window.low.column..=window.high.column {
     for row in window.low.row..=window.high.row {
       other = Cell { column, row }
-      if @owners.get(other) == search { continue }
-      @read(edit db, other)
-      if not are_linked(db.density.grid, @cores_in(cell), @cores_in(other)) { continue }
-      if @owners.get(other) is some(met) { @absorb(search, met) } else { @reach(search, other) }
+      those = @cores.get(other) else continue
+      owner = @owners.get(other)
+      if owner == search or not are_linked(db.density.grid, @cores_in(cell), those) { continue }
+      if owner is some(met) { @absorb(search, met) } else { @reach(search, other) }
     }
   }
 }
@@ -81,21 +85,35 @@ fn Flood.absorb(edit self, search: Size, met: Size) {
   for cell in waiting { @searches[search].waiting.push_back(cell) }
 }
 
-fn Flood.read(edit self, edit db: Store, cell: Cell) {
-  if @cores.has(cell) { return }
-  var found = db.reports_in(grid.Window { low: cell, high: cell })
-  found.retain(report => db.density.is_core(report) and report.membership?.order == @order)
-  @cores[cell] = found
+fn Flood.read(edit self, edit db: Store, window: grid.Window) {
+  first_row = window.low.row - window.low.row.floor_mod(strip_rows)
+  for column in window.low.column..=window.high.column {
+    for row in first_row..=window.high.row by strip_rows {
+      low = Cell { column, row }
+      if @strips_read.has(low) { continue }
+      @strips_read.add(low)
+      for report in db.reports_in(grid.Window {
+        low,
+        high: Cell { column, row: row + strip_rows - 1 },
+      }) {
+        if db.density.is_core(report) and report.membership?.order == @order {
+          @cores.get_or_insert(db.density.grid.cell_of(report.at), []).push(report)
+        }
+      }
+    }
+  }
 }
 
-fn Flood.cores_in(self, cell: Cell) -> [Report] { @cores.get(cell) else panic("it has been read") }
+fn Flood.cores_in(self, cell: Cell) -> [Report] {
+  @cores.get(cell) else panic("a search only reaches cells that have cores")
+}
 
 fn Flood.finished_pieces(self) -> List<Piece> {
   var pieces = List<Piece>()
   for search in @searches {
     if search.waiting.size > 0 or search.cells.is_empty() { continue }
     cores = search.cells.flat_map(cell => @cores_in(cell).map(core => core.number))
-    first_core = cores.min() else panic("a search only reaches cells that have cores")
+    first_core = cores.min() else panic("the search has a cell")
     pieces.push(Piece { cells: search.cells, cores: Set.of(cores), first_core })
   }
 
