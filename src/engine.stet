@@ -4,6 +4,7 @@ import ./dividing
 import ./grid { Point }
 import ./history { Change, ChangeNumber, Entry, Filing }
 import ./joining
+import ./pager
 import ./store { Store }
 
 // A change that has been recorded before is a repeat, and does nothing. So a caller who doesn't
@@ -44,7 +45,7 @@ pub fn record(edit db: Store, change: Change) -> Outcome {
     joining.add never called and dividing.close never called
   }
 
-  claim Store.commit never called
+  claim pager.Pager.commit never called
 
   number = change.report()
   match (change, db.filing(number)) {

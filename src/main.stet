@@ -56,7 +56,7 @@ type RefusedRequest { line: Int?, refusal: Refusal }
 fn make_changes(folder: Path, requests: [Request], group: GroupSize = 1) {
   // Nothing is announced before it's on the disk.
   claim before io.write_stdout(_) {
-    after engine.record(_, _) returned _ { Store.commit returned _ }
+    after engine.record(_, _) returned _ { pager.Pager.commit returned _ }
   }
 
   var db = store.open(folder, :writing), refused: RefusedRequest? = none

@@ -222,6 +222,10 @@ pub fn Pager.commit(edit self) {
     io.save returned _ or io.File.sync returned _
   }
 
+  claim if succeeds {
+    after io.File.add(_, _) returned _ { io.File.sync returned _ }
+  }
+
   if @uncommitted.is_empty() { return }
   @header.commits += 1
   @put(0, @header.page())
