@@ -32,11 +32,12 @@ test "a street that's cut divides, and the longer end keeps the order" {
   expect orders_of(edit db) == [0, 1, 1, 1]
 }
 
-test "a short, crowded end keeps the order from a long, thin one" {
+test "a short, crowded end keeps the order from a long, thin one, by its size or by a tie" {
+  crowd = each(5, 6)
   street = List.filled_by(8, at => (10 * at, 0))
-  var db = store_with(10, 1, street + List.filled(6, (0, 0)))
+  var db = store_with(10, 1, street + List.filled(crowd, (0, 0)))
   expect close_number(edit db, 2) == [:divided(2, 1)]
-  expect orders_of(edit db) == [1] + List.filled(6, 2) + List.filled(6, 1)
+  expect orders_of(edit db) == [1] + List.filled(6, 2) + List.filled(crowd, 1)
 }
 
 test "a crossing divides in four, and of equal arms the one with the first core keeps the order" {

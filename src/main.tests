@@ -1,4 +1,5 @@
 // These tests run the real main on a simulated machine.
+import crc
 import tasks
 import server/scenarios {
   CommandResult, check_all_or_nothing, check_concurrent, power_loss, read_file_bytes, run_command,
@@ -240,5 +241,13 @@ test "when three callers send one change at once, one of them announces it" with
     merger = "change 7: add 7 0 0\nchange 7: order 2 merged into order 1\n"
     repeat = "repeat of change 7: add 7 0 0\n"
     expect printed.sorted() == [merger, repeat, repeat] and ok("log --after 6") == merger
+  })
+}
+
+// If this fails, stores that already exist may be misread. Raise the pager's version.
+test "the page file's format hasn't changed" with scenarios {
+  with_two_orders(() => {
+    _ = ok("apply", street)
+    expect read_file_bytes("db/pages").map(bytes => crc.crc32(0, bytes)) == 3509786075
   })
 }

@@ -89,3 +89,45 @@ test "a store isn't made over another, or opened where there's none" {
   expect create("db", [filled(2)]) fails Problem.already_a_store
   expect first_words(:reading) == [1]
 }
+
+test "after a checkpoint's sync has failed, recovery makes the new pages durable" {
+  create("db", [filled(1)])
+  {
+    var pager = open("db", :writing)
+    _ = pager.allocate(filled(2))
+    pager.commit()
+    Disk.failing_syncs = 1
+    expect pager.checkpoint() fails io.Error { .. }
+  }
+
+  expect first_words(:reading) == [1, 2]
+  Disk.restart(each(0..4))
+  expect first_words(:reading) == [1, 2]
+}
+
+test "a commit whose sync has failed is recovered whole or not at all, even through a power cut" {
+  create("db", [filled(1), filled(1)])
+  {
+    var pager = open("db", :writing)
+    pager.put(1, filled(2))
+    pager.commit()
+    for number in [1, 2] { pager.put(number, filled(3)) }
+    Disk.failing_syncs = 1
+    expect pager.commit() fails io.Error { .. }
+  }
+
+  Disk.power_loss_after = each(0..14)
+  _ = first_words(:reading) catch io.Error(_) { [] }
+  Disk.restart(each(0..6))
+  words = first_words(:reading)
+  expect words == [2, 1] or words == [3, 3]
+}
+
+test "a page file of a later version is refused" {
+  create("db", [])
+  var page = pages.blank(), bytes = List<u8>()
+  page[..5].copy_from([magic, version + 1, 0, 1, 0])
+  pages.seal(edit bytes, page, 0)
+  io.save("db/pages", bytes)
+  expect first_words(:writing) fails Problem.unknown_version
+}
