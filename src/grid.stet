@@ -67,8 +67,6 @@ pub proof fn a_cell_holds_only_neighbors(grid: Grid, a: Point, b: Point) {
   claim grid.is_near(a, b)
 
   spec most = grid.side() - 1
-  one_band_is_narrow(a.x, b.x, grid.side())
-  one_band_is_narrow(a.y, b.y, grid.side())
   squares_keep_order(a.x - b.x, most)
   squares_keep_order(a.y - b.y, most)
   squares_keep_order(10 * most, 7 * grid.radius)
@@ -79,19 +77,14 @@ pub proof fn no_neighbor_is_outside_the_window(grid: Grid, a: Point, b: Point) {
   claim covers(grid.around_point(a), grid.cell_of(b))
   claim covers(around_cell(grid.cell_of(a)), grid.cell_of(b))
 
+  // Neighbors are within the radius along each axis.
   squares_keep_order(a.x - b.x, grid.radius)
-  squares_keep_order(a.y - b.y, grid.radius)
-  prove (a.x - b.x).abs() <= grid.radius and (a.y - b.y).abs() <= grid.radius
+  squares_keep_order(a.y - b.y, grid.radius)  // As for x.
   bands_in_reach(a.x, b.x, grid.radius, grid.side())
   bands_in_reach(a.y, b.y, grid.radius, grid.side())
 }
 
 // A band is a column or a row of cells.
-proof fn one_band_is_narrow(a: Int, b: Int, side: Int) {
-  require side > 0, a.floor_div(side) == b.floor_div(side)
-  claim (a - b).abs() < side
-}
-
 proof fn bands_in_reach(a: Int, b: Int, reach: Int, side: Int) {
   require side > 0, (a - b).abs() <= reach, reach <= 2 * side
   claim (a - reach).floor_div(side) <= b.floor_div(side) <= (a + reach).floor_div(side)
