@@ -13,4 +13,15 @@ SPEC.md is a brief, so these were decided here. The owner may want another answe
 3. A change happens whole or not at all, whatever crashes, and one that I was told about is never lost.
 4. Every work order that is created, merged, divided or dissolved is announced exactly once, with the change that caused it, even if I send that change again.
 5. A report's number and a work order's number are never used for another.
-6. A damaged file is reported as damaged, and never gives a wrong answer.
+6. A page that fails its checksum is reported as damaged, and never used for an answer.
+
+## Other rules
+- In a merger of orders with equally many cores, the lowest order number stays. Cores are counted before the change.
+- In a division into pieces with equally many cores, the piece with the lowest-numbered core keeps the order. The others get new numbers, in the order of their lowest cores.
+- A merger or a division of more than two has an announcement for each order that ends or begins.
+- An order that only gains or loses reports isn't announced, and nor is a report that moves to another order's core.
+- Reports at the same place are separate reports, and neighbors.
+- A closed report can't be reopened. Adding it again at its old place is a repeat, and it stays closed. Adding any known number at another place is refused.
+- `apply` changes nothing if any line is malformed. At a line that's refused, it keeps the changes before it and stops. It skips blank lines.
+- `init` refuses a folder that has a store, even with the same settings.
+- After a crash, the next command recovers the store, so even a query then needs permission to write. On a full disk, queries still work.
