@@ -36,6 +36,11 @@ pub type Pager {
   uncommitted: Set<Int> = Set(),
   journal: OpenJournal? = none,
 }
+  // The cache has no copy of a page that has changed, since a checkpoint would uncover it.
+  claim every number, _ in @changed { not @clean.has(number) }
+
+  // A page that's waiting for its commit stays in memory.
+  claim every number in @uncommitted { @changed.has(number) }
 
 fn page_file(folder: Path) -> Path { "{folder}/pages" }
 fn journal_file(folder: Path) -> Path { "{folder}/journal" }
@@ -130,6 +135,7 @@ fn recover(
 // After a failed sync, bytes can read back without being on the disk, and no later sync saves them.
 // So this makes a new copy of the journal, and cuts off the pages that it adds to the page file.
 fn Pager.replay(edit self, whole_commits: [u8], old_page_count: Size) {
+  proved require @uncommitted.is_empty()
   claim before io.File.resize(_, _) { io.save returned _ }
   claim before io.File.write_at(_, _, _) { io.save returned _ }
 
@@ -282,6 +288,8 @@ pub fn Pager.checkpoint(edit self) {
 }
 
 fn Pager.write_back(edit self) {
+  proved require @uncommitted.is_empty()
+
   // The journal is only removed once all that was written to the page file is on the disk.
   claim before io.remove(_, _) { io.File.sync returned _ }
   claim before io.File.write_at(_, _, _) { io.File.sync never called }

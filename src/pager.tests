@@ -1,3 +1,4 @@
+import random
 import system { FakeDisk }
 
 with Fs, Disk, FileInfo, FileControl = FakeDisk.new()
@@ -130,4 +131,63 @@ test "a page file of a later version is refused" {
   pages.seal(edit bytes, page, 0)
   io.save("db/pages", bytes)
   expect first_words(:writing) fails Problem.unknown_version
+}
+
+type Step = allocate | free | put | change | read | commit | checkpoint | kill | power_cut
+
+// Takes random steps in a run of the pager, until one ends it. The maps have each page's first
+// word.
+fn run_against_map(edit rng: random.Rng, limits: Limits, edit committed: Map<Int, Int>) -> Step {
+  var pager = open("db", :writing, limits), words = copy committed
+  loop {
+    (number, word) = (rng.choice(words.keys()) else 1, rng.below(1_000_000))
+    step = rng.choice(Step.all) else panic("there are steps")
+    match step {
+      :allocate => expect words.put(pager.allocate(filled(word)), word) is none
+      :free => if number != 1 {
+        pager.free(number)
+        _ = words.swap_remove(number)
+      }
+      :put => {
+        pager.put(number, filled(word))
+        words[number] = word
+      }
+      :change => {
+        pager.change(number)[0] = word
+        words[number] = word
+      }
+      :read => for used, expected in words { expect pager.read(used, page => page[0]) == expected }
+      :commit | :checkpoint => {
+        pager.commit()
+        committed = copy words
+        if step is :checkpoint { pager.checkpoint() }
+      }
+      :kill | :power_cut => if rng.below(8) == 0 { return step }
+    }
+
+    expect pager.page_count() == 1 + words.size + pager.free_pages().size
+  }
+}
+
+test "pages agree with a map, through reuse, checkpoints and crashes, in any size of cache" (
+  seed: u16,
+) {
+  create("db", [filled(0)])
+  var rng = random.new(seed), committed = Map.of_pairs([(1, 0)])
+  limits = Limits { cache: rng.choice([1, 3, 100]) else panic("there are sizes") }
+  for _ in 0..6 {
+    if run_against_map(edit rng, limits, edit committed) is :power_cut { Disk.restart(seed) }
+  }
+}
+
+test "a freed page that's used again is read as new after a checkpoint" {
+  create("db", [filled(1)])
+  var pager = open("db", :writing)
+  pager.free(1)
+  pager.commit()
+  pager.checkpoint()
+  expect pager.allocate(filled(2)) == 1
+  pager.commit()
+  pager.checkpoint()
+  expect pager.read(1, page => page[0]) == 2
 }
