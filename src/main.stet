@@ -59,6 +59,13 @@ fn make_changes(folder: Path, requests: [Request], group: GroupSize = 1) {
     after engine.record(_, _) returned _ { pager.Pager.commit returned _ }
   }
 
+  // After a commit, no change is made while a checkpoint is due, so the journal stays short.
+  claim before engine.record(_, _) {
+    after pager.Pager.commit(_) returned _ {
+      pager.Pager.is_checkpoint_due returned false or pager.Pager.checkpoint returned _
+    }
+  }
+
   var db = store.open(folder, :writing), refused: RefusedRequest? = none
   for together in requests.chunks(group) {
     var out = ""

@@ -191,3 +191,15 @@ test "a freed page that's used again is read as new after a checkpoint" {
   pager.checkpoint()
   expect pager.read(1, page => page[0]) == 2
 }
+
+test "a checkpoint is due once the journal reaches its limit, and each journal counts anew" {
+  create("db", [filled(0)])
+  var pager = open("db", :writing, Limits { journal: 6 })
+  for round in 1..=9 {
+    pager.put(1, filled(round))
+    pager.commit()  // That's two pages, with the header.
+    expect pager.is_checkpoint_due() == (round % 3 == 0)
+    if pager.is_checkpoint_due() { pager.checkpoint() }
+    expect io.exists("db/journal") == (round % 3 != 0)
+  }
+}
