@@ -249,6 +249,11 @@ pub fn Pager.commit(edit self) {
 }
 
 fn Pager.start_journal(edit self) {
+  // Each journal draws its own salt, from all that there are.
+  claim before journal.put_head(_, head) {
+    any Random.below(limit) returned salt { limit == Int.max_value() and head.salt == salt }
+  }
+
   head = journal.Head {
     salt: Random.below(Int.max_value()),
     commits: @checkpointed.commits,

@@ -203,3 +203,27 @@ test "a checkpoint is due once the journal reaches its limit, and each journal c
     expect io.exists("db/journal") == (round % 3 != 0)
   }
 }
+
+// Commits each word to page 1, and returns the journal.
+fn journal_after(words: [Int]) -> List<u8> {
+  var pager = open("db", :writing)
+  for word in words {
+    pager.put(1, filled(word))
+    pager.commit()
+  }
+
+  io.read("db/journal")
+}
+
+// After a power cut, a file that was growing can end in blocks that a removed file had.
+test "blocks of an older journal at the end of this one are ignored" {
+  create("db", [filled(1)])
+  older = journal_after([2, 3])
+
+  // If the older journal is lost and not replayed, the next has commits with the same numbers.
+  if each(false, true) { io.remove("db/journal") }
+
+  newer = journal_after([4])
+  io.save("db/journal", newer + older[newer.size..])
+  expect first_words(:reading) == [4]
+}
