@@ -11,10 +11,10 @@ pub data Totals { reports: Size, orders: Size, changes: Size }
 // Fails with the first thing that's wrong.
 pub fn check(edit db: Store) -> Totals {
   db.check_pages()
-  (reports, orders) = (db.reports(), db.orders())
+  (rows, reports, orders) = (db.check_rows(), db.reports(), db.orders())
   check_clusters(db.density, reports)
-  check_orders(edit db, reports, orders)
-  check_log(edit db, reports, orders)
+  check_orders(edit db, reports, orders, rows.members)
+  check_log(edit db, reports, orders, rows.filings)
   Totals { reports: reports.size, orders: orders.size, changes: db.changes_made }
 }
 
@@ -85,7 +85,7 @@ fn positions_near(
   near
 }
 
-fn check_orders(edit db: Store, reports: [Report], orders: [Order]) {
+fn check_orders(edit db: Store, reports: [Report], orders: [Order], member_rows: Int) {
   by_order =
     reports.filter(each => each.membership is not none).group_by(each => each.membership?.order)
   if by_order.size != orders.size { fail wrong("the list of orders doesn't match the reports") }
@@ -97,10 +97,14 @@ fn check_orders(edit db: Store, reports: [Report], orders: [Order]) {
       fail wrong("order {order.number} doesn't match its reports")
     }
   }
+
+  if member_rows != orders.sum(order => Int(order.reports)) {
+    fail wrong("an order that isn't open has reports")
+  }
 }
 
 // Replaying the log has to give the reports and the orders that there are now.
-fn check_log(edit db: Store, reports: [Report], orders: [Order]) {
+fn check_log(edit db: Store, reports: [Report], orders: [Order], filing_rows: Int) {
   entries = db.log_after(0)
   if entries.size != db.changes_made { fail wrong("the log isn't complete") }
   var filings = Map<ReportNumber, Filing>(), announced = Announced {}
@@ -127,6 +131,7 @@ fn check_log(edit db: Store, reports: [Report], orders: [Order]) {
     if db.filing(number) != filing { fail wrong("report {number} doesn't match the log") }
   }
 
+  if filing_rows != filings.size { fail wrong("a report is on file that the log doesn't have") }
   filings.retain((_, filing) => filing.closed_by is none)
   if filings.size != reports.size or reports.any(each => filings.get(each.number)?.at != each.at) {
     fail wrong("the open reports don't match the log")

@@ -27,6 +27,13 @@ table Fault         | message: Str {
   needless_division | "report 3 isn't where a fresh calculation puts it"
   missed_division   | "report 6 isn't where a fresh calculation puts it"
   announced_twice   | "change 10 doesn't follow from those before it"
+  added_twice       | "change 10 doesn't follow from those before it"
+  closed_twice      | "change 10 doesn't follow from those before it"
+  closed_unknown    | "change 10 doesn't follow from those before it"
+  merged_into_none  | "change 10 doesn't follow from those before it"
+  divided_from_none | "change 10 doesn't follow from those before it"
+  dissolved_unknown | "change 10 doesn't follow from those before it"
+  skipped_number    | "the open orders don't match the announcements"
   never_announced   | "the open orders don't match the announcements"
   reopened          | "report 8 doesn't match the log"
   unlogged_report   | "the open reports don't match the log"
@@ -46,6 +53,13 @@ test "each kind of fault is found" {
     :needless_division => for number in [3, 4] { reassign(edit db, number, order: 3, core: 3) }
     :missed_division => for number in [5, 6, 7] { reassign(edit db, number, order: 1, core: 6) }
     :announced_twice => _ = db.append_to_log(:close(7), [:created(2)])
+    :added_twice => _ = db.append_to_log(:add(8, Point { x: 500, y: 0 }), [])
+    :closed_twice => _ = db.append_to_log(:close(8), [])
+    :closed_unknown => _ = db.append_to_log(:close(9), [])
+    :merged_into_none => _ = db.append_to_log(:close(7), [:merged(2, 3)])
+    :divided_from_none => _ = db.append_to_log(:close(7), [:divided(3, 4)])
+    :dissolved_unknown => _ = db.append_to_log(:close(7), [:dissolved(3)])
+    :skipped_number => _ = db.new_order_number()
     :never_announced => for number in [5, 6, 7] { reassign(edit db, number, order: 3, core: 6) }
     :reopened => db.put_filing(8, Filing { at: Point { x: 500, y: 0 }, added_by: 8 })
     :unlogged_report =>

@@ -76,6 +76,22 @@ pub fn Store.check_pages(edit self) {
   }
 }
 
+// How many rows the orders' lists and the filings have, including any that no lookup would reach.
+pub data RowCounts { members: Int = 0, filings: Int = 0 }
+
+// Also checks that each report is under its own cell, where a search will look for it.
+pub fn Store.check_rows(edit self) -> RowCounts {
+  map = @density.grid
+  cells.scan(edit @file, [], [], row => {
+    if row != row_of(map, report_of(row)) { fail bad_row("report {row[2]}") }
+  })
+
+  var counts = RowCounts {}
+  members.scan(edit @file, [], [], _ => counts.members += 1)
+  filings.scan(edit @file, [], [], _ => counts.filings += 1)
+  counts
+}
+
 // Reports
 
 fn point_of(x: Int, y: Int) -> Point? { Point { x: try Coordinate.of(x), y: try Coordinate.of(y) } }
@@ -99,14 +115,23 @@ fn try_report_of(row: [Int]) -> Report? {
 
 fn report_of(row: [Int]) -> Report { try_report_of(row) else fail bad_row("report {row[2]}") }
 
+fn row_of(map: Grid, report: Report) -> [Int; 8] {
+  Cell { column, row } = map.cell_of(report.at)
+  (order, core) = (report.membership?.order else 0, report.membership?.core else 0)
+  [column, row, report.number, report.at.x, report.at.y, report.neighbors, order, core]
+}
+
 fn Store.key_of(self, number: ReportNumber, at: Point) -> [Int; 3] {
   cell = @density.grid.cell_of(at)
   [cell.column, cell.row, number]
 }
 
-// The report has to be open.
+// The report has to be open, at this point.
 pub fn Store.report(edit self, number: ReportNumber, at: Point) -> Report {
-  report_of(cells.get(edit @file, @key_of(number, at)) else fail bad_row("report {number}"))
+  row = cells.get(edit @file, @key_of(number, at)) else fail bad_row("report {number}")
+  report = report_of(row)
+  if report.at != at { fail bad_row("report {number}") }
+  report
 }
 
 pub fn Store.reports_in(edit self, window: Window) -> List<Report> {
@@ -137,10 +162,8 @@ pub fn Store.reports(edit self) -> List<Report> {
 
 // Adds or replaces the report, and keeps the work orders' lists and totals in step with it.
 pub fn Store.put_report(edit self, report: Report) {
-  key = @key_of(report.number, report.at)
-  (order, core) = (report.membership?.order else 0, report.membership?.core else 0)
-  row = [key[0], key[1], key[2], report.at.x, report.at.y, report.neighbors, order, core]
-  before = cells.get(edit @file, key).map(old_row => report_of(old_row))
+  row = row_of(@density.grid, report)
+  before = cells.get(edit @file, row[..cells.key_columns]).map(old_row => report_of(old_row))
   cells.put(edit @file, row)
   if before?.membership == report.membership { return }
   if before is some(earlier) { @leave_order(earlier) }

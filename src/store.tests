@@ -1,4 +1,7 @@
+import io
 import system { FakeDisk }
+import ./audit
+import ./engine
 
 with Fs, Disk, FileInfo, FileControl = FakeDisk.new()
 
@@ -62,4 +65,74 @@ test "the log reads back from any point" (
   expect entries.map(entry => (entry.change, copy entry.announcements)) == changes
   expect store.log_after(skipped) == entries.filter(entry => entry.number > skipped)
   expect store.log_after(Int.max_value()).is_empty()
+}
+
+// It has cores, attached, lone and closed reports, and each kind of announcement.
+fn store_with_a_history() -> Store {
+  var store = new_store()
+  for at, x in [-30, -20, -10, 10, 20, 30, 0, 100, 110, 120, 500] {
+    _ = engine.record(edit store, :add(at + 1, Point { x, y: 3 }))
+  }
+
+  for number in [7, 8] { _ = engine.record(edit store, :close(number)) }
+  store.commit()
+  store.checkpoint()
+  store
+}
+
+type Slip = wrong_number(column: Int) | lost_row | extra_row(column: Int)
+
+// Makes the slip in one row, with a sound checksum as a bug would, and runs check.
+fn is_found_by_check(table_of_row: Tree, row: [Int], slip: Slip) -> Bool {
+  sound = io.read("db/pages")
+  {
+    var file = pager.open("db", :writing), altered = copy row
+    if slip is not :extra_row(_) {
+      table_of_row.remove(edit file, row[..table_of_row.key_columns])
+    }
+
+    if slip is :wrong_number(column) | :extra_row(column) {
+      altered[column] += if slip is :wrong_number(_) { 1 } else { 1000 }
+      table_of_row.put(edit file, altered)
+    }
+
+    file.commit()
+    file.checkpoint()
+  }
+
+  is_found = {
+    var store = open("db", :reading)
+    _ = audit.check(edit store)
+    false
+  } catch Damaged(_) {
+    true
+  }
+
+  io.save("db/pages", sound)
+  is_found
+}
+
+test "check finds any wrong number, lost row or extra row among the reports and the orders" {
+  tried = each(cells, orders, members, filings)
+  var rows = List<List<Int>>()
+  {
+    var store = store_with_a_history()
+    expect audit.check(edit store) == audit.Totals { reports: 9, orders: 2, changes: 13 }
+    tried.scan(edit store.file, [], [], row => rows.push(copy row))
+  }
+
+  slips = [Slip.lost_row]
+    + List.filled_by(tried.columns, column => Slip.wrong_number(column))
+    + List.filled_by(tried.key_columns, column => Slip.extra_row(column))
+  for row in rows {
+    for slip in slips { expect is_found_by_check(tried, row, slip) }
+  }
+}
+
+test "check finds a page that no table has, and a log that lacks a change" {
+  var store = store_with_a_history()
+  log.remove(edit store.file, [11, 0])
+  expect audit.check(edit store) fails Damaged { what: "the log isn't complete" }
+  _ = store.file.allocate(log.page([]))
+  expect audit.check(edit store) fails Damaged { what: "a page is neither free nor in use" }
 }
