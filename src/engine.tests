@@ -1,6 +1,9 @@
+import random
 import system { FakeDisk }
+import ./audit
 import ./density { Density }
 import ./grid { Grid }
+import ./model { Model }
 
 with Fs, Disk, FileInfo, FileControl = FakeDisk.new()
 
@@ -31,4 +34,73 @@ test "a number isn't used for another place, even once it's closed" {
   expect record(edit db, :add(7, Point { x: 3, y: 5 })) fails Refusal.number_taken(7, here)
   expect record(edit db, :close(8)) fails Refusal.unknown_report(8)
   expect (db.log_after(0), db.reports()) == before
+}
+
+// The reports are on a lattice of `columns` by `rows` places, `step` apart, so that ties are
+// common. Each kind has about as many neighbors as make its orders large and easy to divide.
+table Town | radius: Int | min_neighbors: Int | step: Int  | columns: Int | rows: Int {
+  suburb   | 30          | 3                  | 1          | 480          | 480
+  avenue   | 1000        | 4                  | 200        | 20           | 320
+  center   | 250         | 12                 | 50         | 50           | 50
+  country  | 120_000_000 | 2                  | 24_000_000 | 82           | 82
+}
+
+fn Town.place(self, edit rng: random.Rng) -> Point {
+  Point {
+    x: (rng.below(@columns) - @columns / 2) * @step,
+    y: (rng.below(@rows) - @rows / 2) * @step,
+  }
+}
+
+// With so little room, pages leave the cache and the journal all the time.
+const cramped = pager.Limits { cache: 4, journal: 60 }
+
+// Makes up to 40 changes in one run, and loses those that came after its last commit. It adds more
+// often the further the town is below `target` open reports.
+fn run_against_model(edit rng: random.Rng, town: Town, target: Int, edit committed: Model) {
+  var db = store.open("db", :writing, cramped), plain = copy committed
+  expect db.reports() == plain.reports() and db.orders() == plain.orders()
+  for _ in 0..40 {
+    (change, announcements) = if plain.places.size + rng.below(40) < target {
+      (number, at) = (1 + rng.below(Int.max_value()), town.place(edit rng))
+      (Change.add(number, at), plain.add(number, at))
+    } else {
+      number = rng.choice(plain.places.keys()) else break
+      (Change.close(number), plain.close(number))
+    }
+
+    entry = Entry { number: db.changes_made + 1, change, announcements }
+    expect record(edit db, change) == :recorded(entry)
+    expect db.reports() == plain.reports() and db.orders() == plain.orders()
+    if rng.below(3) == 0 {
+      db.commit()
+      committed = copy plain
+      if db.is_checkpoint_due() { db.checkpoint() }
+    }
+  }
+
+  _ = audit.check(edit db)
+}
+
+test "a town that fills, empties and fills again agrees with the model, through commits and crashes" {
+  set_time_limit(120s)
+  town = each(Town.all)
+  store.create("db", Density {
+    grid: Grid { radius: town.radius },
+    min_neighbors: town.min_neighbors,
+  })
+
+  var rng = random.new(Int(town))
+  var plain = Model { radius: town.radius, min_neighbors: town.min_neighbors }
+  for target in [420, 0, 200] {
+    while not target - 20 <= plain.places.size <= target {
+      run_against_model(edit rng, town, target, edit plain)
+      if rng.below(2) == 0 { Disk.restart(rng.below(10)) }
+    }
+  }
+
+  var db = store.open("db", :reading)
+  announcements = db.log_after(0).flat_map(entry => copy entry.announcements)
+  expect announcements.count(each => each is :merged(_, _)) >= 5
+  expect announcements.count(each => each is :divided(_, _)) >= 5
 }
