@@ -1,5 +1,5 @@
 // What makes a report a core, and which core another report belongs to.
-import ./grid { Grid, Point }
+import ./grid { Grid, Point, gap }
 
 pub type ReportNumber = Int where it >= 1, "has to be 1 or more"
 pub type OrderNumber = Int where it >= 1, "has to be 1 or more"
@@ -36,10 +36,6 @@ pub fn Density.nearest_core(self, point: Point, others: [Report]) -> Report? {
     .min_by(core => (grid.squared_distance(point, core.at), core.number))
 }
 
-// The square of the distance, written apart from the code that the claims judge.
-spec fn gap(a: Point, b: Point) -> Int { (a.x - b.x) * (a.x - b.x) + (a.y - b.y) * (a.y - b.y) }
-
 spec fn is_core_in_reach(density: Density, point: Point, other: Report) -> Bool {
-  other.neighbors >= density.min_neighbors
-    and gap(point, other.at) <= density.grid.radius * density.grid.radius
+  other.neighbors >= density.min_neighbors and grid.are_near(density.grid, point, other.at)
 }

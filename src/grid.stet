@@ -21,13 +21,27 @@ pub data Window { low: Cell, high: Cell }
 
 pub data Grid { radius: Radius }
 
+// The square of the distance, written apart from the code that the claims judge.
+pub spec fn gap(a: Point, b: Point) -> Int {
+  opaque
+  (a.x - b.x) * (a.x - b.x) + (a.y - b.y) * (a.y - b.y)
+}
+
+pub spec fn are_near(grid: Grid, a: Point, b: Point) -> Bool {
+  opaque
+  gap(a, b) <= grid.radius * grid.radius
+}
+
 pub fn squared_distance(a: Point, b: Point) -> Int {
+  claim result == gap(a, b)
+
   (a.x - b.x) * (a.x - b.x) + (a.y - b.y) * (a.y - b.y)
 }
 
 pub fn Grid.is_near(self, a: Point, b: Point) -> Bool {
   claim never panics
   claim result == ((a.x - b.x).pow(2) + (a.y - b.y).pow(2) <= @radius.pow(2))
+  claim result == are_near(self, a, b)
 
   squared_distance(a, b) <= @radius * @radius
 }
@@ -57,14 +71,14 @@ pub fn around_cell(cell: Cell) -> Window {
   }
 }
 
-spec fn covers(window: Window, cell: Cell) -> Bool {
+pub spec fn covers(window: Window, cell: Cell) -> Bool {
   window.low.column <= cell.column <= window.high.column
     and window.low.row <= cell.row <= window.high.row
 }
 
 pub proof fn a_cell_holds_only_neighbors(grid: Grid, a: Point, b: Point) {
   require grid.cell_of(a) == grid.cell_of(b)
-  claim grid.is_near(a, b)
+  claim grid.is_near(a, b), are_near(grid, a, b)
 
   spec most = grid.side() - 1
   squares_keep_order(a.x - b.x, most)
@@ -73,9 +87,12 @@ pub proof fn a_cell_holds_only_neighbors(grid: Grid, a: Point, b: Point) {
 }
 
 pub proof fn no_neighbor_is_outside_the_window(grid: Grid, a: Point, b: Point) {
-  require grid.is_near(a, b)
+  require are_near(grid, a, b)
   claim covers(grid.around_point(a), grid.cell_of(b))
   claim covers(around_cell(grid.cell_of(a)), grid.cell_of(b))
+
+  unfold are_near(grid, a, b)
+  unfold gap(a, b)
 
   // Neighbors are within the radius along each axis.
   squares_keep_order(a.x - b.x, grid.radius)

@@ -2,6 +2,7 @@
 import ./density { Density, Membership, OrderNumber, Report, ReportNumber, Threshold }
 import ./grid { Cell, Coordinate, Grid, Point, Radius, Window }
 import ./history { Announcement, Change, ChangeNumber, Entry, Filing }
+import ./ledger { Ledger }
 import ./pager { Pager }
 import ./pages { Damaged }
 import ./tree { Tree }
@@ -36,7 +37,15 @@ pub type Store {
   pub readonly density: Density,
   pub readonly orders_made: Size,
   pub readonly changes_made: Size,
+
+  // For proofs: what has been stored, and whether each read so far has agreed with that.
+  pub readonly stored: ProofOnly<Ledger>,
+  pub readonly reads_agree: ProofOnly<Bool> = proof_only(true),
 }
+  claim @stored.city.rule == @density
+  claim every method {
+    if @reads_agree { old @reads_agree }
+  }
 
 pub fn create(folder: Path, rule: Density) {
   first_row = [0, rule.grid.radius, rule.min_neighbors, 0, 0]
@@ -53,12 +62,8 @@ pub fn open(folder: Path, access: pager.Access, limits: pager.Limits = pager.Lim
   min_neighbors = Threshold.of(row[2]) else fail bad_row("the summary")
   orders_made = Size.of(row[3]) else fail bad_row("the summary")
   changes_made = Size.of(row[4]) else fail bad_row("the summary")
-  Store {
-    file,
-    density: Density { grid: Grid { radius }, min_neighbors },
-    orders_made,
-    changes_made,
-  }
+  rule = Density { grid: Grid { radius }, min_neighbors }
+  Store { file, density: rule, orders_made, changes_made, stored: proof_only(ledger.empty(rule)) }
 }
 
 fn bad_row(what: Str) -> Damaged { Damaged { what: "the row for {what} is missing or invalid" } }
@@ -128,26 +133,45 @@ fn Store.key_of(self, number: ReportNumber, at: Point) -> [Int; 3] {
 
 // The report has to be open, at this point.
 pub fn Store.report(edit self, number: ReportNumber, at: Point) -> Report {
+  claim if succeeds and @reads_agree {
+    @stored.holds(result) and result.number == number and result.at == at
+  }
+
   row = cells.get(edit @file, @key_of(number, at)) else fail bad_row("report {number}")
   report = report_of(row)
   if report.at != at { fail bad_row("report {number}") }
+  @reads_agree = proof_only(@reads_agree and report.number == number and @stored.holds(report))
   report
 }
 
 pub fn Store.reports_in(edit self, window: Window) -> List<Report> {
+  claim if succeeds and @reads_agree { @stored.lists_window(window, result) }
+
   var found = List<Report>()
   for column in window.low.column..=window.high.column {
     (low, high) = ([column, window.low.row], [column, window.high.row])
     cells.scan(edit @file, low, high, row => found.push(report_of(row)))
   }
 
+  @reads_agree = proof_only(@reads_agree and @stored.lists_window(window, found))
   found
 }
 
 // Includes any report at the point itself.
 pub fn Store.reports_near(edit self, point: Point) -> List<Report> {
+  // It finds each report within reach once, and no other.
+  claim if succeeds and @reads_agree { @stored.lists_reach(point, result) }
+
   map = @density.grid
   var found = @reports_in(map.around_point(point))
+  prove every number: ReportNumber {
+    if @stored.city.is_within_reach(point, number) {
+      grid.covers(map.around_point(point), @stored.city.cell(number))
+    }
+  } by {
+    grid.no_neighbor_is_outside_the_window(map, point, @stored.city.place(number))
+  }
+
   found.retain(report => map.is_near(point, report.at))
   found
 }
@@ -162,6 +186,9 @@ pub fn Store.reports(edit self) -> List<Report> {
 
 // Adds or replaces the report, and keeps the work orders' lists and totals in step with it.
 pub fn Store.put_report(edit self, report: Report) {
+  claim identical(@stored, (old @stored).with_report(report))
+
+  @stored = proof_only(@stored.with_report(report))
   row = row_of(@density.grid, report)
   before = cells.get(edit @file, row[..cells.key_columns]).map(old_row => report_of(old_row))
   cells.put(edit @file, row)
@@ -171,7 +198,13 @@ pub fn Store.put_report(edit self, report: Report) {
 }
 
 pub fn Store.remove_report(edit self, number: ReportNumber, at: Point) -> Report {
+  claim if succeeds { identical(@stored, (old @stored).without(number)) }
+  claim if succeeds and @reads_agree {
+    (old @stored).holds(result) and result.number == number and result.at == at
+  }
+
   report = @report(number, at)
+  @stored = proof_only(@stored.without(number))
   cells.remove(edit @file, @key_of(number, at))
   @leave_order(report)
   report

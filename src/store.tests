@@ -1,4 +1,5 @@
 import io
+import random
 import system { FakeDisk }
 import ./audit
 import ./engine
@@ -47,6 +48,59 @@ test "an order's list and totals follow its reports" {
   expect store.remove_report(1, Point { x: 55, y: -3 }) == member(1, 55, 1, 1)
   expect store.orders() == [Order { number: 7, reports: 1, cores: 1 }]
   expect store.order(1) is none and store.members(1).is_empty()
+}
+
+// The proofs take this for granted, as `reads_agree`.
+test "reads agree with a map of what was put, in a store of many pages" (seed: u16) {
+  var rng = random.new(seed), model = Map<ReportNumber, Report>()
+  create("db", rule)
+  for _ in 0..3 {
+    var store = open("db", :writing, pager.Limits { cache: 3 })
+    for step in 0..400 {
+      put_or_remove(edit rng, edit store, edit model)
+      if step % 40 == 0 { expect_agreement(edit rng, edit store, model) }
+    }
+
+    store.commit()
+  }
+}
+
+fn put_or_remove(edit rng: random.Rng, edit store: Store, edit model: Map<ReportNumber, Report>) {
+  number = 1 + rng.below(500)
+  if rng.below(4) == 0 and model.swap_remove(number) is some(report) {
+    expect store.remove_report(number, report.at) == report
+    return
+  }
+
+  at = model.get(number)?.at else Point { x: rng.below(60) - 30, y: rng.below(200) - 100 }
+  var report = Report { number, at, neighbors: rng.below(4) }
+  if rng.below(4) > 0 {
+    report.membership = Membership { order: 1 + rng.below(2), core: number + rng.below(2) }
+  }
+
+  store.put_report(report)
+  model[number] = report
+}
+
+fn expect_agreement(edit rng: random.Rng, edit store: Store, model: Map<ReportNumber, Report>) {
+  all = model.values().sorted_by(report => report.number)
+  for report in all { expect store.report(report.number, report.at) == report }
+
+  low = Cell { column: rng.below(10) - 5, row: rng.below(30) - 15 }
+  high = Cell { column: low.column + rng.below(5), row: low.row + rng.below(9) }
+  expect store.reports_in(Window { low, high }).sorted_by(report => report.number)
+    == all.filter(report => {
+      Cell { column, row } = rule.grid.cell_of(report.at)
+      low.column <= column <= high.column and low.row <= row <= high.row
+    })
+
+  for number in 1..=3 {
+    listed = all.filter(report => report.membership?.order == number)
+    cores = listed.count(report => report.membership?.core == report.number)
+    expect store.members(number) == listed
+    expect (store.order(number) else Order { number })
+      == Order { number, reports: listed.size, cores }
+  }
 }
 
 test "a filing reads back" (number: ReportNumber, filing: Filing) {

@@ -1,0 +1,43 @@
+// The fresh calculation, as definitions for claims to use. Nothing here is built into the program.
+import ./density { Density, ReportNumber }
+import ./grid { Point, gap }
+
+// The open reports' places, and the settings. It knows nothing of how they came to be there.
+pub spec data City { rule: Density, places: SpecMap<ReportNumber, Point> }
+
+pub spec fn City.is_open(self, number: Int) -> Bool { @places.has(number) }
+
+pub spec fn City.place(self, number: Int) -> Point { @places.get(number) else Point { x: 0, y: 0 } }
+
+pub spec fn City.cell(self, number: Int) -> grid.Cell { @rule.grid.cell_of(@place(number)) }
+
+pub spec fn City.is_within_reach(self, point: Point, number: Int) -> Bool {
+  @is_open(number) and grid.are_near(@rule.grid, point, @place(number))
+}
+
+// How many reports are within reach of the point, including any that's at it.
+pub spec fn City.crowd(self, point: Point) -> Int {
+  opaque
+  @places.keys().count(number => @is_within_reach(point, number))
+}
+
+pub spec fn City.neighbors(self, number: Int) -> Int { @crowd(@place(number)) - 1 }
+
+pub spec fn City.is_core(self, number: Int) -> Bool {
+  @is_open(number) and @neighbors(number) >= @rule.min_neighbors
+}
+
+pub spec fn City.is_core_near(self, point: Point, core: Int) -> Bool {
+  @is_core(core) and @is_within_reach(point, core)
+}
+
+// Whether a report at this point belongs to this core, or with 0, stands alone.
+pub spec fn City.is_nearest_core(self, point: Point, core: Int) -> Bool {
+  opaque
+  (core == 0 or @is_core_near(point, core)) and every other: ReportNumber {
+    if @is_core_near(point, other) {
+      (chosen, rival) = (gap(point, @place(core)), gap(point, @place(other)))
+      core != 0 and (chosen < rival or (chosen == rival and core <= other))
+    }
+  }
+}

@@ -1,0 +1,120 @@
+// What a store holds, as the proofs see it. Nothing here is built into the program.
+//
+// A proof can't know what the disk will return. So a Store notes each report that's put or removed
+// in a ledger, and notes whether every read so far has agreed with that. The claims about clusters
+// are for runs in which they all did, and store.tests checks that they do.
+import ./city { City }
+import ./density { Membership, Report, ReportNumber }
+import ./grid
+
+pub spec data Ledger {
+  city: City,
+  counts: SpecMap<ReportNumber, Size>,
+  memberships: SpecMap<ReportNumber, Membership>,
+}
+
+pub spec fn empty(rule: density.Density) -> Ledger {
+  Ledger {
+    city: City { rule, places: SpecMap<ReportNumber, grid.Point>() },
+    counts: SpecMap<ReportNumber, Size>(),
+    memberships: SpecMap<ReportNumber, Membership>(),
+  }
+}
+
+// The order and the core that a report is stored with, or 0 if it has none.
+pub spec fn Ledger.order(self, number: Int) -> Int { @memberships.get(number)?.order else 0 }
+pub spec fn Ledger.core(self, number: Int) -> Int { @memberships.get(number)?.core else 0 }
+
+pub spec fn Ledger.holds(self, report: Report) -> Bool {
+  @city.places.get(report.number) == report.at
+    and @counts.get(report.number) == report.neighbors
+    and @memberships.get(report.number) == report.membership
+}
+
+// Whether these are stored reports, with none twice.
+pub spec fn Ledger.holds_each(self, reports: [Report]) -> Bool {
+  reports.all_distinct(report => report.number) and every report in reports { @holds(report) }
+}
+
+pub spec fn has_number(reports: [Report], number: Int) -> Bool {
+  any report in reports { report.number == number }
+}
+
+// Whether these are just the reports whose cells are in the window.
+pub spec fn Ledger.lists_window(self, window: grid.Window, found: [Report]) -> Bool {
+  @holds_each(found)
+    and (every report in found { grid.covers(window, @city.cell(report.number)) })
+    and every number: ReportNumber {
+      if @city.is_open(number) and grid.covers(window, @city.cell(number)) {
+        has_number(found, number)
+      }
+    }
+}
+
+// Whether these are just the reports within reach of the point.
+pub spec fn Ledger.lists_reach(self, point: grid.Point, found: [Report]) -> Bool {
+  @holds_each(found)
+    and (every report in found { @city.is_within_reach(point, report.number) })
+    and every number: ReportNumber {
+      if @city.is_within_reach(point, number) { has_number(found, number) }
+    }
+}
+
+pub spec fn Ledger.with_report(self, report: Report) -> Ledger {
+  number = report.number
+  places = @city.places
+  Ledger {
+    city: if places.get(number) == report.at {
+      @city
+    } else {
+      City { ..@city, places: places.with_entry(number, report.at) }
+    },
+    counts: if @counts.get(number) == report.neighbors {
+      @counts
+    } else {
+      @counts.with_entry(number, report.neighbors)
+    },
+    memberships: match report.membership {
+      some(membership) => @memberships.with_entry(number, membership)
+      none => @memberships.without(number)
+    },
+  }
+}
+
+pub spec fn Ledger.without(self, number: ReportNumber) -> Ledger {
+  Ledger {
+    city: City { ..@city, places: @city.places.without(number) },
+    counts: @counts.without(number),
+    memberships: @memberships.without(number),
+  }
+}
+
+// Whether the two differ only in what the reports belong to.
+pub spec fn Ledger.has_reports_of(self, other: Ledger) -> Bool {
+  identical(@city, other.city) and identical(@counts, other.counts)
+}
+
+pub spec fn Ledger.has_right_counts(self) -> Bool {
+  every number: ReportNumber {
+    if @city.is_open(number) {
+      @counts.get(number) is some(count) and count == @city.neighbors(number)
+    }
+  }
+}
+
+// Whether a report is stored with its nearest core and that core's order, or else as alone.
+pub spec fn Ledger.is_attached(self, number: Int) -> Bool {
+  @city.is_nearest_core(@city.place(number), @core(number))
+    and @order(number) == @order(@core(number))
+}
+
+// Whether the counts are right, and each core is stored as belonging to itself.
+pub spec fn Ledger.has_right_cores(self) -> Bool {
+  @has_right_counts() and every number: ReportNumber {
+    if @city.is_core(number) { @core(number) == number }
+  }
+}
+
+pub spec fn Ledger.is_unmoved(self, before: Ledger, number: Int) -> Bool {
+  @memberships.get(number) == before.memberships.get(number)
+}
