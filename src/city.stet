@@ -1,9 +1,19 @@
 // The fresh calculation, as definitions for claims to use. Nothing here is built into the program.
+part proofs/city
+
 import ./density { Density, ReportNumber }
 import ./grid { Point, gap }
 
 // The open reports' places, and the settings. It knows nothing of how they came to be there.
 pub spec data City { rule: Density, places: SpecMap<ReportNumber, Point> }
+
+pub spec fn City.with_report(self, number: ReportNumber, at: Point) -> City {
+  City { ..self, places: @places.with_entry(number, at) }
+}
+
+pub spec fn City.without(self, number: ReportNumber) -> City {
+  City { ..self, places: @places.without(number) }
+}
 
 pub spec fn City.is_open(self, number: Int) -> Bool { @places.has(number) }
 

@@ -76,6 +76,17 @@ pub spec fn covers(window: Window, cell: Cell) -> Bool {
     and window.low.row <= cell.row <= window.high.row
 }
 
+pub proof fn nearness_is_mutual(grid: Grid, a: Point, b: Point) {
+  about are_near(grid, a, b)
+  claim are_near(grid, a, b) == are_near(grid, b, a)
+  claim if a == b { are_near(grid, a, b) }
+
+  unfold are_near(grid, a, b)
+  unfold are_near(grid, b, a)
+  unfold gap(a, b)
+  unfold gap(b, a)
+}
+
 pub proof fn a_cell_holds_only_neighbors(grid: Grid, a: Point, b: Point) {
   require grid.cell_of(a) == grid.cell_of(b)
   claim grid.is_near(a, b), are_near(grid, a, b)

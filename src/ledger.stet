@@ -7,11 +7,12 @@ import ./city { City }
 import ./density { Membership, Report, ReportNumber }
 import ./grid
 
-pub spec data Ledger {
-  city: City,
-  counts: SpecMap<ReportNumber, Size>,
-  memberships: SpecMap<ReportNumber, Membership>,
+pub spec type Ledger {
+  pub readonly city: City,
+  pub readonly counts: SpecMap<ReportNumber, Size>,
+  pub readonly memberships: SpecMap<ReportNumber, Membership>,
 }
+  claim every number, _ in @memberships { @city.is_open(number) }
 
 pub spec fn empty(rule: density.Density) -> Ledger {
   Ledger {
@@ -62,12 +63,11 @@ pub spec fn Ledger.lists_reach(self, point: grid.Point, found: [Report]) -> Bool
 
 pub spec fn Ledger.with_report(self, report: Report) -> Ledger {
   number = report.number
-  places = @city.places
   Ledger {
-    city: if places.get(number) == report.at {
+    city: if @city.places.get(number) == report.at {
       @city
     } else {
-      City { ..@city, places: places.with_entry(number, report.at) }
+      @city.with_report(number, report.at)
     },
     counts: if @counts.get(number) == report.neighbors {
       @counts
@@ -83,7 +83,7 @@ pub spec fn Ledger.with_report(self, report: Report) -> Ledger {
 
 pub spec fn Ledger.without(self, number: ReportNumber) -> Ledger {
   Ledger {
-    city: City { ..@city, places: @city.places.without(number) },
+    city: @city.without(number),
     counts: @counts.without(number),
     memberships: @memberships.without(number),
   }
@@ -94,11 +94,13 @@ pub spec fn Ledger.has_reports_of(self, other: Ledger) -> Bool {
   identical(@city, other.city) and identical(@counts, other.counts)
 }
 
+pub spec fn Ledger.has_right_count(self, number: Int) -> Bool {
+  @counts.get(number) is some(count) and count == @city.neighbors(number)
+}
+
 pub spec fn Ledger.has_right_counts(self) -> Bool {
   every number: ReportNumber {
-    if @city.is_open(number) {
-      @counts.get(number) is some(count) and count == @city.neighbors(number)
-    }
+    if @city.is_open(number) { @has_right_count(number) }
   }
 }
 
@@ -117,4 +119,22 @@ pub spec fn Ledger.has_right_cores(self) -> Bool {
 
 pub spec fn Ledger.is_unmoved(self, before: Ledger, number: Int) -> Bool {
   @memberships.get(number) == before.memberships.get(number)
+}
+
+// Whether these are just the cores that the city has and `other` hasn't.
+pub spec fn Ledger.lists_cores_beyond(self, other: City, cores: [Report]) -> Bool {
+  @holds_each(cores)
+    and (every core in cores {
+      @city.is_core(core.number) and not other.is_core(core.number)
+    })
+    and every number: ReportNumber {
+      if @city.is_core(number) and not other.is_core(number) { has_number(cores, number) }
+    }
+}
+
+pub proof fn a_search_counts_the_crowd(stored: Ledger, point: grid.Point, found: [Report]) {
+  require stored.lists_reach(point, found)
+  claim found.size == stored.city.crowd(point)
+
+  city.crowd_is_counted(stored.city, point, found.map(report => report.number))
 }
