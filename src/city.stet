@@ -51,3 +51,31 @@ pub spec fn City.is_nearest_core(self, point: Point, core: Int) -> Bool {
     }
   }
 }
+
+pub spec fn City.are_linked(self, a: Int, b: Int) -> Bool {
+  @is_core(a) and @is_core_near(@place(a), b)
+}
+
+// Whether no link leads out of this set.
+pub spec fn City.is_closed(self, side: SpecSet<ReportNumber>) -> Bool {
+  every a: ReportNumber {
+    every b: ReportNumber {
+      if side.has(a) and @are_linked(a, b) { side.has(b) }
+    }
+  }
+}
+
+// Whether a chain of links joins two cores, which is to say that they can't be parted without
+// cutting a link.
+pub spec fn City.are_connected(self, a: Int, b: Int) -> Bool {
+  opaque
+  every side: SpecSet<ReportNumber> {
+    if @is_closed(side) { side.has(a) == side.has(b) }
+  }
+}
+
+// Names a report's cluster by one of its cores, so that proofs can use == for `are_connected`.
+pub spec fn City.cluster(self, core: Int) -> Int {
+  opaque
+  @places.keys().first_where(other => @are_connected(other, core)) else 0
+}

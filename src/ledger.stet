@@ -3,6 +3,8 @@
 // A proof can't know what the disk will return. So a Store notes each report that's put or removed
 // in a ledger, and notes whether every read so far has agreed with that. The claims about clusters
 // are for runs in which they all did, and store.tests checks that they do.
+part proofs/ledger
+
 import ./city { City }
 import ./density { Membership, Report, ReportNumber }
 import ./grid
@@ -58,6 +60,15 @@ pub spec fn Ledger.lists_reach(self, point: grid.Point, found: [Report]) -> Bool
     and (every report in found { @city.is_within_reach(point, report.number) })
     and every number: ReportNumber {
       if @city.is_within_reach(point, number) { has_number(found, number) }
+    }
+}
+
+// Whether these are just the order's reports.
+pub spec fn Ledger.lists_order(self, order: Int, found: [Report]) -> Bool {
+  @holds_each(found)
+    and (every report in found { @order(report.number) == order })
+    and every number: ReportNumber {
+      if @order(number) == order { has_number(found, number) }
     }
 }
 
@@ -121,20 +132,21 @@ pub spec fn Ledger.is_unmoved(self, before: Ledger, number: Int) -> Bool {
   @memberships.get(number) == before.memberships.get(number)
 }
 
-// Whether these are just the cores that the city has and `other` hasn't.
-pub spec fn Ledger.lists_cores_beyond(self, other: City, cores: [Report]) -> Bool {
-  @holds_each(cores)
-    and (every core in cores {
-      @city.is_core(core.number) and not other.is_core(core.number)
+// Rules 1 and 2: what's stored is what a fresh calculation gives for the open reports.
+pub spec fn Ledger.matches_fresh_calculation(self) -> Bool {
+  @has_right_cores()
+    and (every a: ReportNumber {
+      every b: ReportNumber {
+        if @city.is_core(a) and @city.is_core(b) {
+          (@order(a) == @order(b)) == (@city.cluster(a) == @city.cluster(b))
+        }
+      }
     })
     and every number: ReportNumber {
-      if @city.is_core(number) and not other.is_core(number) { has_number(cores, number) }
+      if @city.is_open(number) and not @city.is_core(number) { @is_attached(number) }
     }
 }
 
-pub proof fn a_search_counts_the_crowd(stored: Ledger, point: grid.Point, found: [Report]) {
-  require stored.lists_reach(point, found)
-  claim found.size == stored.city.crowd(point)
-
-  city.crowd_is_counted(stored.city, point, found.map(report => report.number))
+pub spec fn Ledger.has_no_order_above(self, last: Int) -> Bool {
+  every number: ReportNumber { @order(number) <= last }
 }

@@ -47,6 +47,11 @@ pub type Store {
     if @reads_agree { old @reads_agree }
   }
 
+// Whether the orders are the right ones, and the next order's number is one that none of them has.
+pub spec fn Store.is_sound(self) -> Bool {
+  @stored.matches_fresh_calculation() and @stored.has_no_order_above(@orders_made)
+}
+
 pub fn create(folder: Path, rule: Density) {
   first_row = [0, rule.grid.radius, rule.min_neighbors, 0, 0]
   pager.create(
@@ -230,35 +235,42 @@ fn Store.leave_order(edit self, report: Report) {
   }
 }
 
-fn order_of(row: [Int]) -> Order {
-  if row[0] < 1 or not 0 <= row[2] <= row[1] <= 1 << 48 { fail bad_row("order {row[0]}") }
-  Order { number: row[0], reports: row[1], cores: row[2] }
+fn order_of(number: Int, row: [Int]) -> Order {
+  if number < 1 or not 0 <= row[2] <= row[1] <= 1 << 48 { fail bad_row("order {number}") }
+  Order { number, reports: row[1], cores: row[2] }
 }
 
 pub fn Store.order(edit self, number: OrderNumber) -> Order? {
-  order_of(try orders.get(edit @file, [number]))
+  order_of(number, try orders.get(edit @file, [number]))
 }
 
 // For an order that some report belongs to.
 pub fn Store.open_order(edit self, number: OrderNumber) -> Order {
+  claim if succeeds { result.number == number }
+
   @order(number) else fail bad_row("order {number}")
 }
 
 pub fn Store.orders(edit self) -> List<Order> {
   var found = List<Order>()
-  orders.scan(edit @file, [], [], row => found.push(order_of(row)))
+  orders.scan(edit @file, [], [], row => found.push(order_of(row[0], row)))
   found
 }
 
 // Returns the order's reports, by number.
 pub fn Store.members(edit self, order: OrderNumber) -> List<Report> {
+  claim identical(@stored, old @stored)
+  claim if succeeds and @reads_agree { @stored.lists_order(order, result) }
+
   var places = List<(ReportNumber, Point)>()
   members.scan(edit @file, [order], [order], row => {
     number = ReportNumber.of(row[1]) else fail bad_row("order {order}")
     places.push((number, point_of(row[2], row[3]) else fail bad_row("order {order}")))
   })
 
-  places.map(((number, at)) => @report(number, at))
+  found = places.map(((number, at)) => @report(number, at))
+  @reads_agree = proof_only(@reads_agree and @stored.lists_order(order, found))
+  found
 }
 
 pub fn Store.new_order_number(edit self) -> OrderNumber {

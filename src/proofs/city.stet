@@ -47,3 +47,75 @@ proof fn crowds_differ_by_one(smaller: City, larger: City, number: ReportNumber,
     if larger.is_within_reach(point, number) { near + [number] } else { near },
   )
 }
+
+pub proof fn clusters_are_connected(city: City, a: ReportNumber, b: ReportNumber) {
+  about city.are_connected(a, b)
+  claim if city.is_open(a) and city.is_open(b) {
+    city.are_connected(a, b) == (city.cluster(a) == city.cluster(b))
+  }
+
+  unfold city.cluster(a)
+  unfold city.cluster(b)
+  prove city.are_connected(a, a) and city.are_connected(b, b)
+  if city.are_connected(a, b) {
+    prove every other: ReportNumber { city.are_connected(other, a) == city.are_connected(other, b) }
+  }
+}
+
+pub proof fn links_stay_in_clusters(city: City) {
+  claim every a: ReportNumber {
+    every b: ReportNumber {
+      if city.are_linked(a, b) { city.cluster(a) == city.cluster(b) }
+    }
+  } by {
+    prove city.are_connected(a, b)
+  }
+}
+
+// A set that no link leads out of has all of a cluster or none of it.
+pub proof fn closed_sets_hold_clusters(city: City, side: SpecSet<ReportNumber>) {
+  require city.is_closed(side)
+  claim every a: ReportNumber {
+    every b: ReportNumber {
+      if side.has(a)
+          and city.is_open(a)
+          and city.is_open(b)
+          and city.cluster(a) == city.cluster(b) {
+        side.has(b)
+      }
+    }
+  } by {
+    prove city.are_connected(a, b)
+    unfold city.are_connected(a, b)
+  }
+}
+
+pub spec fn City.cores(self) -> SpecSet<ReportNumber> {
+  claim every number: ReportNumber { result.has(number) == @is_core(number) }
+
+  SpecSet.of(@places.keys()).filter(number => @is_core(number))
+}
+
+// Whether the other city has each of this one's cores, at the same place.
+pub spec fn City.is_within(self, larger: City) -> Bool {
+  @rule == larger.rule and every core: ReportNumber {
+    if @is_core(core) { larger.is_core(core) and larger.place(core) == @place(core) }
+  }
+}
+
+pub proof fn more_cores_part_no_cluster(smaller: City, larger: City) {
+  require smaller.is_within(larger)
+  claim every a: ReportNumber {
+    every b: ReportNumber {
+      if smaller.is_core(a) and smaller.is_core(b) and smaller.cluster(a) == smaller.cluster(b) {
+        larger.cluster(a) == larger.cluster(b)
+      }
+    }
+  } by {
+    links_stay_in_clusters(larger)
+    closed_sets_hold_clusters(
+      smaller,
+      smaller.cores().filter(core => larger.cluster(core) == larger.cluster(a)),
+    )
+  }
+}
