@@ -76,6 +76,11 @@ pub spec fn covers(window: Window, cell: Cell) -> Bool {
     and window.low.row <= cell.row <= window.high.row
 }
 
+// Whether the other cell is in `around_cell(cell)`.
+pub spec fn is_around(cell: Cell, other: Cell) -> Bool {
+  -2 <= other.column - cell.column <= 2 and -2 <= other.row - cell.row <= 2
+}
+
 pub proof fn nearness_is_mutual(grid: Grid, a: Point, b: Point) {
   about are_near(grid, a, b)
   claim are_near(grid, a, b) == are_near(grid, b, a)
@@ -101,6 +106,7 @@ pub proof fn no_neighbor_is_outside_the_window(grid: Grid, a: Point, b: Point) {
   require are_near(grid, a, b)
   claim covers(grid.around_point(a), grid.cell_of(b))
   claim covers(around_cell(grid.cell_of(a)), grid.cell_of(b))
+  claim is_around(grid.cell_of(a), grid.cell_of(b))
 
   unfold are_near(grid, a, b)
   unfold gap(a, b)

@@ -3,8 +3,12 @@
 // A search starts in each cell beside the loss, and they take turns to spread by one cell. Two that
 // meet become one. Once only one is still spreading, it has all that's left, so the large piece of
 // a large order is never walked. Searches go by cells because a cell's cores are all neighbors.
+part proofs/pieces
+
+import ./city
 import ./density { OrderNumber, Report, ReportNumber }
 import ./grid { Cell }
+import ./ledger { Ledger, has_number }
 import ./store { Order, Store }
 
 // Cores that are connected, and their cells.
@@ -20,6 +24,14 @@ type Flood {
   cores: Map<Cell, List<Report>> = Map(),  // the order's cores that have been read so far
   strips_read: Set<Cell> = Set(),          // the first cell of each
 }
+  // A cell's owner is the one search that has it.
+  claim every cell, search in @owners {
+    search < @searches.size and @searches[search].cells.has(cell)
+  }
+  claim every at, search in @searches {
+    (every cell in search.cells { @owners.get(cell) == at })
+      and every cell in search.waiting.items() { @owners.get(cell) == at }
+  }
 
 // Cells are read in strips of this many rows, since finding their page costs more than reading it.
 const strip_rows = 8
@@ -27,81 +39,264 @@ const strip_rows = 8
 // Returns the pieces that have to leave the order, by their first cores. The one that stays has the
 // most cores, or else the first core. Every piece has to have a core in one of the `seeds`.
 pub fn leaving(edit db: Store, order: Order, seeds: Set<Cell>) -> List<Piece> {
-  var flood = Flood { order: order.number }
-  for cell in seeds {
-    flood.searches.push(Search {})
-    flood.reach(flood.searches.size - 1, cell)
+  spec stored = old db.stored
+  spec is_ready = is_searchable(stored) and are_seeds(stored, order.number, seeds)
+  claim identical(db.stored, stored), db.orders_made == old db.orders_made
+  claim if db.reads_agree { old db.reads_agree }
+
+  // Each piece is one whole cluster, and what stays isn't in two.
+  claim if succeeds and db.reads_agree and is_ready {
+    (every piece in result { piece.is_a_cluster(stored) })
+      and leave_one_cluster(stored, order.number, result)
   }
 
-  while flood.spreading() > 1 { flood.take_turns(edit db) }
+  var flood = Flood.from(order.number, seeds)
+  proof if is_ready { a_flood_starts_right(flood, stored, seeds) }
+  while flood.spreading() > 1 {
+    invariant flood.order == order.number and every cell in seeds { flood.owners.has(cell) }
+    invariant if db.reads_agree and is_ready { flood.is_right(stored, none) }
+
+    flood.take_turns(edit db)
+  }
+
   var pieces = flood.finished_pieces()
+  proof if db.reads_agree and is_ready {
+    pieces_are_clusters(flood, stored, pieces)
+    one_search_has_the_rest(flood, stored, seeds, pieces)
+  }
+
   cores_left = order.cores - pieces.sum(piece => piece.cores.size)
   if pieces.all(piece => piece.cores.size < cores_left) { return pieces }
 
   // What's left is no larger than a piece that has been walked already.
-  while flood.spreading() > 0 { flood.take_turns(edit db) }
+  while flood.spreading() > 0 {
+    invariant flood.order == order.number and every cell in seeds { flood.owners.has(cell) }
+    invariant if db.reads_agree and is_ready { flood.is_right(stored, none) }
+
+    flood.take_turns(edit db)
+  }
+
   pieces = flood.finished_pieces()
+  proof if db.reads_agree and is_ready {
+    pieces_are_clusters(flood, stored, pieces)
+    one_search_has_the_rest(flood, stored, seeds, pieces)
+  }
+
   staying = pieces.find_min_by(piece => (-piece.cores.size, piece.first_core))
   _ = pieces.remove(staying else panic("a search has finished"))
   pieces
 }
 
+fn Flood.from(order: OrderNumber, seeds: Set<Cell>) -> Flood {
+  claim result.order == order, result.has_just_begun()
+  claim every cell: Cell { result.owners.has(cell) == seeds.has(cell) }
+
+  var flood = Flood { order }
+  for cell in seeds {
+    invariant flood.order == order, flood.has_just_begun()
+    invariant every other: Cell {
+      flood.owners.has(other) == (seeds.has(other) and not _rest.has(other))
+    }
+
+    flood.searches.push(Search {})
+    flood.reach(flood.searches.size - 1, cell)
+  }
+
+  flood
+}
+
 fn Flood.spreading(self) -> Int { @searches.count(search => search.waiting.size > 0) }
 
 fn Flood.take_turns(edit self, edit db: Store) {
-  for search in 0..@searches.size {
-    if @searches[search].waiting.pop_front() is some(cell) { @spread(edit db, search, cell) }
-  }
-}
+  spec is_ready = is_searchable(old db.stored) and (old self).is_right(old db.stored, none)
+  claim identical(db.stored, old db.stored), db.orders_made == old db.orders_made
+  claim if db.reads_agree { old db.reads_agree }
+  claim @continues(old self)
+  claim if succeeds and db.reads_agree and is_ready { @is_right(db.stored, none) }
 
-fn Flood.spread(edit self, edit db: Store, search: Size, cell: Cell) {
-  window = grid.around_cell(cell)
-  @read(edit db, window)
-  for column in window.low.column..=window.high.column {
-    for row in window.low.row..=window.high.row {
-      other = Cell { column, row }
-      those = @cores.get(other) else continue
-      owner = @owners.get(other)
-      if owner == search or not are_linked(db.density.grid, @cores_in(cell), those) { continue }
-      if owner is some(met) { @absorb(search, met) } else { @reach(search, other) }
+  for search in 0..@searches.size {
+    invariant @continues(old self)
+    invariant if db.reads_agree and is_ready { @is_right(db.stored, none) }
+
+    spec before = self
+    if @searches[search].waiting.pop_front() is some(cell) {
+      prove every other: Cell {
+        other == cell or @is_waiting(other) == before.is_waiting(other)
+      }
+
+      @spread(edit db, search, cell)
     }
   }
 }
 
+fn Flood.spread(edit self, edit db: Store, search: Size, cell: Cell) {
+  proved require @owners.get(cell) == search
+  spec stored = old db.stored
+  spec is_ready = is_searchable(stored) and (old self).is_right(stored, cell)
+  claim identical(db.stored, stored), db.orders_made == old db.orders_made
+  claim if db.reads_agree { old db.reads_agree }
+  claim @continues(old self)
+  claim if succeeds and db.reads_agree and is_ready { @is_right(stored, none) }
+
+  window = grid.around_cell(cell)
+  @read(edit db, window)
+  spec is_known = db.reads_agree and is_ready
+  for column in window.low.column..=window.high.column {
+    invariant @continues(old self), @owners.get(cell) == search
+    invariant if is_known { @is_spreading(stored, cell, column, window.low.row) }
+
+    for row in window.low.row..=window.high.row {
+      invariant @continues(old self), @owners.get(cell) == search
+      invariant if is_known { @is_spreading(stored, cell, column, row) }
+
+      @cross(db, search, cell, Cell { column, row })
+    }
+  }
+
+  proof city.links_stay_in_windows(stored.city)
+}
+
+// Takes the other cell for the search, if it has a core that's near one of this cell's.
+fn Flood.cross(edit self, db: Store, search: Size, cell: Cell, other: Cell) {
+  proved require @owners.get(cell) == search
+  claim @continues(old self), @has_only_spread(old self, search)
+  claim if is_searchable(db.stored)
+      and (old self).is_right(db.stored, cell)
+      and (old self).knows_around(db.stored, cell)
+      and grid.is_around(cell, other) {
+    @is_right(db.stored, cell)
+      and (@owners.get(other) == search or not db.stored.city.are_cells_linked(cell, other))
+  }
+
+  proof if is_searchable(db.stored)
+      and @is_right(db.stored, cell)
+      and @knows_around(db.stored, cell)
+      and grid.is_around(cell, other) {
+    known_cores_show_links(self, db.stored, cell, other)
+  }
+
+  spec before = self
+  those = @cores.get(other) else return
+  owner = @owners.get(other)
+  if owner == search or not are_linked(db.density.grid, @cores_in(cell), those) { return }
+  if owner is some(met) { @absorb(search, met) } else { @reach(search, other) }
+  proof if is_searchable(db.stored)
+      and before.is_right(db.stored, cell)
+      and db.stored.city.are_cells_linked(cell, other) {
+    crossing_a_link_is_right(before, self, db.stored, cell, other)
+  }
+}
+
 fn are_linked(map: grid.Grid, these: [Report], those: [Report]) -> Bool {
+  claim result == have_a_link(map, these, those)
+
   those.any(that => these.any(this => map.is_near(this.at, that.at)))
 }
 
 fn Flood.reach(edit self, search: Size, cell: Cell) {
+  proved require search < @searches.size, not @owners.has(cell)
+  claim @continues(old self), @has_only_spread(old self, search)
+  claim every other: Cell {
+    if other == cell {
+      @owners.get(other) == search and @is_waiting(other)
+    } else {
+      @owners.get(other) == (old @owners).get(other)
+        and @is_waiting(other) == (old self).is_waiting(other)
+    }
+  }
+
   @owners[cell] = search
   @searches[search].cells.push(cell)
   @searches[search].waiting.push_back(cell)
 }
 
 fn Flood.absorb(edit self, search: Size, met: Size) {
+  proved require search < @searches.size, met < @searches.size, search != met
+  claim @continues(old self), @has_only_spread(old self, search)
+  claim every cell: Cell {
+    was = (old @owners).get(cell)
+    (if was == met { @owners.get(cell) == search } else { @owners.get(cell) == was })
+      and @is_waiting(cell) == (old self).is_waiting(cell)
+  }
+
   Search { cells, waiting } = replace(edit @searches[met], Search {})
-  for cell in cells { @owners[cell] = search }
+  for done, cell in cells {
+    invariant every other: Cell {
+      if cells[..done].has(other) {
+        @owners.get(other) == search
+      } else {
+        @owners.get(other) == (old @owners).get(other)
+      }
+    }
+
+    @owners[cell] = search
+  }
+
   @searches[search].cells.extend(cells)
-  for cell in waiting { @searches[search].waiting.push_back(cell) }
+  spec before = @searches
+  for done, cell in waiting {
+    invariant @searches.size == before.size,
+      every at, each in @searches { at == search or identical(each, before[at]) }
+    invariant identical(@searches[search].cells, before[search].cells)
+    invariant @searches[search].waiting.items()
+      == before[search].waiting.items() + waiting.items()[..done]
+
+    @searches[search].waiting.push_back(cell)
+  }
 }
 
 fn Flood.read(edit self, edit db: Store, window: grid.Window) {
+  spec stored = old db.stored
+  spec is_ready = stored.has_right_counts() and (old self).has_read_right(stored)
+  claim identical(db.stored, stored), db.orders_made == old db.orders_made
+  claim if db.reads_agree { old db.reads_agree }
+  claim @has_only_read(old self, stored)
+  claim if succeeds and db.reads_agree and is_ready {
+    @has_read_right(stored) and @knows_window(stored, window)
+  }
+
   first_row = window.low.row - window.low.row.floor_mod(strip_rows)
   for column in window.low.column..=window.high.column {
+    invariant @has_only_read(old self, stored)
+    invariant if db.reads_agree and is_ready {
+      @has_read_right(stored) and @knows_before(stored, window, column, first_row)
+    }
+
     for row in first_row..=window.high.row by strip_rows {
-      low = Cell { column, row }
-      if @strips_read.has(low) { continue }
-      @strips_read.add(low)
-      for report in db.reports_in(grid.Window {
-        low,
-        high: Cell { column, row: row + strip_rows - 1 },
-      }) {
-        if db.density.is_core(report) and report.membership?.order == @order {
-          @cores.get_or_insert(db.density.grid.cell_of(report.at), []).push(report)
-        }
+      invariant @has_only_read(old self, stored)
+      invariant if db.reads_agree and is_ready {
+        @has_read_right(stored) and @knows_before(stored, window, column, row)
       }
+
+      low = Cell { column, row }
+      if not @strips_read.has(low) { @read_strip(edit db, low) }
     }
   }
+}
+
+fn Flood.read_strip(edit self, edit db: Store, low: Cell) {
+  spec stored = old db.stored
+  spec is_ready = stored.has_right_counts() and (old self).has_read_right(stored)
+  claim identical(db.stored, stored), db.orders_made == old db.orders_made
+  claim if db.reads_agree { old db.reads_agree }
+  claim @has_only_read(old self, stored)
+  claim if succeeds { @strips_read.has(low) }
+  claim if succeeds and db.reads_agree and is_ready { @has_read_right(stored) }
+
+  high = Cell { column: low.column, row: low.row + strip_rows - 1 }
+  reports = db.reports_in(grid.Window { low, high })
+  for done, report in reports {
+    invariant @has_only_read(old self, stored)
+    invariant if db.reads_agree and is_ready {
+      @has_read_right(stored) and every seen in reports[..done] { @knows(stored, seen.number) }
+    }
+
+    if db.density.is_core(report) and report.membership?.order == @order {
+      @cores.get_or_insert(db.density.grid.cell_of(report.at), []).push(report)
+    }
+  }
+
+  @strips_read.add(low)
 }
 
 fn Flood.cores_in(self, cell: Cell) -> [Report] {
@@ -109,8 +304,12 @@ fn Flood.cores_in(self, cell: Cell) -> [Report] {
 }
 
 fn Flood.finished_pieces(self) -> List<Piece> {
+  claim @lists_pieces(result, @searches.size)
+
   var pieces = List<Piece>()
-  for search in @searches {
+  for done, search in @searches {
+    invariant @lists_pieces(pieces, done)
+
     if search.waiting.size > 0 or search.cells.is_empty() { continue }
     cores = search.cells.flat_map(cell => @cores_in(cell).map(core => core.number))
     first_core = cores.min() else panic("the search has a cell")

@@ -119,3 +119,31 @@ pub proof fn more_cores_part_no_cluster(smaller: City, larger: City) {
     )
   }
 }
+
+pub spec fn City.are_cells_linked(self, one: grid.Cell, other: grid.Cell) -> Bool {
+  any a: ReportNumber {
+    any b: ReportNumber { @are_linked(a, b) and @cell(a) == one and @cell(b) == other }
+  }
+}
+
+pub proof fn a_cell_links_its_cores(city: City) {
+  claim every a: ReportNumber {
+    every b: ReportNumber {
+      if city.is_core(a) and city.is_core(b) and city.cell(a) == city.cell(b) {
+        city.are_linked(a, b)
+      }
+    }
+  } by {
+    grid.a_cell_holds_only_neighbors(city.rule.grid, city.place(a), city.place(b))
+  }
+}
+
+pub proof fn links_stay_in_windows(city: City) {
+  claim every a: ReportNumber {
+    every b: ReportNumber {
+      if city.is_within_reach(city.place(a), b) { grid.is_around(city.cell(a), city.cell(b)) }
+    }
+  } by {
+    grid.no_neighbor_is_outside_the_window(city.rule.grid, city.place(a), city.place(b))
+  }
+}

@@ -137,3 +137,7 @@ pub proof fn reattaching_finishes(before: Ledger, now: Ledger, points: [grid.Poi
     prove before.follows_its_core(number)
   }
 }
+
+pub spec fn Ledger.is_core_of(self, order: Int, number: Int) -> Bool {
+  @city.is_core(number) and @order(number) == order
+}
