@@ -2,7 +2,7 @@
 part proofs/dividing
 
 import ./borders
-import ./city
+import ./city { City }
 import ./density { Membership, OrderNumber, Report, ReportNumber }
 import ./grid { Cell, Point }
 import ./history { Announcement }
@@ -12,16 +12,48 @@ import ./store { Store }
 
 // The report has to be open, at this point.
 pub fn close(edit db: Store, number: ReportNumber, at: Point) -> List<Announcement> {
-  lost_cores = count_out(edit db, number, at)
-
-  // A report that was no core itself may have been holding up cores of several orders.
-  var announcements = List<Announcement>()
-  losses = lost_cores.group_by(core => borders.membership_of(core).order)
-  for order in losses.keys().sorted() {
-    divide(edit db, order, losses.get(order) else panic("it's one of the keys"), edit announcements)
+  spec start = old db.stored
+  spec is_ready = (old db).is_sound()
+  claim if db.reads_agree { old db.reads_agree }
+  claim if succeeds and db.reads_agree and is_ready {
+    identical(db.stored.city, start.city.without(number)) and db.is_sound()
   }
 
-  borders.reattach_near(edit db, lost_cores.map(core => core.at))
+  lost_cores = count_out(edit db, number, at)
+  spec counted = db.stored
+  spec agreed = db.reads_agree
+
+  // A report that was no core itself may have been holding up cores of several orders.
+  losses = by_order(lost_cores)
+  orders = losses.keys().sorted()
+  proof if agreed and is_ready {
+    counting_leaves_borders(start, counted, number, lost_cores)
+    counting_cuts_orders(start, counted, db.orders_made, number, lost_cores, losses, orders)
+  }
+
+  var announcements = List<Announcement>()
+  for done, order in orders {
+    invariant if db.reads_agree { agreed }
+    invariant if db.reads_agree and is_ready {
+      db.stored.has_only_relabeled(counted)
+        and is_dividing(db.stored, db.orders_made, losses, orders[done..])
+    }
+
+    spec before = db.stored
+    spec made = db.orders_made
+    divide(edit db, order, losses.get(order) else panic("it's one of the keys"), edit announcements)
+    proof if db.reads_agree and is_ready {
+      a_division_keeps_the_rules(before, db.stored, made, db.orders_made, losses, orders[done..])
+    }
+  }
+
+  spec divided = db.stored
+  points = lost_cores.map(core => core.at)
+  borders.reattach_near(edit db, points)
+  proof if db.reads_agree and is_ready {
+    ledger.reattaching_finishes(divided, db.stored, points, 0)
+  }
+
   announcements
 }
 
@@ -66,18 +98,32 @@ fn count_out(edit db: Store, number: ReportNumber, at: Point) -> List<Report> {
   lost_cores
 }
 
+fn by_order(cores: [Report]) -> Map<OrderNumber, List<Report>> {
+  claim if succeeds { are_by_order(cores, result) }
+
+  cores.group_by(core => borders.membership_of(core).order)
+}
+
 fn divide(
   edit db: Store,
   number: OrderNumber,
   lost_cores: [Report],
   edit announcements: List<Announcement>,
 ) {
-  // The order was connected, so whatever is left of it has a core beside one that it lost.
-  var seeds = Set<Cell>()
-  for lost in lost_cores {
-    for other in db.reports_near(lost.at) {
-      if db.density.is_core(other) { seeds.add(db.density.grid.cell_of(other.at)) }
-    }
+  spec start = old db.stored
+  spec made = old db.orders_made
+  spec is_ready = pieces.is_searchable(start)
+    and start.has_no_order_above(made)
+    and is_cut_at(start, made, number, lost_cores)
+  claim if db.reads_agree { old db.reads_agree }
+  claim if succeeds and db.reads_agree and is_ready {
+    has_divided(start, db.stored, made, db.orders_made, number)
+      and db.stored.is_in_one_piece(number)
+  }
+
+  seeds = seeds_of(edit db, lost_cores)
+  proof if db.reads_agree and is_ready {
+    seeds_reach_each_piece(start, made, number, lost_cores, seeds)
   }
 
   if seeds.is_empty() {
@@ -86,17 +132,88 @@ fn divide(
   }
 
   order = db.open_order(number)
-  for piece in pieces.leaving(edit db, order, seeds) {
+  leaving = pieces.leaving(edit db, order, seeds)
+  spec agreed = db.reads_agree
+  for done, piece in leaving {
+    invariant if db.reads_agree { agreed }
+    invariant if db.reads_agree and is_ready {
+      has_divided(start, db.stored, made, db.orders_made, number)
+        and have_left(db.stored, number, leaving[..done])
+    }
+
+    spec before = db.stored
     new_order = db.new_order_number()
     move_piece(edit db, piece, new_order)
     announcements.push(:divided(new_order, number))
+    proof if db.reads_agree and is_ready {
+      a_move_keeps_the_rules(start, before, db.stored, made, new_order, number, piece)
+    }
   }
+}
+
+// Returns the cells of the cores beside these. Their order was connected, so whatever is left of
+// it has a core there.
+fn seeds_of(edit db: Store, lost_cores: [Report]) -> Set<Cell> {
+  spec stored = old db.stored
+  claim identical(db.stored, stored), db.orders_made == old db.orders_made
+  claim if db.reads_agree { old db.reads_agree }
+  claim if succeeds and db.reads_agree and stored.has_right_counts() {
+    are_only_beside(stored.city, lost_cores, result)
+      and are_all_beside(stored.city, lost_cores, result)
+  }
+
+  var seeds = Set<Cell>()
+  for done, lost in lost_cores {
+    invariant if db.reads_agree and stored.has_right_counts() {
+      are_only_beside(stored.city, lost_cores, seeds)
+        and are_all_beside(stored.city, lost_cores[..done], seeds)
+    }
+
+    near = db.reports_near(lost.at)
+    for at, other in near {
+      invariant if db.reads_agree and stored.has_right_counts() {
+        are_only_beside(stored.city, lost_cores, seeds)
+          and are_all_beside(stored.city, lost_cores[..done], seeds)
+          and every seen in near[..at] {
+            if stored.city.is_core(seen.number) { seeds.has(stored.city.cell(seen.number)) }
+          }
+      }
+
+      if db.density.is_core(other) { seeds.add(db.density.grid.cell_of(other.at)) }
+    }
+  }
+
+  seeds
 }
 
 // Moves the piece's cores, and the reports that belong to them.
 fn move_piece(edit db: Store, piece: Piece, order: OrderNumber) {
-  for cell in piece.cells {
-    for report in db.reports_in(grid.around_cell(cell)) {
+  spec start = old db.stored
+  spec is_ready = start.is_coherent() and piece.is_a_cluster(start)
+  claim db.orders_made == old db.orders_made
+  claim if db.reads_agree { old db.reads_agree }
+  claim if succeeds and db.reads_agree and is_ready {
+    has_moved(start, db.stored, piece, order, piece.cells)
+  }
+
+  proof city.links_stay_in_windows(start.city)
+  for done, cell in piece.cells {
+    invariant if db.reads_agree and is_ready {
+      has_moved(start, db.stored, piece, order, piece.cells[..done])
+    }
+
+    around = db.reports_in(grid.around_cell(cell))
+    spec agreed = db.reads_agree
+    for at, report in around {
+      invariant db.reads_agree == agreed
+      invariant if agreed and is_ready {
+        has_moved(start, db.stored, piece, order, piece.cells[..done])
+          and (every waiting in around[at..] { db.stored.holds(waiting) })
+          and every seen in around[..at] {
+            if piece.cores.has(start.core(seen.number)) { db.stored.order(seen.number) == order }
+          }
+      }
+
       if report.membership is some(was) and was.order != order and piece.cores.has(was.core) {
         db.put_report(Report { ..report, membership: Membership { ..was, order } })
       }

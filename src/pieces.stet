@@ -46,8 +46,9 @@ pub fn leaving(edit db: Store, order: Order, seeds: Set<Cell>) -> List<Piece> {
 
   // Each piece is one whole cluster, and what stays isn't in two.
   claim if succeeds and db.reads_agree and is_ready {
-    (every piece in result { piece.is_a_cluster(stored) })
-      and leave_one_cluster(stored, order.number, result)
+    (every piece in result {
+      piece.is_a_cluster(stored) and piece.is_in(stored, order.number)
+    }) and leave_one_cluster(stored, order.number, result)
   }
 
   var flood = Flood.from(order.number, seeds)

@@ -30,6 +30,10 @@ pub spec fn Piece.is_a_cluster(self, stored: Ledger) -> Bool {
   }
 }
 
+pub spec fn Piece.is_in(self, stored: Ledger, order: Int) -> Bool {
+  every core in @cores { stored.order(core) == order }
+}
+
 pub spec fn is_in_a_piece(pieces: [Piece], core: ReportNumber) -> Bool {
   any piece in pieces { piece.cores.has(core) }
 }
@@ -258,12 +262,14 @@ proof fn a_piece_has_its_searchs_cores(flood: Flood, stored: Ledger, piece: Piec
     piece.cores.has(core) == (stored.city.is_core(core) and flood.owner(stored, core) == search)
   }
 
-  claim piece.is_a_cluster(stored)
+  claim piece.is_a_cluster(stored), piece.is_in(stored, flood.order)
 }
 
 proof fn pieces_are_clusters(flood: Flood, stored: Ledger, pieces: [Piece]) {
   require flood.is_right(stored, none), flood.lists_pieces(pieces, flood.searches.size)
-  claim every piece in pieces { piece.is_a_cluster(stored) } by {
+  claim every piece in pieces {
+    piece.is_a_cluster(stored) and piece.is_in(stored, flood.order)
+  } by {
     spec search = flood.searches.find_where(each => flood.is_piece(piece, each)) else 0
     a_piece_has_its_searchs_cores(flood, stored, piece, search)
   }
