@@ -24,6 +24,47 @@ pub Refusal is Shown {
 
 // Updates the clusters and logs the change with its announcements, all for the next commit.
 pub fn record(edit db: Store, change: Change) -> Outcome {
+  spec was_right = (old db).is_sound() and (old db).has_filed_its_reports()
+  spec earlier = old db.stored.city
+
+  // Rules 1 and 2: the orders still match a fresh calculation, for just the reports that are open.
+  claim if db.reads_agree and was_right and (succeeds or fails Refusal) {
+    db.is_sound() and db.has_filed_its_reports()
+  }
+
+  claim if db.reads_agree and was_right and succeeds and result is :recorded(_) {
+    identical(db.stored.city, match change {
+      :add(number, at) => earlier.with_report(number, at)
+      :close(number) => earlier.without(number)
+    })
+  }
+
+  claim if fails Refusal or (succeeds and result is :repeated(_, _)) {
+    identical(db.stored, old db.stored)
+  }
+
+  // A report's number stays on file for good, and a report is added just if its number is new.
+  claim every number: ReportNumber {
+    if (old db.filed).has(number) { db.filed.has(number) }
+  }
+
+  claim if db.reads_agree and (succeeds or fails Refusal) and change is :add(number, _) {
+    db.filed.has(number) and (succeeds and result is :recorded(_)) == not (old db.filed).has(number)
+  }
+
+  // Closing a report takes effect just if it's on file as open.
+  claim if db.reads_agree and (succeeds or fails Refusal) and change is :close(number) {
+    (succeeds and result is :recorded(_))
+      == ((old db.filed).get(number) is some(filing) and filing.closed_by is none)
+  }
+
+  // A report that has been closed stays closed.
+  claim every number: ReportNumber {
+    if db.reads_agree and is_closed(old db.filed, number) { is_closed(db.filed, number) }
+  }
+
+  claim if db.reads_agree and succeeds and change is :close(number) { is_closed(db.filed, number) }
+
   // A report is added only if its number has never been used, and closed only if it's open.
   claim before joining.add(_, number, _) { last Store.filing(_, number) returned none }
   claim before dividing.close(_, number, _) {
@@ -66,4 +107,8 @@ pub fn record(edit db: Store, change: Change) -> Outcome {
       :recorded(entry)
     }
   }
+}
+
+spec fn is_closed(filed: SpecMap<ReportNumber, Filing>, number: ReportNumber) -> Bool {
+  filed.get(number) is some(filing) and filing.closed_by is not none
 }

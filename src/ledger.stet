@@ -150,3 +150,30 @@ pub spec fn Ledger.matches_fresh_calculation(self) -> Bool {
 pub spec fn Ledger.has_no_order_above(self, last: Int) -> Bool {
   every number: ReportNumber { @order(number) <= last }
 }
+
+// The same open reports have the same clusters, whatever order they came in, and whatever was
+// closed.
+pub proof fn history_is_ignored(one: Ledger, other: Ledger) {
+  require one.matches_fresh_calculation(), other.matches_fresh_calculation()
+  require one.city.rule == other.city.rule, one.city.places == other.city.places
+  claim every a: ReportNumber { one.core(a) == other.core(a) }
+  claim every a: ReportNumber {
+    every b: ReportNumber {
+      (one.order(a) == one.order(b)) == (other.order(a) == other.order(b))
+    }
+  }
+
+  city.equal_cities_have_equal_crowds(one.city, other.city)
+  city.more_cores_part_no_cluster(one.city, other.city)
+  city.more_cores_part_no_cluster(other.city, one.city)
+  prove every a: ReportNumber {
+    one.core(a) == other.core(a) and (one.core(a) == 0 or one.city.is_core(one.core(a)))
+  } by {
+    unfold one.city.is_nearest_core(one.city.place(a), one.core(a))
+    unfold other.city.is_nearest_core(other.city.place(a), other.core(a))
+  }
+
+  prove every a: ReportNumber {
+    one.order(a) == one.order(one.core(a)) and other.order(a) == other.order(one.core(a))
+  }
+}

@@ -12,6 +12,13 @@ import ./pager
 import ./pages { Damaged }
 import ./store { Store }
 
+// A store changes only by `engine.record`, so every command keeps that function's claims.
+claim never uses Store.put_report except [engine.record]
+claim never uses Store.remove_report except [engine.record]
+claim never uses Store.new_order_number except [engine.record]
+claim never uses Store.put_filing except [engine.record]
+claim never uses Store.append_to_log except [engine.record]
+
 // Keeps one work order for each dense patch of pothole reports.
 data Options {
   folder: cli.File,  // the store's folder
@@ -57,6 +64,11 @@ fn make_changes(folder: Path, requests: [Request], group: GroupSize = 1) {
   // Nothing is announced before it's on the disk.
   claim before io.write_stdout(_) {
     after engine.record(_, _) returned _ { pager.Pager.commit returned _ }
+  }
+
+  // A change that failed halfway is never committed.
+  claim before pager.Pager.commit(_) {
+    engine.record never failed Damaged and engine.record never failed io.Error
   }
 
   // After a commit, no change is made while a checkpoint is due, so the journal stays short.

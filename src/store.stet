@@ -40,6 +40,8 @@ pub type Store {
 
   // For proofs: what has been stored, and whether each read so far has agreed with that.
   pub readonly stored: ProofOnly<Ledger>,
+  pub readonly filed: ProofOnly<SpecMap<ReportNumber, Filing>> =
+    proof_only(SpecMap<ReportNumber, Filing>()),
   pub readonly reads_agree: ProofOnly<Bool> = proof_only(true),
 }
   claim @stored.city.rule == @density
@@ -47,9 +49,18 @@ pub type Store {
     if @reads_agree { old @reads_agree }
   }
 
+  // An order's number is never given again.
+  claim every method { @orders_made >= old @orders_made }
+
 // Whether the orders are the right ones, and the next order's number is one that none of them has.
 pub spec fn Store.is_sound(self) -> Bool {
   @stored.matches_fresh_calculation() and @stored.has_no_order_above(@orders_made)
+}
+
+pub spec fn Store.has_filed_its_reports(self) -> Bool {
+  every number: ReportNumber {
+    if @stored.city.is_open(number) { @filed.has(number) }
+  }
 }
 
 pub fn create(folder: Path, rule: Density) {
@@ -60,7 +71,12 @@ pub fn create(folder: Path, rule: Density) {
   )
 }
 
+// The ledger starts as a new store's. A later run is covered too, since the claims about a change
+// hold for any ledger, including the one that the last commit left, and no code can tell which it
+// has.
 pub fn open(folder: Path, access: pager.Access, limits: pager.Limits = pager.Limits {}) -> Store {
+  claim if succeeds { result.is_sound() and result.has_filed_its_reports() }
+
   var file = pager.open(folder, access, limits)
   row = summary.get(edit file, [0]) else fail bad_row("the summary")
   radius = Radius.of(row[1]) else fail bad_row("the summary")
@@ -129,6 +145,10 @@ fn row_of(map: Grid, report: Report) -> [Int; 8] {
   Cell { column, row } = map.cell_of(report.at)
   (order, core) = (report.membership?.order else 0, report.membership?.core else 0)
   [column, row, report.number, report.at.x, report.at.y, report.neighbors, order, core]
+}
+
+pub proof fn a_report_reads_back(map: Grid, report: Report) {
+  claim try_report_of(row_of(map, report)) == report
 }
 
 fn Store.key_of(self, number: ReportNumber, at: Point) -> [Int; 3] {
@@ -300,11 +320,18 @@ fn try_filing_of(row: [Int]) -> Filing? {
 }
 
 pub fn Store.filing(edit self, number: ReportNumber) -> Filing? {
-  row = try filings.get(edit @file, [number])
-  try_filing_of(row) else fail bad_row("report {number}")
+  claim if succeeds and @reads_agree { result == @filed.get(number) }
+
+  found = filings.get(edit @file, [number])
+    .map(row => try_filing_of(row) else fail bad_row("report {number}"))
+  @reads_agree = proof_only(@reads_agree and found == @filed.get(number))
+  found
 }
 
 pub fn Store.put_filing(edit self, number: ReportNumber, filing: Filing) {
+  claim identical(@filed, (old @filed).with_entry(number, filing))
+
+  @filed = proof_only(@filed.with_entry(number, filing))
   filings.put(edit @file, [
     number,
     filing.at.x,

@@ -31,6 +31,15 @@ pub proof fn a_closure_takes_from_crowds(city: City, number: ReportNumber) {
   }
 }
 
+pub proof fn equal_cities_have_equal_crowds(one: City, other: City) {
+  require one.rule == other.rule, one.places == other.places
+  claim every point: Point { one.crowd(point) == other.crowd(point) } by {
+    spec near = one.places.keys().filter(number => one.is_within_reach(point, number))
+    crowd_is_counted(one, point, near)
+    crowd_is_counted(other, point, near)
+  }
+}
+
 proof fn crowds_differ_by_one(smaller: City, larger: City, number: ReportNumber, point: Point) {
   require smaller.rule == larger.rule, not smaller.is_open(number)
   require every other: ReportNumber {
