@@ -24,6 +24,7 @@ fn reassign(edit db: Store, number: Int, order: Int, core: Int) {
 table Fault         | message: Str {
   count             | "report 2 has the wrong count of neighbors"
   farther_core      | "report 1 isn't where a fresh calculation puts it"
+  attached_core     | "report 2 isn't where a fresh calculation puts it"
   needless_division | "report 3 isn't where a fresh calculation puts it"
   missed_division   | "report 6 isn't where a fresh calculation puts it"
   announced_twice   | "change 10 doesn't follow from those before it"
@@ -50,6 +51,7 @@ test "each kind of fault is found" {
   match fault {
     :count => db.put_report(Report { ..db.reports()[1], neighbors: 3 })
     :farther_core => reassign(edit db, 1, order: 1, core: 3)
+    :attached_core => for number in [1, 2] { reassign(edit db, number, order: 1, core: 3) }
     :needless_division => for number in [3, 4] { reassign(edit db, number, order: 3, core: 3) }
     :missed_division => for number in [5, 6, 7] { reassign(edit db, number, order: 1, core: 6) }
     :announced_twice => _ = db.append_to_log(:close(7), [:created(2)])

@@ -39,6 +39,9 @@ pub type Pager {
   // The cache has no copy of a page that has changed, since a checkpoint would uncover it.
   claim every number, _ in @changed { not @clean.has(number) }
 
+  // The cache keeps to its limit, though it always has room for one page.
+  claim @clean.size <= max(@limits.cache, 1)
+
   // A page that's waiting for its commit stays in memory.
   claim every number in @uncommitted { @changed.has(number) }
 
@@ -71,6 +74,9 @@ fn load(file: io.File, number: Size) -> Page? {
 
 // Makes a store whose pages, from page 1 on, are these.
 pub fn create(folder: Path, first_pages: [Page]) {
+  // Whoever is told that there's a store can count on it after a power cut.
+  claim if fails Problem(_) { io.sync returned _ }
+
   io.make_folders(folder)
   _lock = io.lock("{folder}/")
   if io.exists(page_file(folder)) or io.exists(journal_file(folder)) {
@@ -113,6 +119,9 @@ fn recover(
   limits: Limits,
   access: Access,
 ) -> Pager {
+  // No answer comes from a commit that a power cut could still take away.
+  claim if succeeds { Pager.replay returned _ or io.sync_all returned _ }
+
   bytes = io.read(journal_file(folder))
   journal.Contents { head, commits, pages: changed, size } = journal.read(bytes)
   header = header_of(changed.get(0) else fail unreadable(0))

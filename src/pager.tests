@@ -227,3 +227,41 @@ test "blocks of an older journal at the end of this one are ignored" {
   io.save("db/journal", newer + older[newer.size..])
   expect first_words(:reading) == [4]
 }
+
+test "a journal isn't replayed onto an earlier page file, such as a backup's" {
+  create("db", [filled(1)])
+  backup = io.read("db/pages")
+  _ = journal_after([2])
+  _ = journal_after([3])
+  io.save("db/pages", backup)
+  expect first_words(:reading) fails Damaged { what: "the journal doesn't belong to the page file" }
+}
+
+test "a store isn't made beside another's journal" {
+  crash_after_two_commits()
+  io.remove("db/pages")
+  expect create("db", [filled(1)]) fails Problem.already_a_store
+}
+
+test "a page that's in use isn't given out, even if the chain of free pages leads to it" {
+  create("db", [filled(1)])
+  var pager = open("db", :writing)
+  pager.free(1)
+  pager.put(1, filled(0))
+  expect pager.allocate(filled(2)) fails Damaged { what: "page 1 is both free and in use" }
+}
+
+test "a chain of free pages that leads back to itself is damage" {
+  create("db", [filled(1)])
+  var pager = open("db", :writing)
+  pager.free(1)
+  pager.free(1)
+  expect pager.free_pages() fails Damaged { what: "page 1 is free twice" }
+}
+
+test "the header and what's past the last page can't be read as pages" {
+  create("db", [filled(1)])
+  var pager = open("db", :reading)
+  number = each(-1, 0, 2)
+  expect pager.read(number, page => page[0]) fails Damaged { what: "there's no page {number}" }
+}

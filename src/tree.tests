@@ -71,3 +71,22 @@ test "check finds rows that are out of order" {
   file.put(1, wide.page(row_of(2, 0) + row_of(1, 0)))
   expect wide.check(edit file, edit seen) fails Damaged { what: "page 1 is out of order" }
 }
+
+test "another table's page is damage, and not a source of rows" {
+  var file = new_file()
+  file.put(1, Tree { ..wide, root: 2 }.page(row_of(0, 0)))
+  expect wide.get(edit file, key_of(0)) fails Damaged { what: "page 1 doesn't fit in its table" }
+}
+
+// Its root has the keys below 5 on page 2, and the rest on page `right`.
+fn checked_with_leaves(left_key: Int, right_key: Int, right: Int) {
+  var file = new_file(), seen = Set<Int>()
+  for key in [left_key, right_key] { _ = file.allocate(wide.page(row_of(key, 0))) }
+  file.put(1, wide.page(key_of(0) + [2] + key_of(5) + [right], level: 1))
+  wide.check(edit file, edit seen)
+}
+
+expect checked_with_leaves(4, 5, right: 3) succeeds
+expect checked_with_leaves(5, 5, right: 3) fails Damaged { what: "page 2 is out of order" }
+expect checked_with_leaves(4, 4, right: 3) fails Damaged { what: "page 3 is out of order" }
+expect checked_with_leaves(4, 5, right: 2) fails Damaged { what: "page 2 is used twice" }
