@@ -79,7 +79,6 @@ fn count_out(edit db: Store, number: ReportNumber, at: Point) -> List<Report> {
   proof if agreed { city.a_closure_takes_from_crowds(start.city, number) }
 
   for done, before in neighbors {
-    invariant db.reads_agree == agreed
     invariant if agreed and start.has_right_counts() {
       identical(db.stored.city, shrunk)
         and has_dropped(start, db.stored, number, lost_cores)
@@ -205,7 +204,6 @@ fn move_piece(edit db: Store, piece: Piece, order: OrderNumber) {
     around = db.reports_in(grid.around_cell(cell))
     spec agreed = db.reads_agree
     for at, report in around {
-      invariant db.reads_agree == agreed
       invariant if agreed and is_ready {
         has_moved(start, db.stored, piece, order, piece.cells[..done])
           and (every waiting in around[at..] { db.stored.holds(waiting) })

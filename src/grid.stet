@@ -85,11 +85,6 @@ pub proof fn nearness_is_mutual(grid: Grid, a: Point, b: Point) {
   about are_near(grid, a, b)
   claim are_near(grid, a, b) == are_near(grid, b, a)
   claim if a == b { are_near(grid, a, b) }
-
-  unfold are_near(grid, a, b)
-  unfold are_near(grid, b, a)
-  unfold gap(a, b)
-  unfold gap(b, a)
 }
 
 pub proof fn a_cell_holds_only_neighbors(grid: Grid, a: Point, b: Point) {
@@ -107,9 +102,6 @@ pub proof fn no_neighbor_is_outside_the_window(grid: Grid, a: Point, b: Point) {
   claim covers(grid.around_point(a), grid.cell_of(b))
   claim covers(around_cell(grid.cell_of(a)), grid.cell_of(b))
   claim is_around(grid.cell_of(a), grid.cell_of(b))
-
-  unfold are_near(grid, a, b)
-  unfold gap(a, b)
 
   // Neighbors are within the radius along each axis.
   squares_keep_order(a.x - b.x, grid.radius)

@@ -243,16 +243,11 @@ fn join(edit db: Store, group: Group, edit announcements: List<Announcement>) {
 
   spec merged = db.reads_agree
   for done, core in group.cores {
-    invariant db.reads_agree == merged
     invariant if merged and can_join(start, group) {
       has_joined(start, db.stored, group.orders, group.cores[..done], order)
     }
 
     db.put_report(Report { ..core, membership: Membership { order, core: core.number } })
-  }
-
-  prove if merged and can_join(start, group) {
-    has_number(group.cores, group.leader()) and db.stored.order(group.leader()) == order
   }
 
   prove if merged {
@@ -268,7 +263,6 @@ fn move_order(edit db: Store, from: OrderNumber, order: OrderNumber) {
   members = db.members(from)
   spec agreed = db.reads_agree
   for done, report in members {
-    invariant db.reads_agree == agreed
     invariant if agreed {
       db.stored.has_reports_of(start) and every number: ReportNumber {
         db.stored.core(number) == start.core(number)

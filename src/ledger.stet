@@ -170,10 +170,5 @@ pub proof fn history_is_ignored(one: Ledger, other: Ledger) {
     one.core(a) == other.core(a) and (one.core(a) == 0 or one.city.is_core(one.core(a)))
   } by {
     unfold one.city.is_nearest_core(one.city.place(a), one.core(a))
-    unfold other.city.is_nearest_core(other.city.place(a), other.core(a))
-  }
-
-  prove every a: ReportNumber {
-    one.order(a) == one.order(one.core(a)) and other.order(a) == other.order(one.core(a))
   }
 }

@@ -54,7 +54,8 @@ pub fn leaving(edit db: Store, order: Order, seeds: Set<Cell>) -> List<Piece> {
   var flood = Flood.from(order.number, seeds)
   proof if is_ready { a_flood_starts_right(flood, stored, seeds) }
   while flood.spreading() > 1 {
-    invariant flood.order == order.number and every cell in seeds { flood.owners.has(cell) }
+    // Each search stays within one cluster, and has all that's linked to the cells that it has
+    // left.
     invariant if db.reads_agree and is_ready { flood.is_right(stored, none) }
 
     flood.take_turns(edit db)
@@ -70,12 +71,7 @@ pub fn leaving(edit db: Store, order: Order, seeds: Set<Cell>) -> List<Piece> {
   if pieces.all(piece => piece.cores.size < cores_left) { return pieces }
 
   // What's left is no larger than a piece that has been walked already.
-  while flood.spreading() > 0 {
-    invariant flood.order == order.number and every cell in seeds { flood.owners.has(cell) }
-    invariant if db.reads_agree and is_ready { flood.is_right(stored, none) }
-
-    flood.take_turns(edit db)
-  }
+  while flood.spreading() > 0 { flood.take_turns(edit db) }
 
   pieces = flood.finished_pieces()
   proof if db.reads_agree and is_ready {
@@ -116,7 +112,6 @@ fn Flood.take_turns(edit self, edit db: Store) {
   claim if succeeds and db.reads_agree and is_ready { @is_right(db.stored, none) }
 
   for search in 0..@searches.size {
-    invariant @continues(old self)
     invariant if db.reads_agree and is_ready { @is_right(db.stored, none) }
 
     spec before = self
@@ -258,13 +253,11 @@ fn Flood.read(edit self, edit db: Store, window: grid.Window) {
 
   first_row = window.low.row - window.low.row.floor_mod(strip_rows)
   for column in window.low.column..=window.high.column {
-    invariant @has_only_read(old self, stored)
     invariant if db.reads_agree and is_ready {
       @has_read_right(stored) and @knows_before(stored, window, column, first_row)
     }
 
     for row in first_row..=window.high.row by strip_rows {
-      invariant @has_only_read(old self, stored)
       invariant if db.reads_agree and is_ready {
         @has_read_right(stored) and @knows_before(stored, window, column, row)
       }

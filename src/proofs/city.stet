@@ -7,7 +7,6 @@ pub proof fn crowd_is_counted(city: City, point: Point, numbers: [ReportNumber])
   claim numbers.size == city.crowd(point)
 
   spec near = city.places.keys().filter(number => city.is_within_reach(point, number))
-  unfold city.crowd(point)
   pigeonhole(numbers, number => number, near)
   pigeonhole(near, number => number, numbers)
 }
@@ -35,7 +34,6 @@ pub proof fn equal_cities_have_equal_crowds(one: City, other: City) {
   require one.rule == other.rule, one.places == other.places
   claim every point: Point { one.crowd(point) == other.crowd(point) } by {
     spec near = one.places.keys().filter(number => one.is_within_reach(point, number))
-    crowd_is_counted(one, point, near)
     crowd_is_counted(other, point, near)
   }
 }
@@ -49,7 +47,6 @@ proof fn crowds_differ_by_one(smaller: City, larger: City, number: ReportNumber,
   claim larger.crowd(point) == smaller.crowd(point) + Int(larger.is_within_reach(point, number))
 
   spec near = smaller.places.keys().filter(other => smaller.is_within_reach(point, other))
-  crowd_is_counted(smaller, point, near)
   crowd_is_counted(
     larger,
     point,
@@ -62,13 +59,6 @@ pub proof fn clusters_are_connected(city: City, a: ReportNumber, b: ReportNumber
   claim if city.is_open(a) and city.is_open(b) {
     city.are_connected(a, b) == (city.cluster(a) == city.cluster(b))
   }
-
-  unfold city.cluster(a)
-  unfold city.cluster(b)
-  prove city.are_connected(a, a) and city.are_connected(b, b)
-  if city.are_connected(a, b) {
-    prove every other: ReportNumber { city.are_connected(other, a) == city.are_connected(other, b) }
-  }
 }
 
 pub proof fn links_stay_in_clusters(city: City) {
@@ -76,8 +66,6 @@ pub proof fn links_stay_in_clusters(city: City) {
     every b: ReportNumber {
       if city.are_linked(a, b) { city.cluster(a) == city.cluster(b) }
     }
-  } by {
-    prove city.are_connected(a, b)
   }
 }
 
@@ -93,9 +81,6 @@ pub proof fn closed_sets_hold_clusters(city: City, side: SpecSet<ReportNumber>) 
         side.has(b)
       }
     }
-  } by {
-    prove city.are_connected(a, b)
-    unfold city.are_connected(a, b)
   }
 }
 

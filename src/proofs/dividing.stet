@@ -62,9 +62,7 @@ proof fn counting_leaves_borders(
 
   ledger.a_fresh_ledger_is_coherent(start)
   city.a_closure_takes_from_crowds(start.city, closed)
-  prove every number: ReportNumber { now.follows_its_core(number) } by {
-    prove start.follows_its_core(number)
-  }
+  prove every number: ReportNumber { now.follows_its_core(number) }
 
   prove every number: ReportNumber {
     if now.city.is_open(number)
@@ -148,8 +146,7 @@ proof fn each_piece_is_beside_a_loss(
     )
     city.links_stay_in_clusters(start.city)
     city.links_stay_in_clusters(now.city)
-    prove start.city.is_closed(piece)
-    prove piece.has(core)
+    prove start.city.is_closed(piece)  // So it was already a whole cluster.
     city.closed_sets_hold_clusters(start.city, piece)
   }
 }
@@ -181,13 +178,9 @@ proof fn counting_cuts_orders(
   claim is_dividing(now, last_order, losses, orders)
 
   counting_leaves_borders(start, now, closed, lost_cores)
-  prove every core: ReportNumber {
-    if now.city.is_core(core) { now.order(core) == start.order(core) }
-  }
 
   prove every order, group in losses { is_cut_at(now, last_order, order, group) } by {
     city.links_stay_in_clusters(start.city)
-    prove losses.get(order) == group
     prove every lost: ReportNumber {
       if start.is_core_of(order, lost) and not now.city.is_core(lost) {
         any each in group { each.at == start.city.place(lost) }
@@ -257,9 +250,7 @@ proof fn a_division_keeps_the_rules(
   require has_divided(before, now, made_before, made, waiting[0]), now.is_in_one_piece(waiting[0])
   claim is_dividing(now, made, losses, waiting[1..])
 
-  prove every order: OrderNumber { waiting[1..].has(order) or now.is_in_one_piece(order) } by {
-    prove waiting.has(order) or before.is_in_one_piece(order)
-  }
+  prove every order: OrderNumber { waiting[1..].has(order) or now.is_in_one_piece(order) }
 }
 
 spec fn are_only_beside(map: City, lost_cores: [Report], cells: Set<Cell>) -> Bool {

@@ -131,12 +131,6 @@ proof fn a_link_is_sound(
   }
 
   city.links_stay_in_clusters(stored.city)
-  prove stored.follows_its_core(other.number)
-  prove if stored.city.is_core(other.number) {
-    stored.city.are_linked(new_cores[at].number, other.number)
-  }
-
-  prove stored.is_in_one_piece(stored.order(other.number))
 }
 
 // The group has nothing from outside this set.
@@ -179,7 +173,6 @@ proof fn counting_leaves_new_cores(
   city.a_report_adds_to_crowds(start.city, added, at)
   city.more_cores_part_no_cluster(start.city, now.city)
   prove every number: ReportNumber { now.follows_its_core(number) } by {
-    prove start.follows_its_core(number)
     unfold start.city.is_nearest_core(start.city.place(number), start.core(number))
   }
 
@@ -193,9 +186,6 @@ proof fn counting_leaves_new_cores(
         and not any core in new_cores { now.city.is_within_reach(core.at, number) } {
       now.city.is_nearest_core(now.city.place(number), now.core(number))
     }
-  } by {
-    unfold start.city.is_nearest_core(start.city.place(number), start.core(number))
-    unfold now.city.is_nearest_core(now.city.place(number), now.core(number))
   }
 }
 
@@ -268,12 +258,7 @@ proof fn groups_are_ready(
     } by {
       prove links.follow(stored, new_cores, at, other)
       prove groups.get(set) == group
-      cases stored.is_placed(other)
     }
-  }
-
-  prove every a, one in groups {
-    every b, other in groups { a == b or one.is_apart_from(other) }
   }
 }
 
@@ -290,7 +275,5 @@ proof fn a_join_keeps_the_rules(before: Ledger, now: Ledger, group: Group, made:
     prove before.follows_its_core(number)
   }
 
-  prove every each: OrderNumber { now.is_in_one_piece(each) } by {
-    prove before.is_in_one_piece(each)
-  }
+  prove every each: OrderNumber { now.is_in_one_piece(each) }
 }

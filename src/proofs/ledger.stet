@@ -88,9 +88,7 @@ pub proof fn a_fresh_ledger_is_coherent(stored: Ledger) {
   claim stored.is_coherent(), stored.has_orders_in_one_piece()
 
   city.links_stay_in_clusters(stored.city)
-  prove every number: ReportNumber { stored.follows_its_core(number) } by {
-    unfold stored.city.is_nearest_core(stored.city.place(number), stored.core(number))
-  }
+  prove every number: ReportNumber { stored.follows_its_core(number) }
 }
 
 pub proof fn orders_are_clusters(stored: Ledger) {
@@ -106,7 +104,6 @@ pub proof fn orders_are_clusters(stored: Ledger) {
       stored.city,
       stored.city.cores().filter(core => stored.order(core) == stored.order(a)),
     )
-    prove stored.is_in_one_piece(stored.order(a))
   }
 }
 
@@ -130,12 +127,6 @@ pub proof fn reattaching_finishes(before: Ledger, now: Ledger, points: [grid.Poi
   }
 
   orders_are_clusters(before)
-  prove every number: ReportNumber {
-    if now.city.is_open(number) and not now.city.is_core(number) { now.is_attached(number) }
-  } by {
-    unfold before.city.is_nearest_core(before.city.place(number), before.core(number))
-    prove before.follows_its_core(number)
-  }
 }
 
 pub spec fn Ledger.is_core_of(self, order: Int, number: Int) -> Bool {

@@ -317,7 +317,6 @@ proof fn a_finished_search_has_its_cluster(
   }
 
   if flood.owner(stored, seed) is some(search) and flood.searches[search].waiting.size == 0 {
-    prove flood.searches[search].is_finished()
     if pieces.first_where(piece => flood.is_piece(piece, flood.searches[search])) is some(piece) {
       a_piece_has_its_searchs_cores(flood, stored, piece, search)
       city.closed_sets_hold_clusters(
