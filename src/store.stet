@@ -49,7 +49,7 @@ pub type Store {
     if @reads_agree { old @reads_agree }
   }
 
-  // An order's number is never given again.
+  // The count that numbers new orders never goes back.
   claim every method { @orders_made >= old @orders_made }
 
 // Whether the orders are the right ones, and the next order's number is one that none of them has.
@@ -71,9 +71,8 @@ pub fn create(folder: Path, rule: Density) {
   )
 }
 
-// The ledger starts as a new store's. A later run is covered too, since the claims about a change
-// hold for any ledger, including the one that the last commit left, and no code can tell which it
-// has.
+// The ledger starts as a new store's. The claims about a change cover a later run too, since they
+// hold for any ledger, including the one that the last commit left, and no code can read it.
 pub fn open(folder: Path, access: pager.Access, limits: pager.Limits = pager.Limits {}) -> Store {
   claim if succeeds { result.is_sound() and result.has_filed_its_reports() }
 

@@ -54,7 +54,7 @@ pub spec fn Ledger.has_orders_in_one_piece(self) -> Bool {
 }
 
 // Whether each report that's no core is stored with its nearest core, unless it's near these
-// points.
+// points, or has the number `but`.
 pub spec fn Ledger.has_right_borders_but_near(self, points: [grid.Point], but: Int) -> Bool {
   every number: ReportNumber {
     if @city.is_open(number) and not @city.is_core(number) and number != but {
