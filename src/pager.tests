@@ -265,3 +265,24 @@ test "the header and what's past the last page can't be read as pages" {
   number = each(-1, 0, 2)
   expect pager.read(number, page => page[0]) fails Damaged { what: "there's no page {number}" }
 }
+
+test "a run stays with its store when another store takes the folder's name" {
+  create("db", [filled(1)])
+  create("other", [filled(7)])
+  {
+    var pager = open("db", :writing)
+    pager.put(1, filled(2))
+    pager.commit()
+    io.rename("db", "moved")
+    io.rename("other", "db")
+    for word in [3, 4] {
+      pager.checkpoint()
+      pager.put(1, filled(word))
+      pager.commit()
+    }
+  }
+
+  var moved = open("moved", :reading)
+  expect moved.read(1, page => page[0]) == 4
+  expect first_words(:reading) == [7]
+}
