@@ -1,10 +1,12 @@
 // These tests run the real main on a simulated machine.
 import crc
+import sim
 import tasks
 import server/scenarios {
-  CommandResult, check_all_or_nothing, check_concurrent, power_loss, read_file_bytes, run_command,
-  write_file,
+  CommandResult, check_all_or_nothing, check_concurrent, main_host, power_loss, read_file_bytes,
+  run_command, write_file,
 }
+import ./history
 
 // Runs a command that has to succeed, and returns what it prints.
 fn ok(command: Str, input: Str = "") -> Text {
@@ -241,6 +243,50 @@ test "when three callers send one change at once, one of them announces it" with
     merger = "change 7: add 7 0 0\nchange 7: order 2 merged into order 1\n"
     repeat = "repeat of change 7: add 7 0 0\n"
     expect printed.sorted() == [merger, repeat, repeat] and ok("log --after 6") == merger
+  })
+}
+
+// Leaves the change in the store's journal, as a run does that's killed before its checkpoint.
+fn leave_journal(folder: Path, change: history.Change) {
+  main_host().run_function(() => {
+    var db = store.open(folder, :writing)
+    _ = engine.record(edit db, change)
+    db.commit()
+  })
+}
+
+fn swap_folders() {
+  main_host().run_function(() => {
+    io.rename("db", "spare")
+    io.rename("other", "db")
+    io.rename("spare", "other")
+  })
+}
+
+test "whenever two stores swap names, a command works on one of them and leaves the other alone"
+    with scenarios {
+  set_time_limit(120s)
+  scenarios.run(main, autostart: false, () => {
+    has_journals = each(false, true)
+    for (folder, number) in [("db", 1), ("other", 2)] {
+      expect run_command("{folder} init --radius 10 --neighbors 1").exit_code == 0
+      leave_journal("./{folder}", :add(number, Point { x: 0, y: 0 }))
+      if not has_journals { expect run_command("{folder} check").exit_code == 0 }
+    }
+
+    (command, operation) = (each("add 3 50 0", "log"), each(1..=60))
+    (printed, swapped) =
+      sim.pause_at_file_operation(operation, 1m, () => ok(command), _ => swap_folders())
+    if operation == 60 { expect swapped is none }  // So no operation was left out.
+
+    (one, two) = ("change 1: add 1 0 0\n", "change 1: add 2 0 0\n")
+    logs = ["db", "other"].map(folder => run_command("{folder} log").stdout).sorted()
+    if command == "log" {
+      expect logs == [one, two] and logs.has(printed)
+    } else {
+      expect printed == "change 2: add 3 50 0\n"
+      expect logs == [one + printed, two] or logs == [one, two + printed]
+    }
   })
 }
 
