@@ -3,6 +3,9 @@
 // A commit goes to the journal. A checkpoint later copies the journal's pages into the page file,
 // and then removes the journal. So a journal that's there at the start means that a run was cut
 // short, and it's replayed.
+//
+// A run reaches its files only through the open folder that it has locked. The folder's path could
+// come to mean another store at any time.
 import io
 import ./journal
 import ./pages { Damaged, Page, page_bytes }
@@ -19,13 +22,15 @@ data Header { commits: Size, page_count: Size, first_free: Size }
 const magic = 0x706f_7468_6f6c_6573  // "potholes"
 const version = 1
 const free_mark = -1
+const page_file = "pages"
+const journal_file = "journal"
 
 // The journal that this run is writing, and how many pages it has written there.
 type OpenJournal { head: journal.Head, file: io.File, page_count: Size }
 
 // After a call fails, drop the pager. The next one to be opened recovers.
 pub type Pager {
-  folder: Path,
+  folder: io.Folder,
   lock: io.Lock,
   file: io.File,
   limits: Limits,
@@ -44,9 +49,6 @@ pub type Pager {
 
   // A page that's waiting for its commit stays in memory.
   claim every number in @uncommitted { @changed.has(number) }
-
-fn page_file(folder: Path) -> Path { "{folder}/pages" }
-fn journal_file(folder: Path) -> Path { "{folder}/journal" }
 
 fn Header.page(self) -> Page {
   var page = pages.blank()
@@ -73,14 +75,14 @@ fn load(file: io.File, number: Size) -> Page? {
 }
 
 // Makes a store whose pages, from page 1 on, are these.
-pub fn create(folder: Path, first_pages: [Page]) {
+pub fn create(path: Path, first_pages: [Page]) {
   // Whoever is told that there's a store can count on it after a power cut.
-  claim if fails Problem(_) { io.sync returned _ }
+  claim if fails Problem(_) { io.Folder.sync returned _ }
 
-  io.make_folders(folder)
-  _lock = io.lock("{folder}/")
-  if io.exists(page_file(folder)) or io.exists(journal_file(folder)) {
-    io.sync(folder)  // The run that made it may have been killed before it synced the name.
+  folder = io.Folder.open_or_create(path)
+  _lock = folder.lock()
+  if folder.exists(page_file) or folder.exists(journal_file) {
+    folder.sync()  // The run that made it may have been killed before it synced the name.
     fail Problem.already_a_store
   }
 
@@ -88,41 +90,60 @@ pub fn create(folder: Path, first_pages: [Page]) {
   var bytes = List<u8>()
   pages.seal(edit bytes, header.page(), 0)
   for at, page in first_pages { pages.seal(edit bytes, page, at + 1) }
-  io.save(page_file(folder), bytes)
+  folder.save(page_file, bytes)
 }
 
 // Waits for its turn. Readers share the store, and a writer has it alone.
-pub fn open(folder: Path, access: Access, limits: Limits = Limits {}) -> Pager {
-  if not io.exists(page_file(folder)) { fail Problem.no_store }
+pub fn open(path: Path, access: Access, limits: Limits = Limits {}) -> Pager {
   if access is :reading {
-    shared_lock = io.lock("{folder}/", shared: true)
-    if not io.exists(journal_file(folder)) {
-      return from_page_file(folder, shared_lock, io.open(page_file(folder)), limits)
+    folder = open_folder(path, :reading)
+    shared_lock = folder.lock(shared: true)
+    if not folder.exists(journal_file) {
+      file = folder.open(page_file)
+      return from_page_file(folder, shared_lock, file, limits)
     }
   }
 
-  lock = io.lock("{folder}/")
-  file = io.open_to_write(page_file(folder), create: false)
-  if not io.exists(journal_file(folder)) { return from_page_file(folder, lock, file, limits) }
+  folder = open_folder(path, :writing)
+  lock = folder.lock()
+  file = folder.open_to_write(page_file, create: false)
+  if not folder.exists(journal_file) { return from_page_file(folder, lock, file, limits) }
   recover(folder, lock, file, limits, access)
 }
 
-fn from_page_file(folder: Path, take lock: io.Lock, take file: io.File, limits: Limits) -> Pager {
+fn open_folder(path: Path, access: Access) -> io.Folder {
+  folder = match access {
+    :reading => io.Folder.open_to_read(path)
+    :writing => io.Folder.open_to_edit(path)
+  } catch io.Error { reason: :missing | :not_folder, .. } {
+    fail Problem.no_store
+  }
+
+  if not folder.exists(page_file) { fail Problem.no_store }
+  folder
+}
+
+fn from_page_file(
+  take folder: io.Folder,
+  take lock: io.Lock,
+  take file: io.File,
+  limits: Limits,
+) -> Pager {
   header = header_of(load(file, 0) else fail unreadable(0))
   Pager { folder, lock, file, limits, header, checkpointed: header }
 }
 
 fn recover(
-  folder: Path,
+  take folder: io.Folder,
   take lock: io.Lock,
   take file: io.File,
   limits: Limits,
   access: Access,
 ) -> Pager {
   // No answer comes from a commit that a power cut could still take away.
-  claim if succeeds { Pager.replay returned _ or io.sync_all returned _ }
+  claim if succeeds { Pager.replay returned _ or io.Folder.sync_all returned _ }
 
-  bytes = io.read(journal_file(folder))
+  bytes = folder.read(journal_file)
   journal.Contents { head, commits, pages: changed, size } = journal.read(bytes)
   header = header_of(changed.get(0) else fail unreadable(0))
 
@@ -135,7 +156,7 @@ fn recover(
   pager.replay(bytes[..size], head.page_count) catch e {
     // On a full disk, a reader can still answer from the journal's pages, which are in memory.
     if access is :writing or e.reason is not :full { fail e }
-    io.sync_all([journal_file(folder), folder])
+    pager.folder.sync_all([journal_file, ""])
   }
 
   pager
@@ -145,10 +166,10 @@ fn recover(
 // So this makes a new copy of the journal, and cuts off the pages that it adds to the page file.
 fn Pager.replay(edit self, whole_commits: [u8], old_page_count: Size) {
   proved require @uncommitted.is_empty()
-  claim before io.File.resize(_, _) { io.save returned _ }
-  claim before io.File.write_at(_, _, _) { io.save returned _ }
+  claim before io.File.resize(_, _) { io.Folder.save returned _ }
+  claim before io.File.write_at(_, _, _) { io.Folder.save returned _ }
 
-  io.save(journal_file(@folder), whole_commits)
+  @folder.save(journal_file, whole_commits)
   @file.resize(old_page_count * page_bytes)
   @write_back()
 }
@@ -234,7 +255,7 @@ pub fn Pager.free_pages(edit self) -> Set<Int> {
 pub fn Pager.commit(edit self) {
   // It doesn't return before the journal is on the disk.
   claim if succeeds and not (old @uncommitted).is_empty() {
-    io.save returned _ or io.File.sync returned _
+    io.Folder.save returned _ or io.File.sync returned _
   }
 
   claim if succeeds {
@@ -272,8 +293,8 @@ fn Pager.start_journal(edit self) {
   var bytes = List<u8>()
   journal.put_head(edit bytes, head)
   put_commit(edit bytes, head, @header.commits, @uncommitted, @changed)
-  io.save(journal_file(@folder), bytes)
-  file = io.open_to_write(journal_file(@folder), create: false)
+  @folder.save(journal_file, bytes)
+  file = @folder.open_to_write(journal_file, create: false)
   @journal = OpenJournal { head, file, page_count: @uncommitted.size }
 }
 
@@ -305,7 +326,7 @@ fn Pager.write_back(edit self) {
   proved require @uncommitted.is_empty()
 
   // The journal is only removed once all that was written to the page file is on the disk.
-  claim before io.remove(_, _) { io.File.sync returned _ }
+  claim before io.Folder.remove(_, _, _) { io.File.sync returned _ }
   claim before io.File.write_at(_, _, _) { io.File.sync never called }
 
   var bytes = List<u8>()
@@ -316,7 +337,7 @@ fn Pager.write_back(edit self) {
   }
 
   @file.sync()
-  io.remove(journal_file(@folder))
+  @folder.remove(journal_file)
   @changed.clear()
   @checkpointed = @header
 }
