@@ -286,3 +286,12 @@ test "a run stays with its store when another store takes the folder's name" {
   expect moved.read(1, page => page[0]) == 4
   expect first_words(:reading) == [7]
 }
+
+test "a journal isn't replayed onto another store's page file that has had as many commits" {
+  crash_after_two_commits()
+  create("other", [filled(7), filled(8), filled(9)])
+  io.rename("other/pages", "db/pages")
+  expect first_words(:reading) fails Damaged { what: "the journal doesn't belong to the page file" }
+  io.remove("db/journal")
+  expect first_words(:reading) == [7, 8, 9]
+}
