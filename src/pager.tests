@@ -295,3 +295,43 @@ test "a journal isn't replayed onto another store's page file that has had as ma
   io.remove("db/journal")
   expect first_words(:reading) == [7, 8, 9]
 }
+
+// Commits a few random changes in one run, which leaves its journal unless it's to `finish`.
+fn random_run(edit rng: random.Rng, folder: Path, finish: Bool) {
+  var pager = open(folder, :writing)
+  for _ in 0..=rng.below(2) {
+    page = filled(rng.below(1_000_000))
+    if rng.below(4) == 0 { _ = pager.allocate(page) } else { pager.put(1 + rng.below(2), page) }
+    pager.commit()
+  }
+
+  if finish { pager.checkpoint() }
+}
+
+test "a journal is replayed onto just the page file that it began with or led to" (seed: u16) {
+  // The other store is either new or a copy, and each may then go its own way.
+  var rng = random.new(seed)
+  for folder in ["db", "other"] { create("./{folder}", [filled(0), filled(rng.below(2))]) }
+  if rng.below(2) == 0 {
+    random_run(edit rng, "db", finish: true)
+    io.copy_file("db/pages", "other/pages")
+  }
+
+  for _ in 0..rng.below(2) { random_run(edit rng, "db", finish: true) }
+  for _ in 0..rng.below(3) { random_run(edit rng, "other", finish: true) }
+  random_run(edit rng, "db", finish: false)
+  (before, left) = (io.read("db/pages"), io.read("db/journal"))
+  words = first_words(:reading)
+  after = io.read("db/pages")
+
+  for file in [before, after, io.read("other/pages")] {
+    io.save("db/pages", file)
+    io.save("db/journal", left)
+    if file == before or file == after {
+      expect first_words(:reading) == words
+    } else {
+      expect first_words(:reading) fails Damaged { .. }
+      expect io.read("db/pages") == file and io.read("db/journal") == left
+    }
+  }
+}
