@@ -294,6 +294,27 @@ test "whenever two stores swap names, a command works on one of them and leaves 
 test "the page file's format hasn't changed" with scenarios {
   with_two_orders(() => {
     _ = ok("apply", street)
-    expect read_file_bytes("db/pages").map(bytes => crc.crc32(0, bytes)) == 3509786075
+    bytes = read_file_bytes("db/pages") else panic("the store has been made")
+    expect crc.crc32(0, bytes) == 256970984
+    expect crc.crc32(0, without_fingerprints(bytes)) == 3509786075
+  })
+}
+
+// Returns the page file as a build from before the fingerprints would have written it.
+fn without_fingerprints(bytes: [u8]) -> List<u8> {
+  header = pages.unseal(bytes[..4096], 0) else panic("the header is sound")
+  var earlier = List<u8>()
+  pages.seal(edit earlier, header[..5].list() + [0, 0] + header[7..].list(), 0)
+  earlier.extend(bytes[4096..])
+  earlier
+}
+
+test "whatever fails, a store that has no fingerprint yet takes a change whole or not at all"
+    with scenarios {
+  with_two_orders(() => {
+    bytes = read_file_bytes("db/pages") else panic("the store has been made")
+    write_file("db/pages", without_fingerprints(bytes))
+    expect ok("check") == "ok: 6 open reports, 2 orders, 6 changes\n"
+    check_all_or_nothing("db add 7 0 0", reads: state)
   })
 }

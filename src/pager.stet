@@ -16,8 +16,14 @@ pub type Problem = no_store | already_a_store | unknown_version
 // Both are counts of pages. Uncommitted pages stay in memory, however many there are.
 pub data Limits { cache: Size = 16_384, journal: Size = 16_384 }
 
-// Page 0, which is in every commit. `first_free` starts a chain of free pages, or is 0.
-data Header { commits: Size, page_count: Size, first_free: Size }
+// Page 0, which is in every commit. Builds from before the fingerprints leave both of them 0.
+data Header {
+  commits: Size,
+  page_count: Size,
+  first_free: Size,          // starts a chain of free pages, or is 0
+  fingerprint: Int = 0,      // of every page that has been committed, to tell page files apart
+  old_fingerprint: Int = 0,  // the page file's, when this commit's journal began
+}
 
 const magic = 0x706f_7468_6f6c_6573  // "potholes"
 const version = 1
@@ -52,7 +58,15 @@ pub type Pager {
 
 fn Header.page(self) -> Page {
   var page = pages.blank()
-  page[..5].copy_from([magic, version, @commits, @page_count, @first_free])
+  page[..7].copy_from([
+    magic,
+    version,
+    @commits,
+    @page_count,
+    @first_free,
+    @fingerprint,
+    @old_fingerprint,
+  ])
   page
 }
 
@@ -63,6 +77,8 @@ fn header_of(page: Page) -> Header {
     commits: Size.of(page[2]) else fail unreadable(0),
     page_count: page[3],
     first_free: page[4],
+    fingerprint: page[5],
+    old_fingerprint: page[6],
   }
 }
 
@@ -86,7 +102,11 @@ pub fn create(path: Path, first_pages: [Page]) {
     fail Problem.already_a_store
   }
 
-  header = Header { commits: 0, page_count: first_pages.size + 1, first_free: 0 }
+  var header = Header { commits: 0, page_count: first_pages.size + 1, first_free: 0 }
+  for at, page in first_pages {
+    header.fingerprint = pages.fingerprint(header.fingerprint, at + 1, page)
+  }
+
   var bytes = List<u8>()
   pages.seal(edit bytes, header.page(), 0)
   for at, page in first_pages { pages.seal(edit bytes, page, at + 1) }
@@ -144,11 +164,11 @@ fn recover(
   claim if succeeds { Pager.replay returned _ or io.Folder.sync_all returned _ }
 
   bytes = folder.read(journal_file)
-  journal.Contents { head, commits, pages: changed, size } = journal.read(bytes)
+  journal.Contents { head, pages: changed, size, .. } = journal.read(bytes)
   header = header_of(changed.get(0) else fail unreadable(0))
 
   // A checkpoint that was cut short may have torn page 0, and then there's nothing to compare.
-  if load(file, 0) is some(page) and not head.commits <= header_of(page).commits <= commits {
+  if load(file, 0) is some(page) and not fits_journal(header_of(page), head, header) {
     fail Damaged { what: "the journal doesn't belong to the page file" }
   }
 
@@ -160,6 +180,13 @@ fn recover(
   }
 
   pager
+}
+
+// Whether a page file is the one that the journal began with, or the one that its last commit
+// gives.
+fn fits_journal(found: Header, head: journal.Head, last: Header) -> Bool {
+  if found.commits != head.commits { return found == last }
+  found.fingerprint == last.old_fingerprint or last.fingerprint == 0
 }
 
 // After a failed sync, bytes can read back without being on the disk, and no later sync saves them.
@@ -264,6 +291,12 @@ pub fn Pager.commit(edit self) {
 
   if @uncommitted.is_empty() { return }
   @header.commits += 1
+  @header.old_fingerprint = @checkpointed.fingerprint
+  for number in @uncommitted {
+    page = @changed.get(number) else panic("an uncommitted page stays in memory")
+    @header.fingerprint = pages.fingerprint(@header.fingerprint, number, page)
+  }
+
   @put(0, @header.page())
   if edit @journal is some(current) {
     var bytes = List<u8>()

@@ -20,6 +20,13 @@ pub fn seal(edit out: List<u8>, words: [Int], seed: Int) {
   out.put_le64(crc.crc64(u64.wrap(seed), out[start..]))
 }
 
+// Returns the fingerprint of a history that goes on by writing this page.
+pub fn fingerprint(earlier: Int, number: Int, page: Page) -> Int {
+  var sealed = List<u8>()
+  seal(edit sealed, page, earlier ^ number)
+  Int.wrap(sealed.load_le64(sealed.size - 8))
+}
+
 // Returns none unless `seal` made these bytes with this seed.
 pub fn unseal(sealed: [u8], seed: Int) -> List<Int>? {
   if sealed.size < 8 or sealed.size % 8 != 0 { return none }
