@@ -10,6 +10,7 @@ import ./grid { Coordinate, Grid, Point, Radius }
 import ./lines
 import ./pager
 import ./pages { Damaged }
+import ./printer { Backlog }
 import ./store { Store }
 
 // A store changes only by `engine.record`, so every command keeps that function's claims.
@@ -59,10 +60,21 @@ type NoSuchOrder { number: OrderNumber }
 
 type RefusedRequest { line: Int?, refusal: Refusal }
 
-// Makes the changes in order, and stops at one that's refused. Each commit has `group` of them.
 fn make_changes(folder: Path, requests: [Request], group: GroupSize = 1) {
+  with Backlog = printer.new_backlog() {
+    refused = printer.run(() => record_all(folder, requests, group))
+    if refused is some(request) { fail request }
+  }
+}
+
+// Makes the changes in order, until the output fails or one is refused, and returns that one. Each
+// commit has `group` of them.
+fn record_all(folder: Path, requests: [Request], group: GroupSize) -> RefusedRequest? {
+  // It holds the store, so it mustn't wait for a reader.
+  claim never uses Stdout
+
   // Nothing is announced before it's on the disk.
-  claim before io.write_stdout(_) {
+  claim before printer.print(_) {
     after engine.record(_, _) returned _ { pager.Pager.commit returned _ }
   }
 
@@ -91,13 +103,12 @@ fn make_changes(folder: Path, requests: [Request], group: GroupSize = 1) {
     }
 
     db.commit()
-    io.write_stdout(out)
-    if refused is not none { break }
+    if not printer.print(out) or refused is not none { break }
     if db.is_checkpoint_due() { db.checkpoint() }
   }
 
   db.checkpoint()
-  if refused is some(request) { fail request }
+  refused
 }
 
 // The store is let go before the answer is printed, so a slow reader of that holds nobody up.

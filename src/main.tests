@@ -4,7 +4,7 @@ import sim
 import tasks
 import server/scenarios {
   CommandResult, check_all_or_nothing, check_concurrent, main_host, power_loss, read_file_bytes,
-  run_command, write_file,
+  run_command, start_command, write_file,
 }
 import ./history
 
@@ -144,6 +144,29 @@ test "apply changes nothing if a line can't be read" with scenarios {
     expect run_command("db apply", input: "add 7 0 0\nadd 8\n")
       == failure(2, "line 2: expected add REPORT X Y or close REPORT, with numbers in range")
     expect ok("log --after 6") == ""
+  })
+}
+
+fn expect_closed_output(changes: Str) {
+  process = start_command("db apply")
+  process.close_output()
+  process.type_text(changes)
+  process.close_input()
+  expect process.wait_for_exit(1m) == 3
+  expect process.stderr() == "potholes: \"standard output\": it's closed\n"
+}
+
+test "a refused line doesn't hide that output was lost" with scenarios {
+  with_two_orders(() => expect_closed_output("add 7 0 0\nclose 99\n"))
+}
+
+test "apply stops soon after its output is closed, and a second try makes the rest" with scenarios {
+  with_two_orders(() => {
+    changes = List.filled_by(20, at => "add {at + 7} {100 * (at + 1)} 0\n").join("")
+    expect_closed_output(changes)
+    expect ok("check") == "ok: 8 open reports, 2 orders, 8 changes\n"
+    _ = ok("apply", changes)
+    expect ok("check") == "ok: 26 open reports, 2 orders, 26 changes\n"
   })
 }
 

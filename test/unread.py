@@ -1,7 +1,7 @@
 #!/usr/bin/env python3
 """Gives each command of the built program, $PROGRAM, a pipe that's full and that nobody is reading
 yet. Other commands still have to get their turn, and no output may be lost."""
-import contextlib, os, shutil, subprocess, time
+import contextlib, os, resource, shutil, subprocess, time
 
 PROGRAM = os.environ["PROGRAM"]
 CHANGES = "".join(f"add {n} {n} 0\n" for n in range(2, 200))
@@ -11,7 +11,7 @@ def start(store, command, changes, stdout=subprocess.PIPE):
     process = subprocess.Popen(
         [PROGRAM, store, *command.split()], stdin=subprocess.PIPE, stdout=stdout
     )
-    with contextlib.suppress(BrokenPipeError), process.stdin:
+    with process.stdin:
         process.stdin.write(changes.encode())
     return process
 
@@ -61,3 +61,8 @@ for command in ["orders", "order 1", "reports", "report 1", "log", "check", "add
 for command in ["apply", "apply --group 50"]:
     try_unread(command, CHANGES)
     try_unread(command, CHANGES + "close 999\n")
+
+# This one fails halfway, when its journal gets too large, and still prints what it has committed.
+resource.setrlimit(resource.RLIMIT_FSIZE, (500_000, 500_000))
+try_unread("apply", CHANGES)
+assert 1 < run("unread", "log").count(b"add") < 100
