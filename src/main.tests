@@ -278,6 +278,15 @@ fn leave_journal(folder: Path, change: history.Change) {
   })
 }
 
+test "a store that has lost its page file is damaged" with scenarios {
+  with_two_orders(() => {
+    leave_journal("db", :close(1))
+    scenarios.remove_file("db/pages")
+    expect run_command("db {each("check", "add 7 0 0")}")
+      == failure(4, "the store is damaged: the page file is missing")
+  })
+}
+
 fn swap_folders() {
   main_host().run_function(() => {
     io.rename("db", "spare")
