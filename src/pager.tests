@@ -243,6 +243,26 @@ test "a store isn't made beside another's journal" {
   expect create("db", [filled(1)]) fails Problem.already_a_store
 }
 
+test "whichever files are left, opening says that there's no store just if one can be made" {
+  crash_after_two_commits()
+  for name in ["pages", "journal"] {
+    if each(false, true) { io.remove("db/{name}") }
+  }
+
+  is_missing = {
+    _ = first_words(each(Access.all))
+    false
+  } catch e {
+    e is Problem(:no_store)
+  }
+
+  if is_missing {
+    create("db", [filled(1)])
+  } else {
+    expect create("db", [filled(1)]) fails Problem.already_a_store
+  }
+}
+
 test "a page that's in use isn't given out, even if the chain of free pages leads to it" {
   create("db", [filled(1)])
   var pager = open("db", :writing)
