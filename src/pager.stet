@@ -90,6 +90,8 @@ fn load(file: io.File, number: Size) -> Page? {
   try pages.unseal(bytes, number)
 }
 
+fn has_store(folder: io.Folder) -> Bool { folder.exists(page_file) or folder.exists(journal_file) }
+
 // Makes a store whose pages, from page 1 on, are these.
 pub fn create(path: Path, first_pages: [Page]) {
   // Whoever is told that there's a store can count on it after a power cut.
@@ -97,7 +99,7 @@ pub fn create(path: Path, first_pages: [Page]) {
 
   folder = io.Folder.open_or_create(path)
   _lock = folder.lock()
-  if folder.exists(page_file) or folder.exists(journal_file) {
+  if has_store(folder) {
     folder.sync()  // The run that made it may have been killed before it synced the name.
     fail Problem.already_a_store
   }
@@ -139,7 +141,8 @@ fn open_folder(path: Path, access: Access) -> io.Folder {
     fail Problem.no_store
   }
 
-  if not folder.exists(page_file) { fail Problem.no_store }
+  if not has_store(folder) { fail Problem.no_store }
+  if not folder.exists(page_file) { fail Damaged { what: "the page file is missing" } }
   folder
 }
 
