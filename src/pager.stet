@@ -196,8 +196,8 @@ fn fits_journal(found: Header, head: journal.Head, last: Header) -> Bool {
 // So this makes a new copy of the journal, and cuts off the pages that it adds to the page file.
 fn Pager.replay(edit self, whole_commits: [u8], old_page_count: Size) {
   proved require @uncommitted.is_empty()
-  claim before io.File.resize(_, _) { io.Folder.save returned _ }
-  claim before io.File.write_at(_, _, _) { io.Folder.save returned _ }
+  claim before io.File.resize(_, _) { io.Folder.save(durable: true) returned _ }
+  claim before io.File.write_at(_, _, _) { io.Folder.save(durable: true) returned _ }
 
   @folder.save(journal_file, whole_commits)
   @file.resize(old_page_count * page_bytes)
@@ -285,7 +285,7 @@ pub fn Pager.free_pages(edit self) -> Set<Int> {
 pub fn Pager.commit(edit self) {
   // It doesn't return before the journal is on the disk.
   claim if succeeds and not (old @uncommitted).is_empty() {
-    io.Folder.save returned _ or io.File.sync returned _
+    io.Folder.save(durable: true) returned _ or io.File.sync returned _
   }
 
   claim if succeeds {
