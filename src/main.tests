@@ -147,6 +147,35 @@ test "apply changes nothing if a line can't be read" with scenarios {
   })
 }
 
+test "apply changes nothing if its last line is unfinished" with scenarios {
+  scenarios.run(main, autostart: false, () => {
+    _ = ok("init --radius 10 --neighbors 1")
+    expect ok("apply", "add 12 0 0\r\nadd 13 5 0\n\nadd 123 500 500\n  ") == """
+      change 1: add 12 0 0
+      change 2: add 13 5 0
+      change 2: order 1 created
+      change 3: add 123 500 500
+
+      """
+
+    for (command, input, line) in [
+      ("apply", "close 12", 1),
+      ("apply --group 2", "add 5 9 0\nclose 13\nadd 7 100 25", 3),
+      ("apply", "close 13\r\nclose 123\r", 2),
+      ("apply", "close 13\n\nclo", 3),
+    ] {
+      expect run_command("db {command}", input: input)
+        == failure(2, "line {line}: the last line is unfinished, as it has no line end")
+    }
+
+    expect run_command("db apply", input: "add 8\nclose 12")
+      == failure(2, "line 1: expected add REPORT X Y or close REPORT, with numbers in range")
+    expect ok("apply", "add 5 9 0\nadd 7 100 2500\nclose 123\n")
+      == "change 4: add 5 9 0\nchange 5: add 7 100 2500\nchange 6: close 123\n"
+    expect ok("check") == "ok: 4 open reports, 1 order, 6 changes\n"
+  })
+}
+
 fn expect_closed_output(changes: Str) {
   process = start_command("db apply")
   process.close_output()
