@@ -39,3 +39,16 @@ test "a line that's no change is named" {
   text = each("add 1 2", "add 1 2 3 4", "add 0 0 0", "add 1 0 -1000000001", "close x", "open 1")
   expect parse("close 1\n{text}") fails BadLine { line: 2 }
 }
+
+test "wherever input is cut, it's refused or gives just the lines that came whole" (
+  lines: List<(Change, Bool)>,
+) {
+  var input = "", whole = List<Request>()
+  for at, (change, has_return) in lines.first_items(4) {
+    start = input.size
+    input.add(if has_return { "{change}\r\n" } else { "{change}\n" })
+    for end in start + 1..input.size { expect parse(input[..end]) fails BadLine { .. } }
+    whole.push(Request { change, line: at + 1 })
+    expect parse(input) == whole
+  }
+}
