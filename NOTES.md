@@ -7,7 +7,6 @@ SPEC.md is a brief, so these were decided here. The owner may want another answe
 - **Which work order keeps its number in a merger or a division?** The one with the most cores. So the clusters never depend on the order of arrival, but their numbers do.
 - **What is announced when a work order loses its last core?** SPEC.md names only created, merged and divided. A fourth announcement, dissolved, says so, since a crew would otherwise keep an order for nothing.
 - **Should damage to the end of a left-over journal be reported?** Today it passes for a torn write. No crash causes it, but a bad disk or an unfinished copy can. A journal cut in half lost 653 of 1,306 changes, `check` said ok, and their change and order numbers would be used again. That's an exception to rules 3 to 6. Reporting it always would take a second write and sync for each commit.
-- **Should `apply` refuse a last line with no line end?** Today it's accepted, as hand-written files often lack one. So if the input is cut short, `close 123` can become `close 12`, which can't be undone.
 - **Should `check` replay the log?** Today it says ok to an announcement that's logged with the wrong change, which only a bug could cause. A replay would take about as long as loading the store again.
 
 ## Rules that must always hold
@@ -17,6 +16,7 @@ SPEC.md is a brief, so these were decided here. The owner may want another answe
 4. Every work order that is created, merged, divided or dissolved is announced exactly once, with the change that caused it, even if I send that change again.
 5. A report's number and a work order's number are never used for another.
 6. A page that fails its checksum is reported as damaged, and never used for an answer.
+7. A line that was cut short never changes the store.
 
 ## Other rules
 - In a merger of orders with equally many cores, the lowest order number stays. Cores are counted before the change.
@@ -25,7 +25,7 @@ SPEC.md is a brief, so these were decided here. The owner may want another answe
 - An order that only gains or loses reports isn't announced, and nor is a report that moves to another order's core.
 - Reports at the same place are separate reports, and neighbors.
 - A closed report can't be reopened. Adding it again at its old place is a repeat, and it stays closed. Adding any known number at another place is refused.
-- `apply` changes nothing if any line is malformed. At a line that's refused, it keeps the changes before it and stops. It skips blank lines.
+- `apply` changes nothing if any line is malformed, and names the first. At a line that's refused, it keeps the changes before it and stops. It skips blank lines.
 - `init` refuses a folder that has a store, even with the same settings.
 - The store's folder may be reached through a link, but `pages` and `journal` can't be links.
 - If its output fails, `apply` stops within a commit or two of finding that out, so it may have made changes that it didn't print.

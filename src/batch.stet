@@ -6,7 +6,12 @@ import ./history { Change }
 // `line` is none for a change from the command line.
 pub data Request { change: Change, line: Int? = none }
 
-pub data BadLine { line: Int }
+pub table Flaw | message: Str {
+  not_a_change | "expected add REPORT X Y or close REPORT, with numbers in range"
+  unfinished   | "the last line is unfinished, as it has no line end"
+}
+
+pub data BadLine { line: Int, flaw: Flaw }
 
 fn parse_change(line: [u8]) -> Change? {
   match line.words().list() {
@@ -19,13 +24,17 @@ fn parse_change(line: [u8]) -> Change? {
   }
 }
 
-// Skips blank lines.
+// Skips blank lines. Any other needs its line feed, since half of a line can read as another
+// change.
 pub fn parse(input: [u8]) -> List<Request> {
   var requests = List<Request>()
-  for at, text in input.lines() {
+  lines = input.lines()
+  for at, text in lines {
     if text.trim().is_empty() { continue }
     line = at + 1
-    requests.push(Request { change: parse_change(text) else fail BadLine { line }, line })
+    if line == lines.size and not input.ends_with("\n") { fail BadLine { line, flaw: :unfinished } }
+    change = parse_change(text) else fail BadLine { line, flaw: :not_a_change }
+    requests.push(Request { change, line })
   }
 
   requests
@@ -37,7 +46,12 @@ test "a change reads back as the log prints it" (change: Change) {
 
 test "a line that's no change is named" {
   text = each("add 1 2", "add 1 2 3 4", "add 0 0 0", "add 1 0 -1000000001", "close x", "open 1")
-  expect parse("close 1\n{text}") fails BadLine { line: 2 }
+  expect parse("close 1\n{text}\n") fails BadLine { line: 2, flaw: :not_a_change }
+  expect parse("close 1\n{text}") fails BadLine { line: 2, flaw: :unfinished }
+}
+
+test "a blank last line needs no line end" {
+  expect parse("close 1\n{each("", " \t", "\r")}") == [Request { change: :close(1), line: 1 }]
 }
 
 test "wherever input is cut, it's refused or gives just the lines that came whole" (

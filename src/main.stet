@@ -173,12 +173,7 @@ fn main() -> u8 {
         place = if request.line is some(line) { "line {line}: " } else { "" }
         stop(:refused, "{place}{request.refusal}")
       }
-      batch.BadLine(bad) => {
-        stop(
-          :misused,
-          "line {bad.line}: expected add REPORT X Y or close REPORT, with numbers in range",
-        )
-      }
+      batch.BadLine(bad) => stop(:misused, "line {bad.line}: {bad.flaw.message}")
       NoSuchOrder(missing) => stop(:refused, "there's no open order {missing.number}")
       pager.Problem(:already_a_store) => stop(:refused, "there's a store there already")
       pager.Problem(:no_store) => stop(:misused, "there's no store there. Make one with init")

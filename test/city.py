@@ -22,7 +22,7 @@ for n in random.sample(list(places), count // 5):
     changes.append(f"close {n}")
     del places[n]
 with open("changes", "w") as file:
-    file.write("\n".join(changes))
+    file.writelines(f"{change}\n" for change in changes)
 
 # Each run is sent all the changes, and is killed after it has printed so many new lines.
 run("init", "--radius", RADIUS, "--neighbors", NEIGHBORS)

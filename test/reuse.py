@@ -9,7 +9,8 @@ COUNT = 5000
 
 def run(*arguments, lines=()):
     command = [PROGRAM, "city", *map(str, arguments)]
-    options = dict(input="\n".join(lines), check=True, stdout=subprocess.PIPE, text=True)
+    text = "".join(f"{line}\n" for line in lines)
+    options = dict(input=text, check=True, stdout=subprocess.PIPE, text=True)
     return subprocess.run(command, **options).stdout
 
 
