@@ -316,6 +316,45 @@ test "a store that has lost its page file is damaged" with scenarios {
   })
 }
 
+// Returns what apply printed before it was killed at this file operation, or none if it finished.
+fn kill_apply_at(operation: Int, changes: Str) -> Text? {
+  (result, killed) = sim.pause_at_file_operation(
+    operation,
+    1m,
+    () => run_command("db apply", input: changes),
+    caller => sim.kill(caller),
+  )
+
+  _ = try killed
+  result.stdout
+}
+
+test "if printed changes are lost from the journal, each command says so and alters no file"
+    with scenarios {
+  with_two_orders(() => {
+    changes = List.filled_by(20, at => "add {at + 7} {100 * (at + 1)} 0\n").join("")
+    printed = kill_apply_at(50, changes) else panic("there are more operations than that")
+    expect printed.lines().size >= 4
+
+    var journal = read_file_bytes("db/journal") else panic("the run was killed")
+    if each(false, true) {
+      journal.truncate(journal.size / 2)
+    } else {
+      for at in journal.size / 2..journal.size { journal[at] = 0 }
+    }
+
+    write_file("db/journal", journal)
+    page_file = read_file_bytes("db/pages")
+    queries = ["check", "log", "orders", "order 1", "reports", "report 1"]
+    for command in queries.list() + ["add 99 0 0", "close 1", "apply"] {
+      result = run_command("db {command}", input: "close 1\n")
+      expect result.exit_code == 4 and result.stdout == ""
+      expect result.stderr.starts_with("potholes: the store is damaged: commit ")
+      expect read_file_bytes("db/journal") == journal and read_file_bytes("db/pages") == page_file
+    }
+  })
+}
+
 fn swap_folders() {
   main_host().run_function(() => {
     io.rename("db", "spare")

@@ -228,6 +228,15 @@ test "blocks of an older journal at the end of this one are ignored" {
   expect first_words(:reading) == [4]
 }
 
+test "a flipped bit in a last commit that has returned is damage" {
+  create("db", [filled(1)])
+  var bytes = journal_after([2, 3])
+  bytes[bytes.size - 100] ^= 1
+  io.save("db/journal", bytes)
+  access = each(Access.all)
+  expect first_words(access) fails Damaged { what: "commit 2 in the journal is unreadable" }
+}
+
 test "a journal isn't replayed onto an earlier page file, such as a backup's" {
   create("db", [filled(1)])
   backup = io.read("db/pages")
