@@ -382,3 +382,81 @@ test "a journal from a build without fingerprints is replayed" {
   io.save("db/journal", bytes)
   expect first_words(:reading) == [2]
 }
+
+// Makes up to four commits in a store whose page 1 has 0, and returns how many of them returned.
+// Each counts itself in page 1, and adds a page.
+fn commit_until_failure() -> Int {
+  var done = 0
+  {
+    var pager = open("db", :writing)
+    for round in 1..=4 {
+      pager.put(1, filled(round))
+      _ = pager.allocate(filled(round))
+      pager.commit()
+      done = round
+    }
+
+    pager.checkpoint()
+  } catch io.Error(_) {}
+
+  done
+}
+
+// Returns how many of those commits the store has, each of which has to be whole.
+fn commits_found(access: Access) -> Int {
+  words = first_words(access)
+  expect words[1..] == range_of(1, words[0] + 1)
+  words[0]
+}
+
+type Harm = cut | cut_at_record | lost_record | zeros | flipped_bit | misplaced_block
+
+fn harm(edit rng: random.Rng, edit bytes: List<u8>) {
+  if bytes.size < page_bytes { return }
+  (at, blocks) = (rng.below(bytes.size), bytes.size / page_bytes)
+  record_bytes = page_bytes + 24
+  record = max(0, bytes.size - (1 + rng.below(6)) * record_bytes)
+  match rng.choice(Harm.all) else panic("there are harms") {
+    :cut => bytes.truncate(at)
+    :cut_at_record => bytes.truncate(record)
+    :lost_record => bytes.remove_range(record, min(record + record_bytes, bytes.size))
+    :zeros => bytes[at..=at + rng.below(bytes.size - at)].fill(0)
+    :flipped_bit => bytes[at] ^= 1 << rng.below(8)
+    :misplaced_block => {
+      (from, to) = (rng.below(blocks) * page_bytes, rng.below(blocks) * page_bytes)
+      block = copy bytes[from..from + page_bytes]
+      bytes[to..to + page_bytes].copy_from(block)
+    }
+  }
+}
+
+test "whatever harms a journal, what returned is kept, or the store is damaged and untouched" (
+  seed: u16,
+) {
+  // The power may fail in the run, and again in its recovery.
+  create("db", [filled(0)])
+  var rng = random.new(seed)
+  Disk.garbles_torn_writes = true
+  Disk.power_loss_after = rng.below(28)
+  done = commit_until_failure()
+  Disk.restart(rng.below(100))
+  Disk.power_loss_after = rng.below(14)
+  _ = first_words(:writing) catch io.Error(_) { [] }
+  Disk.restart(rng.below(100))
+  if not io.exists("db/journal") { return }
+
+  (file, left) = (io.read("db/pages"), io.read("db/journal"))
+  expect commits_found(:reading) >= done
+  for _ in 0..20 {
+    var harmed = copy left
+    for _ in 0..=rng.below(3) { harm(edit rng, edit harmed) }
+    io.save("db/pages", file)
+    io.save("db/journal", harmed)
+    found = commits_found(rng.choice(Access.all) else panic("there are two")) catch Damaged(_) {
+      expect io.read("db/pages") == file and io.read("db/journal") == harmed
+      continue
+    }
+
+    expect found >= done
+  }
+}
