@@ -6,7 +6,6 @@ SPEC.md is a brief, so these were decided here. The owner may want another answe
 - **What are "nearby" and "enough"?** Two settings, fixed when a store is made. Nearby is at most `--radius` away in a straight line, on a flat map in whole units. Enough is at least `--neighbors` other reports, not counting the report itself.
 - **Which work order keeps its number in a merger or a division?** The one with the most cores. So the clusters never depend on the order of arrival, but their numbers do.
 - **What is announced when a work order loses its last core?** SPEC.md names only created, merged and divided. A fourth announcement, dissolved, says so, since a crew would otherwise keep an order for nothing.
-- **Should damage to the end of a left-over journal be reported?** Today it passes for a torn write. No crash causes it, but a bad disk or an unfinished copy can. A journal cut in half lost 653 of 1,306 changes, `check` said ok, and their change and order numbers would be used again. That's an exception to rules 3 to 6. Reporting it always would take a second write and sync for each commit.
 - **Should `check` replay the log?** Today it says ok to an announcement that's logged with the wrong change, which only a bug could cause. A replay would take about as long as loading the store again.
 
 ## Rules that must always hold
@@ -17,6 +16,7 @@ SPEC.md is a brief, so these were decided here. The owner may want another answe
 5. A report's number and a work order's number are never used for another.
 6. A page that fails its checksum is reported as damaged, and never used for an answer.
 7. A line that was cut short never changes the store.
+8. Whatever part of a journal is cut off or garbled, a change that I was told about is still there, or I'm told that the store is damaged.
 
 ## Other rules
 - In a merger of orders with equally many cores, the lowest order number stays. Cores are counted before the change.
@@ -30,4 +30,6 @@ SPEC.md is a brief, so these were decided here. The owner may want another answe
 - The store's folder may be reached through a link, but `pages` and `journal` can't be links.
 - If its output fails, `apply` stops within a commit or two of finding that out, so it may have made changes that it didn't print.
 - A journal with no page file is a damaged store. A journal is taken on trust if the page file's first page is unreadable. If it or the page file that it began with is from a build before the fingerprints, only the count of commits may tell two stores apart.
+- A journal that's garbled may be called damaged even if no change is missing from it.
+- Earlier builds can't read this build's journals. They call the store damaged, and leave it alone.
 - After a crash, the next command recovers the store, so even a query then needs permission to write. On a full disk, queries still work.

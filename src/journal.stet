@@ -1,58 +1,111 @@
-// The format of the journal: a head, and then each commit's pages in full.
+// The format of the journal: two copies of a head, and then each commit's pages in full.
 //
-// The head and the first commit are saved together, atomically. Each later commit is appended and
-// synced before the next begins, so a crash can tear only the last.
+// The heads and the first commit are saved together, atomically. Each later commit is appended and
+// synced, and then confirmed in one of the heads, which take turns. That's synced too before anyone
+// is told. So a crash can tear a commit that isn't confirmed yet, or the head that was confirming a
+// whole one, and anything else that's missing is damage.
 import ./pages { Damaged, Page, page_bytes }
 
 // `commits` and `page_count` describe the page file when the journal began. `salt` seeds the
 // records' checksums, so that a disk block left from an older journal doesn't pass for this one's.
 pub data Head { salt: Int, commits: Size, page_count: Size }
 
-// What the whole commits add up to: the latest copy of each page. They end at the byte `size`.
-pub data Contents { head: Head, commits: Size, pages: Map<Int, Page>, size: Size }
+// What the whole commits add up to: the latest copy of each page.
+pub data Contents { head: Head, commits: Size, pages: Map<Int, Page> }
+
+// What comes before the records. Earlier builds wrote one short head, and confirmed nothing.
+data Start { head: Head, confirmed: Size? }
 
 data Record { commit: Int, is_last: Bool, number: Int, page: Page }
 
-const head_bytes = 32
+const heads_bytes = 2 * page_bytes
+const short_head_bytes = 32
 const record_bytes = 24 + page_bytes
 
-pub fn put_head(edit out: List<u8>, head: Head) {
-  pages.seal(edit out, [head.salt, head.commits, head.page_count], 0)
+// Each head has a page of its own, so that a torn write reaches nothing else.
+fn put_head(edit out: List<u8>, head: Head, confirmed: Int, side: Int) {
+  var page = pages.blank()
+  page[..4].copy_from([head.salt, head.commits, head.page_count, confirmed])
+  pages.seal(edit out, page, side)
 }
 
-// `is_last` marks the page that completes the commit.
-pub fn put_page(
+// Returns a journal with one commit, of the pages that have these numbers.
+pub fn begin(head: Head, numbers: [Int], changed: Map<Int, Page>) -> List<u8> {
+  var out = List<u8>()
+  for side in 0..2 { put_head(edit out, head, head.commits + 1, side) }
+  put_commit(edit out, head, head.commits + 1, 0, numbers, changed)
+  out
+}
+
+// `earlier` counts the records before this commit's. Each is sealed with its place.
+pub fn put_commit(
   edit out: List<u8>,
   head: Head,
   commit: Int,
-  is_last: Bool,
-  number: Int,
-  page: Page,
+  earlier: Size,
+  numbers: [Int],
+  changed: Map<Int, Page>,
 ) {
-  var words: List<Int> = [commit, Int(is_last), number]
-  words.extend(page)
-  pages.seal(edit out, words, head.salt)
+  for at, number in numbers {
+    var words: List<Int> = [commit, Int(at == numbers.size - 1), number]
+    words.extend(changed.get(number) else panic("a page stays in memory until its checkpoint"))
+    pages.seal(edit out, words, head.salt ^ (earlier + at))
+  }
 }
 
-fn read_head(bytes: [u8]) -> Head? {
-  [salt, commits, page_count] = try pages.unseal(try bytes.slice(0, head_bytes), 0) else return none
-  Head { salt, commits: try Size.of(commits), page_count: try Size.of(page_count) }
+// Returns where to write, and what, to say that this commit is on the disk.
+pub fn confirmation(head: Head, commit: Size) -> (Size, List<u8>) {
+  var out = List<u8>()
+  side = commit % 2
+  put_head(edit out, head, commit, side)
+  (side * page_bytes, out)
 }
 
-fn read_record(bytes: [u8], head: Head) -> Record? {
+fn head_of(words: [Int]) -> Head? {
+  Head { salt: words[0], commits: try Size.of(words[1]), page_count: try Size.of(words[2]) }
+}
+
+// Returns the head, and the commit that it confirms.
+fn read_head(bytes: [u8], side: Int) -> (Head, Size)? {
+  heads = try bytes.slice(0, heads_bytes)
+  words = try pages.unseal(heads[side * page_bytes..][..page_bytes], side)
+  (try head_of(words), try Size.of(words[3]))
+}
+
+fn read_start(bytes: [u8]) -> Start? {
+  match (read_head(bytes, 0), read_head(bytes, 1)) {
+    (some((head, first)), some((other, second))) => {
+      if head != other { return none }
+      Start { head, confirmed: max(first, second) }
+    }
+
+    // The one that's unreadable may have confirmed the next commit.
+    (some((head, commit)), none) | (none, some((head, commit))) => {
+      Start { head, confirmed: try Size.of(commit + 1) }
+    }
+    (none, none) => {
+      words = try pages.unseal(try bytes.slice(0, short_head_bytes), 0)
+      Start { head: try head_of(words), confirmed: none }
+    }
+  }
+}
+
+fn read_record(bytes: [u8], seed: Int) -> Record? {
   if bytes.size != record_bytes { return none }
-  words = try pages.unseal(bytes, head.salt)
+  words = try pages.unseal(bytes, seed)
   Record { commit: words[0], is_last: words[1] == 1, number: words[2], page: copy words[3..] }
 }
 
 // Leaves out a torn last commit. Fails for any damage that a crash can't have caused.
 pub fn read(bytes: [u8]) -> Contents {
-  head = read_head(bytes) else fail Damaged { what: "the journal's head is unreadable" }
-  var contents = Contents { head, commits: head.commits, pages: Map(), size: head_bytes }
-  var pending = List<Record>(), is_torn = false, end = head_bytes
-  for chunk in bytes[head_bytes..].chunks(record_bytes) {
-    end += chunk.size
-    record = read_record(chunk, head) else {
+  Start { head, confirmed } = read_start(bytes)
+    else fail Damaged { what: "the journal's head is unreadable" }
+  is_old = confirmed is none
+  records = bytes[(if is_old { short_head_bytes } else { heads_bytes })..]
+  var contents = Contents { head, commits: head.commits, pages: Map() }
+  var pending = List<Record>(), is_torn = false
+  for place, chunk in records.chunks(record_bytes) {
+    record = read_record(chunk, if is_old { head.salt } else { head.salt ^ place }) else {
       is_torn = true
       continue
     }
@@ -63,11 +116,10 @@ pub fn read(bytes: [u8]) -> Contents {
     if is_whole {
       for each in replace(edit pending, []) { contents.pages[each.number] = each.page }
       contents.commits += 1
-      contents.size = end
     }
   }
 
-  if contents.commits == head.commits { fail missing(head.commits + 1) }
+  if contents.commits < (confirmed else (head.commits + 1)) { fail missing(contents.commits + 1) }
   contents
 }
 

@@ -166,8 +166,7 @@ fn recover(
   // No answer comes from a commit that a power cut could still take away.
   claim if succeeds { Pager.replay returned _ or io.Folder.sync_all returned _ }
 
-  bytes = folder.read(journal_file)
-  journal.Contents { head, pages: changed, size, .. } = journal.read(bytes)
+  journal.Contents { head, pages: changed, .. } = journal.read(folder.read(journal_file))
   header = header_of(changed.get(0) else fail unreadable(0))
 
   // A checkpoint that was cut short may have torn page 0, and then there's nothing to compare.
@@ -176,7 +175,7 @@ fn recover(
   }
 
   var pager = Pager { folder, lock, file, limits, header, checkpointed: header, changed }
-  pager.replay(bytes[..size], head.page_count) catch e {
+  pager.replay(head) catch e {
     // On a full disk, a reader can still answer from the journal's pages, which are in memory.
     if access is :writing or e.reason is not :full { fail e }
     pager.folder.sync_all([journal_file, ""])
@@ -193,14 +192,15 @@ fn fits_journal(found: Header, head: journal.Head, last: Header) -> Bool {
 }
 
 // After a failed sync, bytes can read back without being on the disk, and no later sync saves them.
-// So this makes a new copy of the journal, and cuts off the pages that it adds to the page file.
-fn Pager.replay(edit self, whole_commits: [u8], old_page_count: Size) {
+// So this saves the journal anew, as one confirmed commit, and cuts off the pages that it adds to
+// the page file.
+fn Pager.replay(edit self, head: journal.Head) {
   proved require @uncommitted.is_empty()
   claim before io.File.resize(_, _) { io.Folder.save(durable: true) returned _ }
   claim before io.File.write_at(_, _, _) { io.Folder.save(durable: true) returned _ }
 
-  @folder.save(journal_file, whole_commits)
-  @file.resize(old_page_count * page_bytes)
+  @folder.save(journal_file, journal.begin(head, @changed.keys(), @changed))
+  @file.resize(head.page_count * page_bytes)
   @write_back()
 }
 
@@ -289,7 +289,16 @@ pub fn Pager.commit(edit self) {
   }
 
   claim if succeeds {
-    after io.File.add(_, _) returned _ { io.File.sync returned _ }
+    after io.File.add(_, _) returned _ { io.File.sync returned _ and io.File.write_at returned _ }
+  }
+
+  // What it appends is confirmed only once it's on the disk, and then so is the confirmation.
+  claim before io.File.write_at(_, _, _) {
+    io.File.add returned _ and after io.File.add(_, _) returned _ { io.File.sync returned _ }
+  }
+
+  claim if succeeds {
+    after io.File.write_at(_, _, _) returned _ { io.File.sync returned _ }
   }
 
   if @uncommitted.is_empty() { return }
@@ -303,10 +312,15 @@ pub fn Pager.commit(edit self) {
   @put(0, @header.page())
   if edit @journal is some(current) {
     var bytes = List<u8>()
-    put_commit(edit bytes, current.head, @header.commits, @uncommitted, @changed)
+    (commit, numbers) = (@header.commits, @uncommitted.keys())
+    journal.put_commit(edit bytes, current.head, commit, current.page_count, numbers, @changed)
     current.file.add(bytes)
     current.file.sync()
-    current.page_count += @uncommitted.size
+    current.page_count += numbers.size
+
+    (at, confirmation) = journal.confirmation(current.head, commit)
+    current.file.write_at(at, confirmation)
+    current.file.sync()
   } else {
     @start_journal()
   }
@@ -316,7 +330,7 @@ pub fn Pager.commit(edit self) {
 
 fn Pager.start_journal(edit self) {
   // Each journal draws its own salt, from all that there are.
-  claim before journal.put_head(_, head) {
+  claim before journal.begin(head, _, _) {
     any Random.below(limit) returned salt { limit == Int.max_value() and head.salt == salt }
   }
 
@@ -326,25 +340,9 @@ fn Pager.start_journal(edit self) {
     page_count: @checkpointed.page_count,
   }
 
-  var bytes = List<u8>()
-  journal.put_head(edit bytes, head)
-  put_commit(edit bytes, head, @header.commits, @uncommitted, @changed)
-  @folder.save(journal_file, bytes)
+  @folder.save(journal_file, journal.begin(head, @uncommitted.keys(), @changed))
   file = @folder.open_to_write(journal_file, create: false)
   @journal = OpenJournal { head, file, page_count: @uncommitted.size }
-}
-
-fn put_commit(
-  edit out: List<u8>,
-  head: journal.Head,
-  commit: Int,
-  numbers: Set<Int>,
-  changed: Map<Int, Page>,
-) {
-  for at, number in numbers.keys() {
-    page = changed.get(number) else panic("an uncommitted page stays in memory")
-    journal.put_page(edit out, head, commit, at == numbers.size - 1, number, page)
-  }
 }
 
 pub fn Pager.is_checkpoint_due(self) -> Bool {

@@ -367,18 +367,10 @@ test "a journal is replayed onto just the page file that it began with or led to
 
 test "a journal from a build without fingerprints is replayed" {
   create("db", [filled(1)])
-  head = journal.Head { salt: 5, commits: 0, page_count: 2 }
   var bytes = List<u8>()
-  journal.put_head(edit bytes, head)
-  journal.put_page(edit bytes, head, 1, false, 1, filled(2))
-  journal.put_page(
-    edit bytes,
-    head,
-    1,
-    true,
-    0,
-    Header { commits: 1, page_count: 2, first_free: 0 }.page(),
-  )
+  pages.seal(edit bytes, [5, 0, 2], 0)
+  pages.seal(edit bytes, [1, 0, 1] + filled(2), 5)
+  pages.seal(edit bytes, [1, 1, 0] + Header { commits: 1, page_count: 2, first_free: 0 }.page(), 5)
   io.save("db/journal", bytes)
   expect first_words(:reading) == [2]
 }
