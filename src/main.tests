@@ -307,6 +307,15 @@ fn leave_journal(folder: Path, change: history.Change) {
   })
 }
 
+test "two commands that find a journal at once act as if one ran after the other" with scenarios {
+  set_time_limit(120s)
+  (first, second) = (each("db check", "db close 2"), each("db check", "db close 2"))
+  with_two_orders(() => {
+    leave_journal("db", :add(7, Point { x: 0, y: 0 }))
+    check_concurrent(first, second, reads: state)
+  })
+}
+
 test "a store that has lost its page file is damaged" with scenarios {
   with_two_orders(() => {
     leave_journal("db", :close(1))

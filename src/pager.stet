@@ -117,6 +117,11 @@ pub fn create(path: Path, first_pages: [Page]) {
 
 // Waits for its turn. Readers share the store, and a writer has it alone.
 pub fn open(path: Path, access: Access, limits: Limits = Limits {}) -> Pager {
+  // Recovery writes, so even a reader has the store alone for that.
+  claim before recover(_, _, _, _, _) {
+    last io.Folder.lock(shared: is_shared) returned _ and not is_shared
+  }
+
   if access is :reading {
     folder = open_folder(path, :reading)
     shared_lock = folder.lock(shared: true)
