@@ -18,6 +18,7 @@ SPEC.md is a brief, so these were decided here. The owner may want another answe
 7. A line that was cut short never changes the store.
 8. Whatever part of a journal is cut off or garbled, a change that I was told about is still there, or I'm told that the store is damaged.
 9. After a crash alone, the store always opens, however many commands start at once.
+10. No answer comes from a commit that a power cut could take away.
 
 ## Other rules
 - In a merger of orders with equally many cores, the lowest order number stays. Cores are counted before the change.

@@ -364,6 +364,20 @@ test "if printed changes are lost from the journal, each command says so and alt
   })
 }
 
+test "whenever a writer is killed, what a query then shows on a full disk outlasts a power cut"
+    with scenarios {
+  with_two_orders(() => {
+    operation = each(1..=60)
+    printed = kill_apply_at(operation, "add 7 0 0\nclose 7\n")
+    if operation == 60 { expect printed is none }  // So no operation was left out.
+
+    main_host().edit_disk(disk => { disk.free_bytes = 0 })
+    shown = ok("log --after 6")
+    power_loss()
+    expect shown.starts_with(printed else "") and ok("log --after 6") == shown
+  })
+}
+
 fn swap_folders() {
   main_host().run_function(() => {
     io.rename("db", "spare")

@@ -169,7 +169,10 @@ fn recover(
   access: Access,
 ) -> Pager {
   // No answer comes from a commit that a power cut could still take away.
-  claim if succeeds { Pager.replay returned _ or io.Folder.sync_all returned _ }
+  claim if succeeds {
+    Pager.replay returned _
+      or any io.Folder.sync_all(_, paths) returned _ { paths.has(journal_file) and paths.has("") }
+  }
 
   journal.Contents { head, pages: changed, .. } = journal.read(folder.read(journal_file))
   header = header_of(changed.get(0) else fail unreadable(0))
