@@ -452,3 +452,20 @@ test "whatever harms a journal, what returned is kept, or the store is damaged a
     expect found >= done
   }
 }
+
+test "on a full disk, a reader isn't shown a commit that a failed sync has left off the disk" {
+  create("db", [filled(1)])
+  {
+    var pager = open("db", :writing)
+    pager.put(1, filled(2))
+    pager.commit()
+    pager.put(1, filled(3))
+    Disk.failing_syncs = 1
+    expect pager.commit() fails io.Error { .. }
+  }
+
+  Fs.free_bytes = 0
+  shown = first_words(:reading)
+  Disk.restart(0)
+  expect first_words(:reading) == shown
+}
