@@ -469,3 +469,30 @@ test "on a full disk, a reader isn't shown a commit that a failed sync has left 
   Disk.restart(0)
   expect first_words(:reading) == shown
 }
+
+test "whatever failed, what a reader is shown on a full disk isn't lost in silence" {
+  create("db", [filled(0)])
+  if each(false, true) {
+    Disk.failing_changes = [each(0..30)]
+  } else {
+    Disk.syncs_before_failure = each(0..12)
+  }
+
+  done = commit_until_failure()
+  (Disk.failing_changes, Disk.syncs_before_failure) = ([], none)
+
+  // There may be room for a new journal, and none for the page file.
+  Fs.free_bytes = each(0..12) * page_bytes
+  shown = commits_found(:reading)
+  expect shown >= done
+
+  Fs.free_bytes = 1_000_000
+  if each(false, true) {
+    Disk.restart(0)
+    expect commits_found(:reading) >= shown
+  } else if io.exists("db/journal") {
+    bytes = io.read("db/journal")
+    io.save("db/journal", bytes[..bytes.size - 1])
+    expect (commits_found(:reading) catch Damaged(_) { return }) >= shown
+  }
+}
