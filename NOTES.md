@@ -34,4 +34,4 @@ SPEC.md is a brief, so these were decided here. The owner may want another answe
 - A journal with no page file is a damaged store. A journal is taken on trust if the page file's first page is unreadable. If it or the page file that it began with is from a build before the fingerprints, only the count of commits may tell two stores apart.
 - A journal that's garbled may be called damaged even if no change is missing from it.
 - Earlier builds can't read this build's journals. They call the store damaged, and leave it alone.
-- After a crash, the next command recovers the store, so even a query then needs permission to write. On a full disk, queries still work.
+- After a crash, the next command recovers the store, so even a query then needs permission to write. On a full disk, queries still work, though a last commit that was never printed may only show once there's room.

@@ -96,8 +96,9 @@ fn read_record(bytes: [u8], seed: Int) -> Record? {
   Record { commit: words[0], is_last: words[1] == 1, number: words[2], page: copy words[3..] }
 }
 
-// Leaves out a torn last commit. Fails for any damage that a crash can't have caused.
-pub fn read(bytes: [u8]) -> Contents {
+// Leaves out a torn last commit, or with `only_confirmed` any that's still to be confirmed. Fails
+// for any damage that a crash can't have caused.
+pub fn read(bytes: [u8], only_confirmed: Bool = false) -> Contents {
   Start { head, confirmed } = read_start(bytes)
     else fail Damaged { what: "the journal's head is unreadable" }
   is_old = confirmed is none
@@ -105,6 +106,7 @@ pub fn read(bytes: [u8]) -> Contents {
   var contents = Contents { head, commits: head.commits, pages: Map() }
   var pending = List<Record>(), is_torn = false
   for place, chunk in records.chunks(record_bytes) {
+    if only_confirmed and confirmed == contents.commits { break }
     record = read_record(chunk, if is_old { head.salt } else { head.salt ^ place }) else {
       is_torn = true
       continue

@@ -47,6 +47,12 @@ test "the latest copy of each page is read back" {
   expect read(sample(confirmed: 13)) == contents
 }
 
+test "only a commit that's still to be confirmed is left out on request" {
+  expect read(sample(), only_confirmed: true).pages.keys() == [1, 11, 12]
+  bytes = each(sample(confirmed: 13), old_sample())
+  expect read(bytes, only_confirmed: true) == read(bytes)
+}
+
 test "a last commit that's cut short is left out whole" {
   bytes = each_sample()
   contents = read(bytes[..record_start(bytes, each(4, 5)) + each(0, 1, 512, record_bytes - 1)])

@@ -184,9 +184,14 @@ fn recover(
 
   var pager = Pager { folder, lock, file, limits, header, checkpointed: header, changed }
   pager.replay(head) catch e {
-    // On a full disk, a reader can still answer from the journal's pages, which are in memory.
+    // On a full disk, a reader can still answer from the journal's pages.
     if access is :writing or e.reason is not :full { fail e }
     pager.folder.sync_all([journal_file, ""])
+
+    // Only confirmed commits are sure to be on the disk. The replay may have confirmed one more,
+    // and begun to write it to the page file, so this reads the journal as it is now.
+    pager.changed = journal.read(pager.folder.read(journal_file), only_confirmed: true).pages
+    pager.header = header_of(pager.changed.get(0) else fail unreadable(0))
   }
 
   pager

@@ -496,3 +496,13 @@ test "whatever failed, what a reader is shown on a full disk isn't lost in silen
     expect (commits_found(:reading) catch Damaged(_) { return }) >= shown
   }
 }
+
+test "if the disk fills once a replay has confirmed a commit, a reader is shown all of it" {
+  create("db", [filled(0)])
+  Disk.syncs_before_failure = 2  // The first commit's save has two.
+  expect commit_until_failure() == 1
+  Disk.syncs_before_failure = none
+
+  Disk.resize.answer_next(:failed(:full))
+  expect commits_found(:reading) == 2 and io.exists("db/journal")
+}
