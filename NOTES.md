@@ -1,12 +1,7 @@
 # Notes
 
 ## Open questions
-SPEC.md is a brief, so these were decided here. The owner may want another answer.
-- **Who numbers the reports?** The caller. If the store numbered them as they came, ties would depend on the order of arrival.
-- **What are "nearby" and "enough"?** Two settings, fixed when a store is made. Nearby is at most `--radius` away in a straight line, on a flat map in whole units. Enough is at least `--neighbors` other reports, not counting the report itself.
-- **Which work order keeps its number in a merger or a division?** The one with the most cores. So the clusters never depend on the order of arrival, but their numbers do.
-- **What is announced when a work order loses its last core?** SPEC.md names only created, merged and divided. A fourth announcement, dissolved, says so, since a crew would otherwise keep an order for nothing.
-- **Should `check` replay the log?** Today it says ok to an announcement that's logged with the wrong change, which only a bug could cause. A replay would take about as long as loading the store again.
+None.
 
 ## Rules that must always hold
 1. The work orders are the ones that a fresh calculation gives for the open reports, whatever order those came in.
@@ -21,6 +16,10 @@ SPEC.md is a brief, so these were decided here. The owner may want another answe
 10. No answer comes from a commit that a power cut could take away.
 
 ## Other rules
+- The caller numbers the reports, so that ties don't depend on the order of arrival.
+- "Nearby" and "enough" are two settings, fixed when a store is made. Nearby is at most `--radius` away in a straight line, on a flat map in whole units. Enough is at least `--neighbors` other reports, not counting the report itself.
+- In a merger or a division, the work order or piece with the most cores keeps the number. So the clusters never depend on the order of arrival, but their numbers do.
+- A work order that loses its last core is announced as dissolved.
 - In a merger of orders with equally many cores, the lowest order number stays. Cores are counted before the change.
 - In a division into pieces with equally many cores, the piece with the lowest-numbered core keeps the order. The others get new numbers, in the order of their lowest cores.
 - A merger or a division of more than two has an announcement for each order that ends or begins.
