@@ -8,12 +8,15 @@ None.
 2. A report that isn't a core belongs to its nearest core within reach, or to the lower number of two that are equally near. It stands alone only if no core is within reach.
 3. A change happens whole or not at all, whatever crashes, and one that I was told about is never lost.
 4. Every work order that is created, merged, divided or dissolved is announced exactly once, with the change that caused it, even if I send that change again.
-5. A report's number and a work order's number are never used for another.
+5. A report's number, a work order's number and a job's number are never used for another.
 6. A page that fails its checksum is reported as damaged, and never used for an answer.
 7. A line that was cut short never changes the store.
 8. Whatever part of a journal is cut off or garbled, a change that I was told about is still there, or I'm told that the store is damaged.
 9. After a crash alone, the store always opens, however many commands start at once.
 10. No answer comes from a commit that a power cut could take away.
+11. No report is ever in two jobs that are out.
+12. Finishing a job closes exactly the reports that it was given and that are still open, all or none.
+13. After a finish, the orders are those of a fresh calculation.
 
 ## Other rules
 - The caller numbers the reports, so that ties don't depend on the order of arrival.
@@ -26,6 +29,12 @@ None.
 - An order that only gains or loses reports isn't announced, and nor is a report that moves to another order's core.
 - Reports at the same place are separate reports, and neighbors.
 - A closed report can't be reopened. Adding it again at its old place is a repeat, and it stays closed. Adding any known number at another place is refused.
+- A job gets all of its order's free reports, cores or not, and never gains another. It loses one only when that's closed, and stays out until it's finished or canceled, even with none left.
+- A finish announces only the difference between before and after. Orders that lose cores are taken by number, and each is dissolved or divided by the rules above, with cores counted after the whole change.
+- A `dispatch` of a known job with the same order is a repeat, whatever has become of either. With another order it's refused, even if the first was merged into that one.
+- A report that stands alone is in no order, so it can't be dispatched and `waiting` doesn't count it. One that's in a job stays in it when it comes to stand alone.
+- The counts in `waiting`, `jobs` and `job` have commas from 1,000 up, as other counts do.
+- A store's first job marks it with a new format. Earlier builds then call its format unknown, and leave it alone. Until then they can still open it.
 - `apply` changes nothing if any line is malformed, and names the first. At a line that's refused, it keeps the changes before it and stops. It skips blank lines.
 - `init` refuses a folder that has a store, even with the same settings.
 - The store's folder may be reached through a link, but `pages` and `journal` can't be links.
