@@ -15,6 +15,13 @@ pub spec fn City.without(self, number: ReportNumber) -> City {
   City { ..self, places: @places.without(number) }
 }
 
+// Whether this is the other city, without the reports that are `closed`.
+pub spec fn City.is_left_of(self, before: City, closed: Map<ReportNumber, Point>) -> Bool {
+  @rule == before.rule and every number: ReportNumber {
+    @places.get(number) == if closed.has(number) { none } else { before.places.get(number) }
+  }
+}
+
 pub spec fn City.is_open(self, number: Int) -> Bool { @places.has(number) }
 
 pub spec fn City.place(self, number: Int) -> Point { @places.get(number) else Point { x: 0, y: 0 } }

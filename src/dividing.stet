@@ -1,4 +1,4 @@
-// Closes a report. That can only take cores away, so orders shrink, divide and dissolve.
+// Closes reports. That can only take cores away, so orders shrink, divide and dissolve.
 part proofs/dividing
 
 import ./borders
@@ -10,16 +10,20 @@ import ./ledger { Ledger, has_number }
 import ./pieces { Piece }
 import ./store { Store }
 
-// The report has to be open, at this point.
-pub fn close(edit db: Store, number: ReportNumber, at: Point) -> List<Announcement> {
+// A report that stays open, as it was before the change, and how many of its neighbors are closed.
+data Bystander { report: Report, neighbors_lost: Size = 0 }
+
+// Closes the reports as one, so only the difference between before and after is announced. Each
+// has to be open, at its point.
+pub fn close(edit db: Store, places: Map<ReportNumber, Point>) -> List<Announcement> {
   spec start = old db.stored
   spec is_ready = (old db).is_sound()
   claim if db.reads_agree { old db.reads_agree }
   claim if succeeds and db.reads_agree and is_ready {
-    identical(db.stored.city, start.city.without(number)) and db.is_sound()
+    db.stored.city.is_left_of(start.city, places) and db.is_sound()
   }
 
-  lost_cores = count_out(edit db, number, at)
+  lost_cores = count_out(edit db, places)
   spec counted = db.stored
   spec agreed = db.reads_agree
 
@@ -27,8 +31,8 @@ pub fn close(edit db: Store, number: ReportNumber, at: Point) -> List<Announceme
   losses = by_order(lost_cores)
   orders = losses.keys().sorted()
   proof if agreed and is_ready {
-    counting_leaves_borders(start, counted, number, lost_cores)
-    counting_cuts_orders(start, counted, db.orders_made, number, lost_cores, losses, orders)
+    counting_leaves_borders(start, counted, places, lost_cores)
+    counting_cuts_orders(start, counted, db.orders_made, places, lost_cores, losses, orders)
   }
 
   var announcements = List<Announcement>()
@@ -57,35 +61,33 @@ pub fn close(edit db: Store, number: ReportNumber, at: Point) -> List<Announceme
   announcements
 }
 
-// Removes the report, and takes it from its neighbors' counts. Returns the cores that are lost, as
-// they were, and leaves those with no order.
-fn count_out(edit db: Store, number: ReportNumber, at: Point) -> List<Report> {
+// Removes the reports, and takes them from their neighbors' counts. Returns the cores that are
+// lost, as they were, and leaves those with no order.
+fn count_out(edit db: Store, places: Map<ReportNumber, Point>) -> List<Report> {
   spec start = old db.stored
   claim if db.reads_agree { old db.reads_agree }
   claim if succeeds and db.reads_agree and start.has_right_counts() {
-    identical(db.stored.city, start.city.without(number))
-      and start.city.is_open(number)
+    db.stored.city.is_left_of(start.city, places)
       and db.stored.has_right_counts()
       and start.lists_cores_beyond(db.stored.city, result)
-      and has_dropped(start, db.stored, number, result)
+      and has_dropped(start, db.stored, places, result)
   }
 
-  closed = db.remove_report(number, at)
-  var lost_cores = List<Report>()
-  if db.density.is_core(closed) { lost_cores.push(closed) }
-  neighbors = db.reports_near(at)
+  // They all go first, so that no work is spent on the count of one that's about to go.
+  closed = places.map((number, at) => db.remove_report(number, at))
+  var lost_cores = closed.filter(report => db.density.is_core(report))
+  bystanders = bystanders_of(edit db, closed)
   spec agreed = db.reads_agree
   spec shrunk = db.stored.city
-  proof if agreed { city.a_closure_takes_from_crowds(start.city, number) }
-
-  for done, before in neighbors {
+  for _, bystander in bystanders {
     invariant if agreed and start.has_right_counts() {
       identical(db.stored.city, shrunk)
-        and has_dropped(start, db.stored, number, lost_cores)
-        and is_counting_out(start, db.stored, neighbors[done..], lost_cores)
+        and has_dropped(start, db.stored, places, lost_cores)
+        and is_counting_out(start, db.stored, _rest, lost_cores)
     }
 
-    var after = Report { ..before, neighbors: before.neighbors - 1 }
+    before = bystander.report
+    var after = Report { ..before, neighbors: before.neighbors - bystander.neighbors_lost }
     if db.density.is_core(before) and not db.density.is_core(after) {
       lost_cores.push(before)
       after.membership = none
@@ -95,6 +97,17 @@ fn count_out(edit db: Store, number: ReportNumber, at: Point) -> List<Report> {
   }
 
   lost_cores
+}
+
+fn bystanders_of(edit db: Store, closed: [Report]) -> Map<ReportNumber, Bystander> {
+  var bystanders = Map<ReportNumber, Bystander>()
+  for gone in closed {
+    for report in db.reports_near(gone.at) {
+      bystanders.get_or_insert(report.number, Bystander { report }).neighbors_lost += 1
+    }
+  }
+
+  bystanders
 }
 
 fn by_order(cores: [Report]) -> Map<OrderNumber, List<Report>> {

@@ -16,8 +16,13 @@ fn store_with(radius: Int, min_neighbors: Int, places: [(Int, Int)]) -> Store {
 }
 
 fn close_number(edit db: Store, number: Int) -> List<Announcement> {
-  report = db.reports().first_where(each => each.number == number) else panic("it's open")
-  close(edit db, number, report.at)
+  close_numbers(edit db, [number])
+}
+
+fn close_numbers(edit db: Store, numbers: [Int]) -> List<Announcement> {
+  closing = db.reports().filter(each => numbers.has(each.number))
+  expect closing.size == numbers.size
+  close(edit db, Map.of(closing, report => (report.number, report.at)))
 }
 
 fn orders_of(edit db: Store) -> List<Int> {
@@ -82,6 +87,46 @@ test "additions and closures agree with the model" (seed: u16) {
       expect close_number(edit db, number) == plain.close(number)
     }
 
+    expect db.reports() == plain.reports() and db.orders() == plain.orders()
+  }
+}
+
+test "reports that are closed together announce no order for a step in between" {
+  var db = store_with(10, 1, List.filled_by(9, at => (10 * at, 0)))
+  expect close_numbers(edit db, []).is_empty()
+  expect close_numbers(edit db, [1, 2, 3, 4]).is_empty()
+  expect close_numbers(edit db, [5, 6, 7, 8, 9]) == [:dissolved(1)]
+  expect db.orders_made == 1 and db.orders().is_empty()
+}
+
+test "the piece with the most cores after the whole change keeps the order" {
+  var db = store_with(10, 1, List.filled_by(10, at => (10 * at, 0)))
+  expect close_numbers(edit db, [4, 7, 8, 9, 10]) == [:divided(2, 1)]
+  expect orders_of(edit db) == [1, 1, 1, 2, 2]
+}
+
+test "orders that lose cores together are taken by number" {
+  streets = [200, 100, 0].flat_map(y => List.filled_by(5, at => (10 * at, y)))
+  var db = store_with(10, 1, streets)
+  expect close_numbers(edit db, [13, 9, 7, 3]) == [:divided(4, 1), :dissolved(2), :divided(5, 3)]
+}
+
+test "closing any share of a town at once agrees with the model" (seed: u16) {
+  var rng = random.new(seed)
+  (radius, min_neighbors) = (1 + rng.below(12), rng.below(6))
+  (width, height) = (1 + rng.below(16 * radius), 1 + rng.below(4 * radius))
+  var db = store_with(radius, min_neighbors, []), plain = Model { radius, min_neighbors }
+  var numbers = List.filled_by(150, at => at + 1)
+  rng.shuffle(edit numbers)
+  while not numbers.is_empty() {
+    while plain.places.size < 70 and numbers.pop() is some(number) {
+      at = Point { x: rng.below(width) - radius, y: rng.below(height) - radius }
+      expect joining.add(edit db, number, at) == plain.add(number, at)
+    }
+
+    share = 1 + rng.below(10)
+    closing = plain.places.keys().filter(_ => rng.below(10) < share)
+    expect close_numbers(edit db, closing) == plain.close_all(closing)
     expect db.reports() == plain.reports() and db.orders() == plain.orders()
   }
 }

@@ -67,8 +67,10 @@ pub fn record(edit db: Store, change: Change) -> Outcome {
 
   // A report is added only if its number has never been used, and closed only if it's open.
   claim before joining.add(_, number, _) { last Store.filing(_, number) returned none }
-  claim before dividing.close(_, number, _) {
-    last Store.filing(_, number) returned some(filing) and filing.closed_by is none
+  claim before dividing.close(_, places) {
+    every number, _ in places {
+      last Store.filing(_, number) returned some(filing) and filing.closed_by is none
+    }
   }
 
   // What's logged is this change and just what it caused, and it's logged exactly once.
@@ -102,7 +104,7 @@ pub fn record(edit db: Store, change: Change) -> Outcome {
     (:close(_), none) => fail Refusal.unknown_report(number)
     (:close(_), some(filing)) => {
       if filing.closed_by is some(earlier) { return :repeated(earlier, change) }
-      entry = db.append_to_log(change, dividing.close(edit db, number, filing.at))
+      entry = db.append_to_log(change, dividing.close(edit db, Map.of_pairs([(number, filing.at)])))
       db.put_filing(number, Filing { ..filing, closed_by: entry.number })
       :recorded(entry)
     }

@@ -74,9 +74,11 @@ pub fn Model.add(edit self, number: Int, at: Point) -> List<Announcement> {
   announcements
 }
 
-pub fn Model.close(edit self, number: Int) -> List<Announcement> {
+pub fn Model.close(edit self, number: Int) -> List<Announcement> { @close_all([number]) }
+
+pub fn Model.close_all(edit self, numbers: [Int]) -> List<Announcement> {
   before = replace(edit @order_of_core, Map())
-  _ = @places.swap_remove(number)
+  for number in numbers { _ = @places.swap_remove(number) }
   clusters = @clusters()
   var announcements = List<Announcement>()
   for order in Set.of(before.values()).keys().sorted() {

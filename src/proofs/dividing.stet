@@ -1,10 +1,15 @@
 // What holds partway through a closure.
 part of dividing
 
-// The closed report and the lost cores belong to nothing, and no other report has moved.
-spec fn has_dropped(start: Ledger, now: Ledger, closed: Int, lost_cores: [Report]) -> Bool {
+// The closed reports and the lost cores belong to nothing, and no other report has moved.
+spec fn has_dropped(
+  start: Ledger,
+  now: Ledger,
+  closed: Map<ReportNumber, Point>,
+  lost_cores: [Report],
+) -> Bool {
   every number: ReportNumber {
-    if number == closed or has_number(lost_cores, number) {
+    if closed.has(number) or has_number(lost_cores, number) {
       not now.memberships.has(number)
     } else {
       now.is_unmoved(start, number)
@@ -16,18 +21,18 @@ spec fn has_dropped(start: Ledger, now: Ledger, closed: Int, lost_cores: [Report
 spec fn is_counting_out(
   start: Ledger,
   now: Ledger,
-  waiting: [Report],
+  waiting: SpecMap<ReportNumber, Bystander>,
   lost_cores: [Report],
 ) -> Bool {
   start.holds_each(lost_cores)
-    and (every report in waiting { now.holds(report) })
+    and (every _, bystander in waiting { now.holds(bystander.report) })
     and (every core in lost_cores {
       start.city.is_core(core.number)
         and not now.city.is_core(core.number)
-        and not has_number(waiting, core.number)
+        and not waiting.has(core.number)
     })
     and every number: ReportNumber {
-      if not has_number(waiting, number) {
+      if not waiting.has(number) {
         (now.has_right_count(number) or not now.city.is_open(number))
           and (now.city.is_core(number)
             or not start.city.is_core(number)
@@ -40,11 +45,11 @@ spec fn is_counting_out(
 spec fn is_counted_out(
   start: Ledger,
   now: Ledger,
-  closed: ReportNumber,
+  closed: Map<ReportNumber, Point>,
   lost_cores: [Report],
 ) -> Bool {
   start.matches_fresh_calculation()
-    and identical(now.city, start.city.without(closed))
+    and now.city.is_left_of(start.city, closed)
     and now.has_right_counts()
     and start.lists_cores_beyond(now.city, lost_cores)
     and has_dropped(start, now, closed, lost_cores)
@@ -53,7 +58,7 @@ spec fn is_counted_out(
 proof fn counting_leaves_borders(
   start: Ledger,
   now: Ledger,
-  closed: ReportNumber,
+  closed: Map<ReportNumber, Point>,
   lost_cores: [Report],
 ) {
   require is_counted_out(start, now, closed, lost_cores)
@@ -61,7 +66,6 @@ proof fn counting_leaves_borders(
   claim pieces.is_searchable(now), now.city.is_within(start.city)
 
   ledger.a_fresh_ledger_is_coherent(start)
-  city.a_closure_takes_from_crowds(start.city, closed)
   prove every number: ReportNumber { now.follows_its_core(number) }
 
   prove every number: ReportNumber {
@@ -164,7 +168,7 @@ proof fn counting_cuts_orders(
   start: Ledger,
   now: Ledger,
   last_order: Int,
-  closed: ReportNumber,
+  closed: Map<ReportNumber, Point>,
   lost_cores: [Report],
   losses: Map<OrderNumber, List<Report>>,
   orders: [OrderNumber],
