@@ -3,6 +3,7 @@ import ./density { OrderNumber, ReportNumber }
 import ./grid { Point }
 
 pub type ChangeNumber = Int where it >= 1
+pub type JobNumber = Int where it >= 1, "has to be 1 or more"
 pub type Change = add(ReportNumber, Point) | close(ReportNumber)
 
 pub fn Change.report(self) -> ReportNumber {
@@ -42,3 +43,8 @@ pub data Entry { number: ChangeNumber, change: Change, announcements: List<Annou
 
 // What's kept for good about a report, even once it's closed.
 pub data Filing { at: Point, added_by: ChangeNumber, closed_by: ChangeNumber? = none }
+
+pub type JobState = out | finished(by: ChangeNumber) | canceled(by: ChangeNumber)
+
+// What's kept for good about a job, even once it has ended. `order` is the one that it was sent to.
+pub data Job { order: OrderNumber, dispatched_by: ChangeNumber, state: JobState = :out }

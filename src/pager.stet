@@ -23,10 +23,12 @@ data Header {
   first_free: Size,          // starts a chain of free pages, or is 0
   fingerprint: Int = 0,      // of every page that has been committed, to tell page files apart
   old_fingerprint: Int = 0,  // the page file's, when this commit's journal began
+  version: Int = first_version,
 }
 
 const magic = 0x706f_7468_6f6c_6573  // "potholes"
-const version = 1
+const first_version = 1
+const version = 2  // It has the tables of jobs, which earlier builds wouldn't keep in step.
 const free_mark = -1
 const page_file = "pages"
 const journal_file = "journal"
@@ -60,7 +62,7 @@ fn Header.page(self) -> Page {
   var page = pages.blank()
   page[..7].copy_from([
     magic,
-    version,
+    @version,
     @commits,
     @page_count,
     @first_free,
@@ -71,7 +73,7 @@ fn Header.page(self) -> Page {
 }
 
 fn header_of(page: Page) -> Header {
-  if page[0] != magic or page[1] != version { fail Problem.unknown_version }
+  if page[0] != magic or not first_version <= page[1] <= version { fail Problem.unknown_version }
   if not 0 <= page[4] < page[3] <= 1 << 48 { fail unreadable(0) }
   Header {
     commits: Size.of(page[2]) else fail unreadable(0),
@@ -79,6 +81,7 @@ fn header_of(page: Page) -> Header {
     first_free: page[4],
     fingerprint: page[5],
     old_fingerprint: page[6],
+    version: page[1],
   }
 }
 
@@ -218,6 +221,9 @@ fn Pager.replay(edit self, head: journal.Head) {
 }
 
 pub fn Pager.page_count(self) -> Size { @header.page_count }
+
+// From the next commit on, builds that only know an earlier version refuse the store.
+pub fn Pager.raise_version(edit self) { @header.version = version }
 
 // Lends the page to `look`, and returns its answer.
 pub fn Pager.read<R: Owned, E>(edit self, number: Int, look: fn(Page) -> R fails E) -> R {

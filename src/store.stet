@@ -1,15 +1,17 @@
 // The store's tables, and what their rows mean. Nothing here is durable until `commit`.
 import ./density { Density, Membership, OrderNumber, Report, ReportNumber, Threshold }
 import ./grid { Cell, Coordinate, Grid, Point, Radius, Window }
-import ./history { Announcement, Change, ChangeNumber, Entry, Filing }
+import ./history { Announcement, Change, ChangeNumber, Entry, Filing, Job, JobNumber, JobState }
 import ./ledger { Ledger }
 import ./pager { Pager }
 import ./pages { Damaged }
+import ./roster { Roster }
 import ./tree { Tree }
 
 // In each comment, the key comes before the bar. A 0 stands for none.
 
 // 0 | radius, min_neighbors, orders made, changes made
+// 1 | the roots of the three tables of jobs, and a 0
 const summary = Tree { root: 1, key_columns: 1, columns: 5 }
 
 // column, row, report | x, y, neighbors, order, core
@@ -30,10 +32,26 @@ const log = Tree { root: 6, key_columns: 2, columns: 6 }
 
 const trees = [summary, cells, orders, members, filings, log]
 
+// These are made for a store's first job, in whichever pages are free then.
+data JobTables {
+  jobs: Tree,         // job | order, dispatched by, finished by, canceled by
+  lists: Tree,        // job, report
+  assignments: Tree,  // report | job
+}
+
+fn JobTables.at(roots: [Int]) -> JobTables {
+  JobTables {
+    jobs: Tree { root: roots[0], key_columns: 1, columns: 5 },
+    lists: Tree { root: roots[1], key_columns: 2, columns: 2 },
+    assignments: Tree { root: roots[2], key_columns: 1, columns: 2 },
+  }
+}
+
 pub data Order { number: OrderNumber, reports: Size = 0, cores: Size = 0 }
 
 pub type Store {
   file: Pager,
+  job_tables: JobTables?,
   pub readonly density: Density,
   pub readonly orders_made: Size,
   pub readonly changes_made: Size,
@@ -42,6 +60,7 @@ pub type Store {
   pub readonly stored: ProofOnly<Ledger>,
   pub readonly filed: ProofOnly<SpecMap<ReportNumber, Filing>> =
     proof_only(SpecMap<ReportNumber, Filing>()),
+  pub readonly roster: ProofOnly<Roster> = proof_only(Roster {}),
   pub readonly reads_agree: ProofOnly<Bool> = proof_only(true),
 }
   claim @stored.city.rule == @density
@@ -83,7 +102,15 @@ pub fn open(folder: Path, access: pager.Access, limits: pager.Limits = pager.Lim
   orders_made = Size.of(row[3]) else fail bad_row("the summary")
   changes_made = Size.of(row[4]) else fail bad_row("the summary")
   rule = Density { grid: Grid { radius }, min_neighbors }
-  Store { file, density: rule, orders_made, changes_made, stored: proof_only(ledger.empty(rule)) }
+  job_tables = summary.get(edit file, [1]).map(roots => JobTables.at(roots[1..]))
+  Store {
+    file,
+    job_tables,
+    density: rule,
+    orders_made,
+    changes_made,
+    stored: proof_only(ledger.empty(rule)),
+  }
 }
 
 fn bad_row(what: Str) -> Damaged { Damaged { what: "the row for {what} is missing or invalid" } }
@@ -96,6 +123,12 @@ pub fn Store.checkpoint(edit self) { @file.checkpoint() }
 pub fn Store.check_pages(edit self) {
   var seen = @file.free_pages()
   for each in trees { each.check(edit @file, edit seen) }
+  if @job_tables is some(tables) {
+    for each in [tables.jobs, tables.lists, tables.assignments] {
+      each.check(edit @file, edit seen)
+    }
+  }
+
   if seen.size != @file.page_count() - 1 {
     fail Damaged { what: "a page is neither free nor in use" }
   }
@@ -338,6 +371,116 @@ pub fn Store.put_filing(edit self, number: ReportNumber, filing: Filing) {
     filing.added_by,
     filing.closed_by else 0,
   ])
+}
+
+// Jobs. A report is on a job's list, and assigned to it, only while it's open and the job is out.
+
+fn Store.job_tables_to_write(edit self) -> JobTables {
+  if @job_tables is some(tables) { return tables }
+  roots = List.filled_by(3, _ => tree.plant(edit @file))
+  summary.put(edit @file, [1, roots[0], roots[1], roots[2], 0])
+  @file.raise_version()
+  tables = JobTables.at(roots)
+  @job_tables = tables
+  tables
+}
+
+fn try_job_of(row: [Int]) -> Job? {
+  state: JobState = match (row[3], row[4]) {
+    (0, 0) => :out
+    (change, 0) => :finished(try ChangeNumber.of(change))
+    (0, change) => :canceled(try ChangeNumber.of(change))
+    else => return none
+  }
+
+  Job { order: try OrderNumber.of(row[1]), dispatched_by: try ChangeNumber.of(row[2]), state }
+}
+
+fn job_of(row: [Int]) -> Job { try_job_of(row) else fail bad_row("job {row[0]}") }
+
+pub fn Store.job(edit self, number: JobNumber) -> Job? {
+  claim if succeeds and @reads_agree { result == @roster.jobs.get(number) }
+
+  var found: Job? = none
+  if @job_tables is some(tables) {
+    found = tables.jobs.get(edit @file, [number]).map(row => job_of(row))
+  }
+
+  @reads_agree = proof_only(@reads_agree and found == @roster.jobs.get(number))
+  found
+}
+
+// Returns every job that there has been, by number.
+pub fn Store.jobs(edit self) -> Map<JobNumber, Job> {
+  var found = Map<JobNumber, Job>()
+  tables = @job_tables else return found
+  tables.jobs.scan(edit @file, [], [], row => {
+    number = JobNumber.of(row[0]) else fail bad_row("job {row[0]}")
+    found[number] = job_of(row)
+  })
+
+  found
+}
+
+pub fn Store.put_job(edit self, number: JobNumber, job: Job) {
+  claim identical(@roster, (old @roster).with_job(number, job))
+
+  @roster = proof_only(@roster.with_job(number, job))
+  tables = @job_tables_to_write()
+  tables.jobs.put(edit @file, match job.state {
+    :out => [number, job.order, job.dispatched_by, 0, 0]
+    :finished(change) => [number, job.order, job.dispatched_by, change, 0]
+    :canceled(change) => [number, job.order, job.dispatched_by, 0, change]
+  })
+}
+
+// Returns the numbers on the job's list, lowest first.
+pub fn Store.job_list(edit self, job: JobNumber) -> List<ReportNumber> {
+  claim if succeeds and @reads_agree { @roster.lists_job(job, result) }
+
+  var found = List<ReportNumber>()
+  if @job_tables is some(tables) {
+    tables.lists.scan(edit @file, [job], [job], row => {
+      found.push(ReportNumber.of(row[1]) else fail bad_row("job {job}"))
+    })
+  }
+
+  @reads_agree = proof_only(@reads_agree and @roster.lists_job(job, found))
+  found
+}
+
+// Returns the job that the report is in, if there is one.
+pub fn Store.assignment(edit self, report: ReportNumber) -> JobNumber? {
+  claim if succeeds and @reads_agree { result == @roster.assignments.get(report) }
+
+  var found: JobNumber? = none
+  if @job_tables is some(tables) {
+    found = tables.assignments.get(edit @file, [report])
+      .map(row => JobNumber.of(row[1]) else fail bad_row("report {report}"))
+  }
+
+  @reads_agree = proof_only(@reads_agree and found == @roster.assignments.get(report))
+  found
+}
+
+// The report has to be free.
+pub fn Store.assign(edit self, job: JobNumber, report: ReportNumber) {
+  claim identical(@roster, (old @roster).with_report(job, report))
+
+  @roster = proof_only(@roster.with_report(job, report))
+  tables = @job_tables_to_write()
+  tables.lists.put(edit @file, [job, report])
+  tables.assignments.put(edit @file, [report, job])
+}
+
+// The report has to be in this job.
+pub fn Store.unassign(edit self, job: JobNumber, report: ReportNumber) {
+  claim identical(@roster, (old @roster).without(job, report))
+
+  @roster = proof_only(@roster.without(job, report))
+  tables = @job_tables_to_write()
+  tables.lists.remove(edit @file, [job, report])
+  tables.assignments.remove(edit @file, [report])
 }
 
 // The log

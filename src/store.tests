@@ -110,6 +110,58 @@ test "a filing reads back" (number: ReportNumber, filing: Filing) {
   expect store.filing(number) == filing
 }
 
+test "a job reads back in the next run" (number: JobNumber, job: Job) {
+  {
+    var store = new_store()
+    expect store.job(number) is none and store.jobs().is_empty()
+    store.put_job(number, job)
+    store.commit()
+  }
+
+  var store = open("db", :reading)
+  expect store.job(number) == job and store.jobs() == Map.of_pairs([(number, job)])
+}
+
+// The proofs take this for granted too.
+test "the jobs' lists and the assignments agree with a map, in a store of many pages" (seed: u16) {
+  var rng = random.new(seed), model = Map<ReportNumber, JobNumber>()
+  create("db", rule)
+  for _ in 0..3 {
+    var store = open("db", :writing, pager.Limits { cache: 3 })
+    for report in 1..=900 { expect store.assignment(report) == model.get(report) }
+    for _ in 0..600 {
+      (job, report) = (1 + rng.below(3), 1 + rng.below(900))
+      if model.swap_remove(report) is some(earlier) {
+        store.unassign(earlier, report)
+      } else {
+        store.assign(job, report)
+        model[report] = job
+      }
+    }
+
+    for job in 1..=4 {
+      expect store.job_list(job) == model.keys().filter(each => model.get(each) == job).sorted()
+    }
+
+    store.check_pages()
+    store.commit()
+  }
+}
+
+// Earlier builds open just version 1, and would close a report without taking it out of its job.
+test "a store keeps version 1 until its first job" {
+  create("db", rule)
+  for (has_job, version) in [(false, 1), (true, 2), (false, 2)] {
+    var store = open("db", :writing)
+    _ = store.new_order_number()
+    _ = (store.job(1), store.jobs(), store.job_list(1), store.assignment(1))
+    if has_job { store.put_job(1, Job { order: 1, dispatched_by: 1 }) }
+    store.commit()
+    store.checkpoint()
+    expect io.read("db/pages").le64(8) == u64(version)
+  }
+}
+
 test "the log reads back from any point" (
   changes: List<(Change, List<Announcement>)>,
   skipped: u8,

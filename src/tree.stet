@@ -34,6 +34,15 @@ pub fn Tree.page(self, rows: [Int], level: Int = 0) -> Page {
   page
 }
 
+// Makes an empty table in a free page, and returns its root.
+pub fn plant(edit file: Pager) -> Int {
+  var page = pages.blank()
+  root = file.allocate(page)
+  page[0] = root
+  file.put(root, page)
+  root
+}
+
 fn Tree.view<R: Owned, E>(
   self,
   edit file: Pager,
