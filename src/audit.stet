@@ -1,10 +1,10 @@
-// Checks a whole store: its pages, its clusters against a fresh calculation, and its log.
+// Checks a whole store: its pages, its clusters against a fresh calculation, its jobs and its log.
 import graph
 import ./density { Density, OrderNumber, Report, ReportNumber }
 import ./grid { Cell, Point }
-import ./history { Announcement, Filing }
+import ./history { Announcement, ChangeNumber, Entry, Filing, Job, JobNumber }
 import ./pages { Damaged }
-import ./store { Order, Store }
+import ./store { Order, RowCounts, Store }
 
 pub data Totals { reports: Size, orders: Size, changes: Size }
 
@@ -14,7 +14,9 @@ pub fn check(edit db: Store) -> Totals {
   (rows, reports, orders) = (db.check_rows(), db.reports(), db.orders())
   check_clusters(db.density, reports)
   check_orders(edit db, reports, orders, rows.members)
-  check_log(edit db, reports, orders, rows.filings)
+  replay = replay_log(edit db)
+  check_log(edit db, replay, reports, orders, rows.filings)
+  check_jobs(edit db, replay, rows)
   Totals { reports: reports.size, orders: orders.size, changes: db.changes_made }
 }
 
@@ -103,44 +105,110 @@ fn check_orders(edit db: Store, reports: [Report], orders: [Order], member_rows:
   }
 }
 
-// Replaying the log has to give the reports and the orders that there are now.
-fn check_log(edit db: Store, reports: [Report], orders: [Order], filing_rows: Int) {
+fn replay_log(edit db: Store) -> Replay {
   entries = db.log_after(0)
   if entries.size != db.changes_made { fail wrong("the log isn't complete") }
-  var filings = Map<ReportNumber, Filing>(), announced = Announced {}
+  var replay = Replay {}
   for at, entry in entries {
-    impossible = Damaged { what: "change {at + 1} doesn't follow from those before it" }
-    if entry.number != at + 1 { fail impossible }
-    match entry.change {
-      :add(number, point) => {
-        if filings.has(number) { fail impossible }
-        filings[number] = Filing { at: point, added_by: entry.number }
-      }
-      :close(number) => {
-        edit filing = filings.get(number) else fail impossible
-        if replace(edit filing.closed_by, entry.number) is not none { fail impossible }
-      }
-    }
-
-    for announcement in entry.announcements {
-      if not announced.follow(announcement) { fail impossible }
+    if entry.number != at + 1 or not replay.follow(entry) {
+      fail wrong("change {at + 1} doesn't follow from those before it")
     }
   }
 
+  replay
+}
+
+// Replaying the log has to give the reports and the orders that there are now.
+fn check_log(edit db: Store, replay: Replay, reports: [Report], orders: [Order], filing_rows: Int) {
+  filings = replay.filings
   for number, filing in filings {
     if db.filing(number) != filing { fail wrong("report {number} doesn't match the log") }
   }
 
   if filing_rows != filings.size { fail wrong("a report is on file that the log doesn't have") }
-  filings.retain((_, filing) => filing.closed_by is none)
-  if filings.size != reports.size or reports.any(each => filings.get(each.number)?.at != each.at) {
+  if filings.count((_, filing) => filing.closed_by is none) != reports.size
+      or reports.any(
+        each => not replay.is_open(each.number) or filings.get(each.number)?.at != each.at
+      ) {
     fail wrong("the open reports don't match the log")
   }
 
-  if announced.made != db.orders_made
-      or announced.open != Set.of(orders.map(order => order.number)) {
+  if replay.orders.made != db.orders_made
+      or replay.orders.open != Set.of(orders.map(order => order.number)) {
     fail wrong("the open orders don't match the announcements")
   }
+}
+
+// It has to give the jobs too, each with the open reports that it was given.
+fn check_jobs(edit db: Store, replay: Replay, rows: RowCounts) {
+  if db.jobs() != replay.jobs { fail wrong("the list of jobs doesn't match the log") }
+  for job, _ in replay.jobs {
+    listed = db.job_list(job)
+    if listed != replay.reports_in(job) or listed.any(report => db.assignment(report) != job) {
+      fail wrong("job {job} doesn't match its reports")
+    }
+  }
+
+  if rows.job_lists != replay.assignments.size or rows.assignments != replay.assignments.size {
+    fail wrong("a report is in a job that the log doesn't have it in")
+  }
+}
+
+// What the log says so far.
+type Replay {
+  filings: Map<ReportNumber, Filing> = Map(),
+  orders: Announced = Announced {},
+  jobs: Map<JobNumber, Job> = Map(),
+  given: Map<JobNumber, List<ReportNumber>> = Map(),
+  assignments: Map<ReportNumber, JobNumber> = Map(),
+}
+
+fn Replay.is_open(self, report: ReportNumber) -> Bool {
+  @filings.get(report) is some(filing) and filing.closed_by is none
+}
+
+fn Replay.reports_in(self, job: JobNumber) -> List<ReportNumber> {
+  given = @given.get(job) else panic("only a known job is asked for")
+  given.filter(report => @assignments.get(report) == job)
+}
+
+// This and the methods that it calls return false if the change can't come next.
+fn Replay.follow(edit self, entry: Entry) -> Bool {
+  match entry.change {
+    :add(number, at) => {
+      if @filings.has(number) { return false }
+      @filings[number] = Filing { at, added_by: entry.number }
+      @follow_orders(entry.announcements)
+    }
+    :close(number) => @close(number, entry.number) and @follow_orders(entry.announcements)
+    :dispatch(job, order) =>
+      @dispatch(job, Job { order, dispatched_by: entry.number }, entry.announcements)
+  }
+}
+
+fn Replay.follow_orders(edit self, announcements: [Announcement]) -> Bool {
+  announcements.all(announcement => @orders.follow(announcement))
+}
+
+fn Replay.close(edit self, report: ReportNumber, change: ChangeNumber) -> Bool {
+  edit filing = @filings.get(report) else return false
+  _ = @assignments.swap_remove(report)
+  replace(edit filing.closed_by, change) is none
+}
+
+fn Replay.dispatch(edit self, number: JobNumber, job: Job, announcements: [Announcement]) -> Bool {
+  if @jobs.has(number) or not @orders.open.has(job.order) { return false }
+  var given = List<ReportNumber>()
+  for announcement in announcements {
+    :assigned(report) = announcement else return false
+    if not @is_open(report) or @assignments.has(report) { return false }
+    @assignments[report] = number
+    given.push(report)
+  }
+
+  @jobs[number] = job
+  @given[number] = given
+  not given.is_empty() and given.is_sorted()
 }
 
 // What someone knows who has read every announcement so far.
@@ -153,6 +221,7 @@ fn Announced.follow(edit self, announcement: Announcement) -> Bool {
     :divided(order, out_of) => @open.has(out_of) and @begin(order)
     :merged(order, into) => @end(order) and @open.has(into)
     :dissolved(order) => @end(order)
+    :assigned(_) => false
   }
 }
 

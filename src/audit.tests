@@ -2,6 +2,7 @@ import system { FakeDisk }
 import ./density { Membership }
 import ./engine
 import ./grid { Grid }
+import ./history { Change }
 
 with Fs, Disk, FileInfo, FileControl = FakeDisk.new()
 
@@ -45,7 +46,7 @@ test "a sound store passes" {
   expect check(edit db) == Totals { reports: 7, orders: 2, changes: 9 }
 }
 
-test "each kind of fault is found" {
+test "each kind of fault among the reports and the orders is found" {
   var db = sound_store()
   fault = each(Fault.all)
   match fault {
@@ -70,4 +71,54 @@ test "each kind of fault is found" {
 
   found = ("{check(edit db)}") catch Damaged(damage) { copy damage.what }
   expect found == fault.message
+}
+
+// Job 1 is out with the reports 1, 2 and 3. It was given report 4 too, which is closed.
+fn store_with_a_job() -> Store {
+  var db = sound_store()
+  for change in [Change.dispatch(1, 1), :close(4)] { _ = engine.record(edit db, change) }
+  db
+}
+
+const cannot_follow = "change 12 doesn't follow from those before it"
+
+table JobFault          | message: Str {
+  unlogged_job          | "the list of jobs doesn't match the log"
+  ended_quietly         | "the list of jobs doesn't match the log"
+  gained_report         | "job 1 doesn't match its reports"
+  lost_report           | "job 1 doesn't match its reports"
+  kept_closed_report    | "job 1 doesn't match its reports"
+  in_two_jobs           | "job 1 doesn't match its reports"
+  in_unknown_job        | "a report is in a job that the log doesn't have it in"
+  dispatched_twice      | cannot_follow
+  unknown_order         | cannot_follow
+  given_nothing         | cannot_follow
+  given_a_taken_report  | cannot_follow
+  given_a_closed_report | cannot_follow
+  given_out_of_order    | cannot_follow
+  assigned_by_a_closure | cannot_follow
+}
+
+test "each kind of fault among the jobs is found" {
+  var db = store_with_a_job()
+  expect check(edit db) == Totals { reports: 6, orders: 2, changes: 11 }
+  fault = each(JobFault.all)
+  match fault {
+    :unlogged_job => db.put_job(2, Job { order: 2, dispatched_by: 10 })
+    :ended_quietly => db.put_job(1, Job { order: 1, dispatched_by: 10, state: :canceled(11) })
+    :gained_report => db.assign(1, 5)
+    :lost_report => db.unassign(1, 2)
+    :kept_closed_report => db.assign(1, 4)
+    :in_two_jobs => db.assign(2, 1)
+    :in_unknown_job => db.assign(2, 5)
+    :dispatched_twice => _ = db.append_to_log(:dispatch(1, 2), [:assigned(5)])
+    :unknown_order => _ = db.append_to_log(:dispatch(2, 3), [:assigned(5)])
+    :given_nothing => _ = db.append_to_log(:dispatch(2, 2), [])
+    :given_a_taken_report => _ = db.append_to_log(:dispatch(2, 1), [:assigned(1)])
+    :given_a_closed_report => _ = db.append_to_log(:dispatch(2, 1), [:assigned(4)])
+    :given_out_of_order => _ = db.append_to_log(:dispatch(2, 2), [:assigned(6), :assigned(5)])
+    :assigned_by_a_closure => _ = db.append_to_log(:close(7), [:assigned(5)])
+  }
+
+  expect check(edit db) fails Damaged { what: fault.message }
 }

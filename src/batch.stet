@@ -1,13 +1,13 @@
 // Reads changes from text, a line for each, in the words of the command line.
-import ./density { ReportNumber }
+import ./density { OrderNumber, ReportNumber }
 import ./grid { Coordinate, Point }
-import ./history { Change }
+import ./history { Change, JobNumber }
 
 // `line` is none for a change from the command line.
 pub data Request { change: Change, line: Int? = none }
 
 pub table Flaw | message: Str {
-  not_a_change | "expected add REPORT X Y or close REPORT, with numbers in range"
+  not_a_change | "expected add REPORT X Y, close REPORT or dispatch JOB ORDER, with numbers in range"
   unfinished   | "the last line is unfinished, as it has no line end"
 }
 
@@ -20,6 +20,8 @@ fn parse_change(line: [u8]) -> Change? {
       :add(try ReportNumber.of(try number.to_int()), at)
     }
     ["close", number] => :close(try ReportNumber.of(try number.to_int()))
+    ["dispatch", job, order] =>
+      :dispatch(try JobNumber.of(try job.to_int()), try OrderNumber.of(try order.to_int()))
     else => none
   }
 }
@@ -45,7 +47,17 @@ test "a change reads back as the log prints it" (change: Change) {
 }
 
 test "a line that's no change is named" {
-  text = each("add 1 2", "add 1 2 3 4", "add 0 0 0", "add 1 0 -1000000001", "close x", "open 1")
+  text = each(
+    "add 1 2",
+    "add 1 2 3 4",
+    "add 0 0 0",
+    "add 1 0 -1000000001",
+    "close x",
+    "open 1",
+    "dispatch 1",
+    "dispatch 0 1",
+    "dispatch 1 0",
+  )
   expect parse("close 1\n{text}\n") fails BadLine { line: 2, flaw: :not_a_change }
   expect parse("close 1\n{text}") fails BadLine { line: 2, flaw: :unfinished }
 }

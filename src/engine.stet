@@ -1,8 +1,8 @@
 // The one path by which a store changes.
-import ./density { ReportNumber }
+import ./density { OrderNumber, ReportNumber }
 import ./dividing
 import ./grid { Point }
-import ./history { Change, ChangeNumber, Entry, Filing }
+import ./history { Announcement, Change, ChangeNumber, Entry, Filing, Job, JobNumber }
 import ./joining
 import ./pager
 import ./store { Store }
@@ -11,13 +11,21 @@ import ./store { Store }
 // know whether a change got through can send it again.
 pub type Outcome = recorded(Entry) | repeated(ChangeNumber, Change)
 
-pub type Refusal = number_taken(ReportNumber, Point) | unknown_report(ReportNumber)
+pub type Refusal =
+  | number_taken(ReportNumber, Point)
+  | unknown_report(ReportNumber)
+  | unknown_order(OrderNumber)
+  | nothing_free(OrderNumber)
+  | job_taken(JobNumber, OrderNumber)
 
 pub Refusal is Shown {
   fn text(self) -> Text {
     match self {
       :number_taken(number, at) => "report {number} was already added, at {at}"
       :unknown_report(number) => "there's no report {number}"
+      :unknown_order(order) => "there's no open order {order}"
+      :nothing_free(order) => "order {order} has no free report"
+      :job_taken(job, order) => "job {job} was already dispatched, to order {order}"
     }
   }
 }
@@ -36,6 +44,7 @@ pub fn record(edit db: Store, change: Change) -> Outcome {
     identical(db.stored.city, match change {
       :add(number, at) => earlier.with_report(number, at)
       :close(number) => earlier.without(number)
+      :dispatch(_, _) => earlier
     })
   }
 
@@ -75,8 +84,11 @@ pub fn record(edit db: Store, change: Change) -> Outcome {
 
   // What's logged is this change and just what it caused, and it's logged exactly once.
   claim before Store.append_to_log(_, logged, announcements) {
-    logged == change
-      and (joining.add returned announcements or dividing.close returned announcements)
+    logged == change and match change {
+      :add(_, _) => joining.add returned announcements
+      :close(_) => dividing.close returned announcements
+      :dispatch(_, _) => joining.add never called and dividing.close never called
+    }
   }
 
   claim if succeeds {
@@ -90,25 +102,51 @@ pub fn record(edit db: Store, change: Change) -> Outcome {
 
   claim pager.Pager.commit never called
 
-  number = change.report()
-  match (change, db.filing(number)) {
-    (:add(_, at), none) => {
-      entry = db.append_to_log(change, joining.add(edit db, number, at))
-      db.put_filing(number, Filing { at, added_by: entry.number })
-      :recorded(entry)
-    }
-    (:add(_, at), some(filing)) => {
-      if filing.at != at { fail Refusal.number_taken(number, filing.at) }
-      :repeated(filing.added_by, change)
-    }
-    (:close(_), none) => fail Refusal.unknown_report(number)
-    (:close(_), some(filing)) => {
-      if filing.closed_by is some(earlier) { return :repeated(earlier, change) }
-      entry = db.append_to_log(change, dividing.close(edit db, Map.of_pairs([(number, filing.at)])))
-      db.put_filing(number, Filing { ..filing, closed_by: entry.number })
-      :recorded(entry)
-    }
+  match change {
+    :add(number, at) => add(edit db, number, at)
+    :close(number) => close(edit db, number)
+    :dispatch(job, order) => dispatch(edit db, job, order)
   }
+}
+
+fn add(edit db: Store, number: ReportNumber, at: Point) -> Outcome {
+  change = Change.add(number, at)
+  if db.filing(number) is some(filing) {
+    if filing.at != at { fail Refusal.number_taken(number, filing.at) }
+    return :repeated(filing.added_by, change)
+  }
+
+  entry = db.append_to_log(change, joining.add(edit db, number, at))
+  db.put_filing(number, Filing { at, added_by: entry.number })
+  :recorded(entry)
+}
+
+fn close(edit db: Store, number: ReportNumber) -> Outcome {
+  change = Change.close(number)
+  filing = db.filing(number) else fail Refusal.unknown_report(number)
+  if filing.closed_by is some(earlier) { return :repeated(earlier, change) }
+  entry = db.append_to_log(change, dividing.close(edit db, Map.of_pairs([(number, filing.at)])))
+  db.put_filing(number, Filing { ..filing, closed_by: entry.number })
+  if db.assignment(number) is some(job) { db.unassign(job, number) }
+  :recorded(entry)
+}
+
+fn dispatch(edit db: Store, number: JobNumber, order: OrderNumber) -> Outcome {
+  change = Change.dispatch(number, order)
+  if db.job(number) is some(job) {
+    if job.order != order { fail Refusal.job_taken(number, job.order) }
+    return :repeated(job.dispatched_by, change)
+  }
+
+  members = db.members(order)
+  if members.is_empty() { fail Refusal.unknown_order(order) }
+  free = members.map(report => report.number).filter(report => db.assignment(report) is none)
+  if free.is_empty() { fail Refusal.nothing_free(order) }
+
+  entry = db.append_to_log(change, free.map(report => Announcement.assigned(report)))
+  db.put_job(number, Job { order, dispatched_by: entry.number })
+  for report in free { db.assign(number, report) }
+  :recorded(entry)
 }
 
 spec fn is_closed(filed: SpecMap<ReportNumber, Filing>, number: ReportNumber) -> Bool {

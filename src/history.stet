@@ -4,19 +4,15 @@ import ./grid { Point }
 
 pub type ChangeNumber = Int where it >= 1
 pub type JobNumber = Int where it >= 1, "has to be 1 or more"
-pub type Change = add(ReportNumber, Point) | close(ReportNumber)
 
-pub fn Change.report(self) -> ReportNumber {
-  match self {
-    :add(number, _) | :close(number) => number
-  }
-}
+pub type Change = add(ReportNumber, Point) | close(ReportNumber) | dispatch(JobNumber, OrderNumber)
 
 pub Change is Shown {
   fn text(self) -> Text {
     match self {
       :add(number, at) => "add {number} {at}"
       :close(number) => "close {number}"
+      :dispatch(job, order) => "dispatch {job} {order}"
     }
   }
 }
@@ -26,6 +22,7 @@ pub type Announcement =
   | merged(OrderNumber, into: OrderNumber)     // The first order ends.
   | divided(OrderNumber, out_of: OrderNumber)  // The first order is new.
   | dissolved(OrderNumber)
+  | assigned(ReportNumber)
 
 pub Announcement is Shown {
   fn text(self) -> Text {
@@ -34,6 +31,7 @@ pub Announcement is Shown {
       :merged(order, into) => "order {order} merged into order {into}"
       :divided(order, out_of) => "order {order} divided from order {out_of}"
       :dissolved(order) => "order {order} dissolved"
+      :assigned(report) => "report {report} assigned"
     }
   }
 }

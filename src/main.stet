@@ -7,6 +7,7 @@ import ./batch { Request }
 import ./density { Density, OrderNumber, ReportNumber, Threshold }
 import ./engine { Refusal }
 import ./grid { Coordinate, Grid, Point, Radius }
+import ./history { JobNumber }
 import ./lines
 import ./pager
 import ./pages { Damaged }
@@ -18,6 +19,9 @@ claim never uses Store.put_report except [engine.record]
 claim never uses Store.remove_report except [engine.record]
 claim never uses Store.new_order_number except [engine.record]
 claim never uses Store.put_filing except [engine.record]
+claim never uses Store.put_job except [engine.record]
+claim never uses Store.assign except [engine.record]
+claim never uses Store.unassign except [engine.record]
 claim never uses Store.append_to_log except [engine.record]
 
 // Keeps one work order for each dense patch of pothole reports.
@@ -27,16 +31,17 @@ data Options {
 }
 
 type Command =
-  | init(Settings)                                           // make a new store
+  | init(Settings)  // make a new store
   | add(report: ReportNumber, x: Coordinate, y: Coordinate)  // add a report
-  | close(report: ReportNumber)                              // close a repaired report
-  | apply(ApplyOptions)                                      // make the changes on standard input
-  | orders                                                   // list the work orders
-  | order(order: OrderNumber)                                // show a work order and its reports
-  | reports                                                  // list the open reports
-  | report(report: ReportNumber)                             // show a report
-  | log(LogOptions)                                          // list the changes and announcements
-  | check                                                    // compare all with a fresh calculation
+  | close(report: ReportNumber)  // close a repaired report
+  | dispatch(job: JobNumber, order: OrderNumber)  // put an order's free reports in a new job
+  | apply(ApplyOptions)  // make the changes on standard input
+  | orders  // list the work orders
+  | order(order: OrderNumber)  // show a work order and its reports
+  | reports  // list the open reports
+  | report(report: ReportNumber)  // show a report
+  | log(LogOptions)  // list the changes and announcements
+  | check  // compare all with a fresh calculation
 
 data Settings {
   radius: Radius,        // reports at most this far apart are neighbors
@@ -55,8 +60,6 @@ type GroupSize = Int where it >= 1, "has to be 1 or more"
 type Count = Int where it >= 0, "can't be negative"
 
 Options is cli.Cli { folder as "STORE", command as "COMMAND" }
-
-type NoSuchOrder { number: OrderNumber }
 
 type RefusedRequest { line: Int?, refusal: Refusal }
 
@@ -132,12 +135,13 @@ fn run(folder: Path, command: Command) {
     }
     :add(number, x, y) => make_changes(folder, [Request { change: :add(number, Point { x, y }) }])
     :close(number) => make_changes(folder, [Request { change: :close(number) }])
+    :dispatch(job, order) => make_changes(folder, [Request { change: :dispatch(job, order) }])
     :apply(options) => make_changes(folder, batch.parse(io.read_stdin()), options.group)
     :orders => query(folder, (edit db, edit out) => {
       for order in db.orders() { lines.add_order(edit out, order) }
     })
     :order(number) => query(folder, (edit db, edit out) => {
-      lines.add_order(edit out, db.order(number) else fail NoSuchOrder { number })
+      lines.add_order(edit out, db.order(number) else fail Refusal.unknown_order(number))
       for report in db.members(number) { lines.add_report(edit out, report) }
     })
     :reports => query(folder, (edit db, edit out) => {
@@ -174,7 +178,6 @@ fn main() -> u8 {
         stop(:refused, "{place}{request.refusal}")
       }
       batch.BadLine(bad) => stop(:misused, "line {bad.line}: {bad.flaw.message}")
-      NoSuchOrder(missing) => stop(:refused, "there's no open order {missing.number}")
       pager.Problem(:already_a_store) => stop(:refused, "there's a store there already")
       pager.Problem(:no_store) => stop(:misused, "there's no store there. Make one with init")
       pager.Problem(:unknown_version) => stop(:damaged, "the store's format is unknown")

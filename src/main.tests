@@ -139,10 +139,13 @@ test "apply keeps what came before a refused line, and nothing after it" with sc
   })
 }
 
+const not_a_change =
+  "expected add REPORT X Y, close REPORT or dispatch JOB ORDER, with numbers in range"
+
 test "apply changes nothing if a line can't be read" with scenarios {
   with_two_orders(() => {
     expect run_command("db apply", input: "add 7 0 0\nadd 8\n")
-      == failure(2, "line 2: expected add REPORT X Y or close REPORT, with numbers in range")
+      == failure(2, "line 2: {not_a_change}")
     expect ok("log --after 6") == ""
   })
 }
@@ -168,11 +171,45 @@ test "apply changes nothing if its last line is unfinished" with scenarios {
         == failure(2, "line {line}: the last line is unfinished, as it has no line end")
     }
 
-    expect run_command("db apply", input: "add 8\nclose 12")
-      == failure(2, "line 1: expected add REPORT X Y or close REPORT, with numbers in range")
+    expect run_command("db apply", input: "add 8\nclose 12") == failure(2, "line 1: {not_a_change}")
     expect ok("apply", "add 5 9 0\nadd 7 100 2500\nclose 123\n")
       == "change 4: add 5 9 0\nchange 5: add 7 100 2500\nchange 6: close 123\n"
     expect ok("check") == "ok: 4 open reports, 1 order, 6 changes\n"
+  })
+}
+
+test "a dispatch takes the order's free reports, and a refused one doesn't use up its number"
+    with scenarios {
+  with_two_orders(() => {
+    first = ok("dispatch 5 2")
+    expect first == """
+      change 7: dispatch 5 2
+      change 7: report 4 assigned
+      change 7: report 5 assigned
+      change 7: report 6 assigned
+
+      """
+
+    expect run_command("db dispatch 5 1") == failure(1, "job 5 was already dispatched, to order 2")
+    expect run_command("db dispatch 6 2") == failure(1, "order 2 has no free report")
+    expect run_command("db dispatch 6 3") == failure(1, "there's no open order 3")
+    expect run_command("db dispatch 0 1").exit_code == 2
+    expect ok("log --after 6") == first
+
+    expect ok("apply", "add 7 0 0\ndispatch 5 2\ndispatch 6 1\n") == """
+      change 8: add 7 0 0
+      change 8: order 2 merged into order 1
+      repeat of change 7: dispatch 5 2
+      change 9: dispatch 6 1
+      change 9: report 1 assigned
+      change 9: report 2 assigned
+      change 9: report 3 assigned
+      change 9: report 7 assigned
+
+      """
+
+    expect run_command("db dispatch 7 2") == failure(1, "there's no open order 2")
+    expect ok("check") == "ok: 7 open reports, 1 order, 9 changes\n"
   })
 }
 

@@ -134,8 +134,8 @@ pub fn Store.check_pages(edit self) {
   }
 }
 
-// How many rows the orders' lists and the filings have, including any that no lookup would reach.
-pub data RowCounts { members: Int = 0, filings: Int = 0 }
+// How many rows these tables have, including any that no lookup would reach.
+pub data RowCounts { members: Int = 0, filings: Int = 0, job_lists: Int = 0, assignments: Int = 0 }
 
 // Also checks that each report is under its own cell, where a search will look for it.
 pub fn Store.check_rows(edit self) -> RowCounts {
@@ -147,6 +147,11 @@ pub fn Store.check_rows(edit self) -> RowCounts {
   var counts = RowCounts {}
   members.scan(edit @file, [], [], _ => counts.members += 1)
   filings.scan(edit @file, [], [], _ => counts.filings += 1)
+  if @job_tables is some(tables) {
+    tables.lists.scan(edit @file, [], [], _ => counts.job_lists += 1)
+    tables.assignments.scan(edit @file, [], [], _ => counts.assignments += 1)
+  }
+
   counts
 }
 
@@ -496,6 +501,7 @@ pub fn Store.append_to_log(edit self, change: Change, announcements: [Announceme
   log.put(edit @file, match change {
     :add(report, at) => [number, 0, 1, report, at.x, at.y]
     :close(report) => [number, 0, 2, report, 0, 0]
+    :dispatch(job, order) => [number, 0, 7, job, order, 0]
   })
 
   for at, announcement in announcements {
@@ -504,6 +510,7 @@ pub fn Store.append_to_log(edit self, change: Change, announcements: [Announceme
       :merged(order, into) => [number, at + 1, 4, order, into, 0]
       :divided(order, out_of) => [number, at + 1, 5, order, out_of, 0]
       :dissolved(order) => [number, at + 1, 6, order, 0, 0]
+      :assigned(report) => [number, at + 1, 8, report, 0, 0]
     })
   }
 
@@ -511,21 +518,21 @@ pub fn Store.append_to_log(edit self, change: Change, announcements: [Announceme
 }
 
 fn change_of(row: [Int]) -> Change? {
-  report = try ReportNumber.of(row[3])
   match row[2] {
-    1 => :add(report, try point_of(row[4], row[5]))
-    2 => :close(report)
+    1 => :add(try ReportNumber.of(row[3]), try point_of(row[4], row[5]))
+    2 => :close(try ReportNumber.of(row[3]))
+    7 => :dispatch(try JobNumber.of(row[3]), try OrderNumber.of(row[4]))
     else => none
   }
 }
 
 fn announcement_of(row: [Int]) -> Announcement? {
-  order = try OrderNumber.of(row[3])
   match row[2] {
-    3 => :created(order)
-    4 => :merged(order, try OrderNumber.of(row[4]))
-    5 => :divided(order, try OrderNumber.of(row[4]))
-    6 => :dissolved(order)
+    3 => :created(try OrderNumber.of(row[3]))
+    4 => :merged(try OrderNumber.of(row[3]), try OrderNumber.of(row[4]))
+    5 => :divided(try OrderNumber.of(row[3]), try OrderNumber.of(row[4]))
+    6 => :dissolved(try OrderNumber.of(row[3]))
+    8 => :assigned(try ReportNumber.of(row[3]))
     else => none
   }
 }
