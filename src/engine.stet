@@ -17,6 +17,7 @@ pub type Refusal =
   | unknown_order(OrderNumber)
   | nothing_free(OrderNumber)
   | job_taken(JobNumber, OrderNumber)
+  | unknown_job(JobNumber)
 
 pub Refusal is Shown {
   fn text(self) -> Text {
@@ -26,6 +27,7 @@ pub Refusal is Shown {
       :unknown_order(order) => "there's no open order {order}"
       :nothing_free(order) => "order {order} has no free report"
       :job_taken(job, order) => "job {job} was already dispatched, to order {order}"
+      :unknown_job(job) => "there's no job {job}"
     }
   }
 }

@@ -2,7 +2,7 @@
 import ./audit { Totals }
 import ./density { Report, ReportNumber }
 import ./engine { Outcome }
-import ./history { Entry }
+import ./history { Entry, Job, JobNumber }
 import ./store { Order, Store }
 
 pub fn add_entry(edit out: Text, entry: Entry) {
@@ -23,13 +23,27 @@ pub fn add_order(edit out: Text, order: Order) {
   out.add("order {order.number}: {reports}, {cores}\n")
 }
 
-pub fn add_report(edit out: Text, report: Report) {
+pub fn add_report(edit out: Text, edit db: Store, report: Report) {
   neighbors = report.neighbors.with_noun("neighbor", "neighbors")
   out.add("report {report.number} at {report.at}: {neighbors}, ")
   match report.membership {
-    none => out.add("alone\n")
-    some(member) if member.core == report.number => out.add("core of order {member.order}\n")
-    some(member) => out.add("attached to core {member.core} of order {member.order}\n")
+    none => out.add("alone")
+    some(member) if member.core == report.number => out.add("core of order {member.order}")
+    some(member) => out.add("attached to core {member.core} of order {member.order}")
+  }
+
+  if db.assignment(report.number) is some(job) { out.add(", in job {job}") }
+  out.add("\n")
+}
+
+pub fn add_job(edit out: Text, edit db: Store, number: JobNumber, job: Job) {
+  match job.state {
+    :out => {
+      reports = db.job_list(number).size.with_noun("report", "reports")
+      out.add("job {number}: out since change {job.dispatched_by}, {reports}\n")
+    }
+    :finished(change) => out.add("job {number}: finished by change {change}\n")
+    :canceled(change) => out.add("job {number}: canceled by change {change}\n")
   }
 }
 
@@ -47,6 +61,7 @@ pub fn of_report(edit db: Store, number: ReportNumber) -> Text? {
   }
 
   var out = ""
-  add_report(edit out, db.report(number, filing.at))
+  report = db.report(number, filing.at)
+  add_report(edit out, edit db, report)
   out
 }

@@ -40,6 +40,8 @@ type Command =
   | order(order: OrderNumber)  // show a work order and its reports
   | reports  // list the open reports
   | report(report: ReportNumber)  // show a report
+  | jobs  // list the jobs that are out
+  | job(job: JobNumber)  // show a job and its reports
   | log(LogOptions)  // list the changes and announcements
   | check  // compare all with a fresh calculation
 
@@ -142,13 +144,27 @@ fn run(folder: Path, command: Command) {
     })
     :order(number) => query(folder, (edit db, edit out) => {
       lines.add_order(edit out, db.order(number) else fail Refusal.unknown_order(number))
-      for report in db.members(number) { lines.add_report(edit out, report) }
+      for report in db.members(number) { lines.add_report(edit out, edit db, report) }
     })
     :reports => query(folder, (edit db, edit out) => {
-      for report in db.reports() { lines.add_report(edit out, report) }
+      for report in db.reports() { lines.add_report(edit out, edit db, report) }
     })
     :report(number) => query(folder, (edit db, edit out) => {
       out = lines.of_report(edit db, number) else fail Refusal.unknown_report(number)
+    })
+    :jobs => query(folder, (edit db, edit out) => {
+      for number, job in db.jobs() {
+        if job.state is :out { lines.add_job(edit out, edit db, number, job) }
+      }
+    })
+    :job(number) => query(folder, (edit db, edit out) => {
+      job = db.job(number) else fail Refusal.unknown_job(number)
+      lines.add_job(edit out, edit db, number, job)
+      for listed in db.job_list(number) {
+        filing = db.open_filing(listed)
+        report = db.report(listed, filing.at)
+        lines.add_report(edit out, edit db, report)
+      }
     })
     :log(options) => query(folder, (edit db, edit out) => {
       for entry in db.log_after(options.after) { lines.add_entry(edit out, entry) }

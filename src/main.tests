@@ -213,6 +213,42 @@ test "a dispatch takes the order's free reports, and a refused one doesn't use u
   })
 }
 
+test "a job is shown with its open reports, and stays out when none is left" with scenarios {
+  with_two_orders(() => {
+    expect ok("jobs") == "" and run_command("db job 9") == failure(1, "there's no job 9")
+    _ = ok("apply", "dispatch 9 1\ndispatch 2 2\nadd 7 35 0\nclose 2\n")
+    (two, nine) =
+      ("job 2: out since change 8, 3 reports\n", "job 9: out since change 7, 2 reports\n")
+    expect ok("jobs") == two + nine
+
+    alone = """
+      report 1 at -30 0: 0 neighbors, alone, in job 9
+      report 3 at -10 0: 0 neighbors, alone, in job 9
+
+      """
+
+    members = """
+      report 4 at 10 0: 1 neighbor, attached to core 5 of order 2, in job 2
+      report 5 at 20 0: 2 neighbors, core of order 2, in job 2
+      report 6 at 30 0: 2 neighbors, core of order 2, in job 2
+
+      """
+
+    free = "report 7 at 35 0: 1 neighbor, attached to core 6 of order 2\n"
+    expect ok("job 9") == nine + alone and ok("job 2") == two + members
+    expect ok("reports") == alone + members + free
+    expect ok("order 2") == "order 2: 4 reports, 2 cores\n" + members + free
+    expect ok("report 3") == "report 3 at -10 0: 0 neighbors, alone, in job 9\n"
+    expect ok("report 2") == "report 2 at -20 0: closed by change 10\n"
+
+    _ = ok("close 1")
+    expect ok("jobs") == two + "job 9: out since change 7, 1 report\n"
+    _ = ok("close 3")
+    expect ok("job 9") == "job 9: out since change 7, 0 reports\n"
+    expect ok("jobs") == two + ok("job 9")
+  })
+}
+
 fn expect_closed_output(changes: Str) {
   process = start_command("db apply")
   process.close_output()

@@ -365,6 +365,15 @@ pub fn Store.filing(edit self, number: ReportNumber) -> Filing? {
   found
 }
 
+// For a report that has to be open, as those in a job are.
+pub fn Store.open_filing(edit self, number: ReportNumber) -> Filing {
+  claim if succeeds and @reads_agree { @filed.get(number) == result and result.closed_by is none }
+
+  filing = @filing(number) else fail bad_row("report {number}")
+  if filing.closed_by is not none { fail bad_row("report {number}") }
+  filing
+}
+
 pub fn Store.put_filing(edit self, number: ReportNumber, filing: Filing) {
   claim identical(@filed, (old @filed).with_entry(number, filing))
 
