@@ -2,7 +2,7 @@
 import graph
 import ./density { Density, OrderNumber, Report, ReportNumber }
 import ./grid { Cell, Point }
-import ./history { Announcement, ChangeNumber, Entry, Filing, Job, JobNumber }
+import ./history { Announcement, ChangeNumber, Entry, Filing, Job, JobNumber, JobState }
 import ./pages { Damaged }
 import ./store { Order, RowCounts, Store }
 
@@ -183,6 +183,17 @@ fn Replay.follow(edit self, entry: Entry) -> Bool {
     :close(number) => @close(number, entry.number) and @follow_orders(entry.announcements)
     :dispatch(job, order) =>
       @dispatch(job, Job { order, dispatched_by: entry.number }, entry.announcements)
+    :finish(job) => {
+      reports = @end(job, :finished(entry.number)) else return false
+      closures = reports.map(report => Announcement.closed(report))
+      entry.announcements.starts_with(closures)
+        and reports.all(report => @close(report, entry.number))
+        and @follow_orders(entry.announcements[closures.size..])
+    }
+    :cancel(job) => {
+      reports = @end(job, :canceled(entry.number)) else return false
+      entry.announcements == reports.map(report => Announcement.released(report))
+    }
   }
 }
 
@@ -211,6 +222,15 @@ fn Replay.dispatch(edit self, number: JobNumber, job: Job, announcements: [Annou
   not given.is_empty() and given.is_sorted()
 }
 
+// Returns the job's open reports, or none if it isn't out.
+fn Replay.end(edit self, number: JobNumber, state: JobState) -> List<ReportNumber>? {
+  edit job = try @jobs.get(number)
+  if replace(edit job.state, state) is not :out { return none }
+  reports = @reports_in(number)
+  for report in reports { _ = @assignments.swap_remove(report) }
+  reports
+}
+
 // What someone knows who has read every announcement so far.
 type Announced { made: Int = 0, open: Set<OrderNumber> = Set() }
 
@@ -221,7 +241,7 @@ fn Announced.follow(edit self, announcement: Announcement) -> Bool {
     :divided(order, out_of) => @open.has(out_of) and @begin(order)
     :merged(order, into) => @end(order) and @open.has(into)
     :dissolved(order) => @end(order)
-    :assigned(_) => false
+    :assigned(_) | :closed(_) | :released(_) => false
   }
 }
 

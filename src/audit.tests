@@ -97,6 +97,12 @@ table JobFault          | message: Str {
   given_a_closed_report | cannot_follow
   given_out_of_order    | cannot_follow
   assigned_by_a_closure | cannot_follow
+  finished_unknown      | cannot_follow
+  finished_in_part      | cannot_follow
+  finished_too_much     | cannot_follow
+  canceled_in_part      | cannot_follow
+  ended_twice           | "change 13 doesn't follow from those before it"
+  still_out             | "the list of jobs doesn't match the log"
 }
 
 test "each kind of fault among the jobs is found" {
@@ -118,6 +124,16 @@ test "each kind of fault among the jobs is found" {
     :given_a_closed_report => _ = db.append_to_log(:dispatch(2, 1), [:assigned(4)])
     :given_out_of_order => _ = db.append_to_log(:dispatch(2, 2), [:assigned(6), :assigned(5)])
     :assigned_by_a_closure => _ = db.append_to_log(:close(7), [:assigned(5)])
+    :finished_unknown => _ = db.append_to_log(:finish(2), [])
+    :finished_in_part => _ = db.append_to_log(:finish(1), [:closed(1), :closed(2)])
+    :finished_too_much =>
+      _ = db.append_to_log(:finish(1), [:closed(1), :closed(2), :closed(3), :closed(5)])
+    :canceled_in_part => _ = db.append_to_log(:cancel(1), [:released(1), :released(3)])
+    :ended_twice => {
+      _ = engine.record(edit db, :cancel(1))
+      _ = db.append_to_log(:finish(1), [])
+    }
+    :still_out => _ = db.append_to_log(:cancel(1), [:released(1), :released(2), :released(3)])
   }
 
   expect check(edit db) fails Damaged { what: fault.message }

@@ -7,7 +7,7 @@ import ./history { Change, JobNumber }
 pub data Request { change: Change, line: Int? = none }
 
 pub table Flaw | message: Str {
-  not_a_change | "expected add REPORT X Y, close REPORT or dispatch JOB ORDER, with numbers in range"
+  not_a_change | "expected add REPORT X Y, close REPORT, dispatch JOB ORDER, finish JOB or cancel JOB, with numbers in range"
   unfinished   | "the last line is unfinished, as it has no line end"
 }
 
@@ -22,6 +22,8 @@ fn parse_change(line: [u8]) -> Change? {
     ["close", number] => :close(try ReportNumber.of(try number.to_int()))
     ["dispatch", job, order] =>
       :dispatch(try JobNumber.of(try job.to_int()), try OrderNumber.of(try order.to_int()))
+    ["finish", job] => :finish(try JobNumber.of(try job.to_int()))
+    ["cancel", job] => :cancel(try JobNumber.of(try job.to_int()))
     else => none
   }
 }
@@ -57,6 +59,8 @@ test "a line that's no change is named" {
     "dispatch 1",
     "dispatch 0 1",
     "dispatch 1 0",
+    "finish 0",
+    "cancel 1 1",
   )
   expect parse("close 1\n{text}\n") fails BadLine { line: 2, flaw: :not_a_change }
   expect parse("close 1\n{text}") fails BadLine { line: 2, flaw: :unfinished }

@@ -18,6 +18,8 @@ pub type Refusal =
   | nothing_free(OrderNumber)
   | job_taken(JobNumber, OrderNumber)
   | unknown_job(JobNumber)
+  | already_finished(JobNumber, ChangeNumber)
+  | already_canceled(JobNumber, ChangeNumber)
 
 pub Refusal is Shown {
   fn text(self) -> Text {
@@ -28,6 +30,8 @@ pub Refusal is Shown {
       :nothing_free(order) => "order {order} has no free report"
       :job_taken(job, order) => "job {job} was already dispatched, to order {order}"
       :unknown_job(job) => "there's no job {job}"
+      :already_finished(job, change) => "job {job} was finished by change {change}"
+      :already_canceled(job, change) => "job {job} was canceled by change {change}"
     }
   }
 }
@@ -43,11 +47,15 @@ pub fn record(edit db: Store, change: Change) -> Outcome {
   }
 
   claim if db.reads_agree and was_right and succeeds and result is :recorded(_) {
-    identical(db.stored.city, match change {
-      :add(number, at) => earlier.with_report(number, at)
-      :close(number) => earlier.without(number)
-      :dispatch(_, _) => earlier
-    })
+    match change {
+      :add(number, at) => identical(db.stored.city, earlier.with_report(number, at))
+      :close(number) => identical(db.stored.city, earlier.without(number))
+      :finish(job) => db.stored.city.rule == earlier.rule and every number: ReportNumber {
+        db.stored.city.places.get(number)
+          == if (old db.roster).has(job, number) { none } else { earlier.places.get(number) }
+      }
+      :dispatch(_, _) | :cancel(_) => identical(db.stored, old db.stored)
+    }
   }
 
   claim if fails Refusal or (succeeds and result is :repeated(_, _)) {
@@ -89,7 +97,8 @@ pub fn record(edit db: Store, change: Change) -> Outcome {
     logged == change and match change {
       :add(_, _) => joining.add returned announcements
       :close(_) => dividing.close returned announcements
-      :dispatch(_, _) => joining.add never called and dividing.close never called
+      :finish(_) => any dividing.close returned orders { announcements.ends_with(orders) }
+      :dispatch(_, _) | :cancel(_) => joining.add never called and dividing.close never called
     }
   }
 
@@ -108,6 +117,8 @@ pub fn record(edit db: Store, change: Change) -> Outcome {
     :add(number, at) => add(edit db, number, at)
     :close(number) => close(edit db, number)
     :dispatch(job, order) => dispatch(edit db, job, order)
+    :finish(job) => finish(edit db, job)
+    :cancel(job) => cancel(edit db, job)
   }
 }
 
@@ -148,6 +159,47 @@ fn dispatch(edit db: Store, number: JobNumber, order: OrderNumber) -> Outcome {
   entry = db.append_to_log(change, free.map(report => Announcement.assigned(report)))
   db.put_job(number, Job { order, dispatched_by: entry.number })
   for report in free { db.assign(number, report) }
+  :recorded(entry)
+}
+
+fn finish(edit db: Store, number: JobNumber) -> Outcome {
+  change = Change.finish(number)
+  job = db.job(number) else fail Refusal.unknown_job(number)
+  match job.state {
+    :out => {}
+    :finished(earlier) => return :repeated(earlier, change)
+    :canceled(earlier) => fail Refusal.already_canceled(number, earlier)
+  }
+
+  reports = db.job_list(number)
+  var places = Map<ReportNumber, Point>()
+  for report in reports { places[report] = db.open_filing(report).at }
+  orders = dividing.close(edit db, places)
+
+  entry = db.append_to_log(change, reports.map(report => Announcement.closed(report)) + orders)
+  for report in reports {
+    filing = db.open_filing(report)
+    db.put_filing(report, Filing { ..filing, closed_by: entry.number })
+    db.unassign(number, report)
+  }
+
+  db.put_job(number, Job { ..job, state: :finished(entry.number) })
+  :recorded(entry)
+}
+
+fn cancel(edit db: Store, number: JobNumber) -> Outcome {
+  change = Change.cancel(number)
+  job = db.job(number) else fail Refusal.unknown_job(number)
+  match job.state {
+    :out => {}
+    :finished(earlier) => fail Refusal.already_finished(number, earlier)
+    :canceled(earlier) => return :repeated(earlier, change)
+  }
+
+  reports = db.job_list(number)
+  entry = db.append_to_log(change, reports.map(report => Announcement.released(report)))
+  for report in reports { db.unassign(number, report) }
+  db.put_job(number, Job { ..job, state: :canceled(entry.number) })
   :recorded(entry)
 }
 

@@ -5,7 +5,12 @@ import ./grid { Point }
 pub type ChangeNumber = Int where it >= 1
 pub type JobNumber = Int where it >= 1, "has to be 1 or more"
 
-pub type Change = add(ReportNumber, Point) | close(ReportNumber) | dispatch(JobNumber, OrderNumber)
+pub type Change =
+  | add(ReportNumber, Point)
+  | close(ReportNumber)
+  | dispatch(JobNumber, OrderNumber)
+  | finish(JobNumber)
+  | cancel(JobNumber)
 
 pub Change is Shown {
   fn text(self) -> Text {
@@ -13,6 +18,8 @@ pub Change is Shown {
       :add(number, at) => "add {number} {at}"
       :close(number) => "close {number}"
       :dispatch(job, order) => "dispatch {job} {order}"
+      :finish(job) => "finish {job}"
+      :cancel(job) => "cancel {job}"
     }
   }
 }
@@ -23,6 +30,8 @@ pub type Announcement =
   | divided(OrderNumber, out_of: OrderNumber)  // The first order is new.
   | dissolved(OrderNumber)
   | assigned(ReportNumber)
+  | closed(ReportNumber)  // Only a finish announces this.
+  | released(ReportNumber)
 
 pub Announcement is Shown {
   fn text(self) -> Text {
@@ -32,6 +41,8 @@ pub Announcement is Shown {
       :divided(order, out_of) => "order {order} divided from order {out_of}"
       :dissolved(order) => "order {order} dissolved"
       :assigned(report) => "report {report} assigned"
+      :closed(report) => "report {report} closed"
+      :released(report) => "report {report} released"
     }
   }
 }

@@ -35,6 +35,8 @@ type Command =
   | add(report: ReportNumber, x: Coordinate, y: Coordinate)  // add a report
   | close(report: ReportNumber)  // close a repaired report
   | dispatch(job: JobNumber, order: OrderNumber)  // put an order's free reports in a new job
+  | finish(job: JobNumber)  // close a job's open reports
+  | cancel(job: JobNumber)  // free a job's open reports
   | apply(ApplyOptions)  // make the changes on standard input
   | orders  // list the work orders
   | order(order: OrderNumber)  // show a work order and its reports
@@ -138,6 +140,8 @@ fn run(folder: Path, command: Command) {
     :add(number, x, y) => make_changes(folder, [Request { change: :add(number, Point { x, y }) }])
     :close(number) => make_changes(folder, [Request { change: :close(number) }])
     :dispatch(job, order) => make_changes(folder, [Request { change: :dispatch(job, order) }])
+    :finish(job) => make_changes(folder, [Request { change: :finish(job) }])
+    :cancel(job) => make_changes(folder, [Request { change: :cancel(job) }])
     :apply(options) => make_changes(folder, batch.parse(io.read_stdin()), options.group)
     :orders => query(folder, (edit db, edit out) => {
       for order in db.orders() { lines.add_order(edit out, order) }

@@ -139,8 +139,7 @@ test "apply keeps what came before a refused line, and nothing after it" with sc
   })
 }
 
-const not_a_change =
-  "expected add REPORT X Y, close REPORT or dispatch JOB ORDER, with numbers in range"
+const not_a_change = "expected add REPORT X Y, close REPORT, dispatch JOB ORDER, finish JOB or cancel JOB, with numbers in range"
 
 test "apply changes nothing if a line can't be read" with scenarios {
   with_two_orders(() => {
@@ -246,6 +245,55 @@ test "a job is shown with its open reports, and stays out when none is left" wit
     _ = ok("close 3")
     expect ok("job 9") == "job 9: out since change 7, 0 reports\n"
     expect ok("jobs") == two + ok("job 9")
+  })
+}
+
+test "a job ends just once, and in just one way" with scenarios {
+  with_two_orders(() => {
+    _ = ok("apply", "dispatch 1 1\ndispatch 2 2\nclose 4\n")
+    (finish, cancel) = (ok("finish 1"), ok("cancel 2"))
+    expect finish == """
+      change 10: finish 1
+      change 10: report 1 closed
+      change 10: report 2 closed
+      change 10: report 3 closed
+      change 10: order 1 dissolved
+
+      """
+
+    expect cancel
+      == "change 11: cancel 2\nchange 11: report 5 released\nchange 11: report 6 released\n"
+    expect ok("apply", "finish 1\ncancel 2\ndispatch 1 1\nclose 2\nadd 2 -20 0\n") == """
+      repeat of change 10: finish 1
+      repeat of change 11: cancel 2
+      repeat of change 7: dispatch 1 1
+      repeat of change 10: close 2
+      repeat of change 2: add 2 -20 0
+
+      """
+
+    expect run_command("db cancel 1") == failure(1, "job 1 was finished by change 10")
+    expect run_command("db finish 2") == failure(1, "job 2 was canceled by change 11")
+    expect run_command("db dispatch 1 2") == failure(1, "job 1 was already dispatched, to order 1")
+    for command in ["finish 3", "cancel 3"] {
+      expect run_command("db {command}") == failure(1, "there's no job 3")
+    }
+
+    expect ok("log --after 9") == finish + cancel and ok("jobs") == ""
+    expect ok("job 1") == "job 1: finished by change 10\n"
+    expect ok("job 2") == "job 2: canceled by change 11\n"
+    expect ok("report 2") == "report 2 at -20 0: closed by change 10\n"
+    expect ok("report 5") == "report 5 at 20 0: 1 neighbor, alone\n"
+    expect ok("check") == "ok: 2 open reports, 0 orders, 11 changes\n"
+  })
+}
+
+test "a job with no open report left can still be ended" with scenarios {
+  with_two_orders(() => {
+    _ = ok("apply", "dispatch 1 1\nclose 1\nclose 2\nclose 3\n")
+    ending = "{each("finish", "cancel")} 1"
+    expect ok(ending) == "change 11: {ending}\n" and ok("jobs") == ""
+    expect ok("check") == "ok: 3 open reports, 1 order, 11 changes\n"
   })
 }
 

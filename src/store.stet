@@ -511,6 +511,8 @@ pub fn Store.append_to_log(edit self, change: Change, announcements: [Announceme
     :add(report, at) => [number, 0, 1, report, at.x, at.y]
     :close(report) => [number, 0, 2, report, 0, 0]
     :dispatch(job, order) => [number, 0, 7, job, order, 0]
+    :finish(job) => [number, 0, 9, job, 0, 0]
+    :cancel(job) => [number, 0, 11, job, 0, 0]
   })
 
   for at, announcement in announcements {
@@ -520,6 +522,8 @@ pub fn Store.append_to_log(edit self, change: Change, announcements: [Announceme
       :divided(order, out_of) => [number, at + 1, 5, order, out_of, 0]
       :dissolved(order) => [number, at + 1, 6, order, 0, 0]
       :assigned(report) => [number, at + 1, 8, report, 0, 0]
+      :closed(report) => [number, at + 1, 10, report, 0, 0]
+      :released(report) => [number, at + 1, 12, report, 0, 0]
     })
   }
 
@@ -531,6 +535,8 @@ fn change_of(row: [Int]) -> Change? {
     1 => :add(try ReportNumber.of(row[3]), try point_of(row[4], row[5]))
     2 => :close(try ReportNumber.of(row[3]))
     7 => :dispatch(try JobNumber.of(row[3]), try OrderNumber.of(row[4]))
+    9 => :finish(try JobNumber.of(row[3]))
+    11 => :cancel(try JobNumber.of(row[3]))
     else => none
   }
 }
@@ -542,6 +548,8 @@ fn announcement_of(row: [Int]) -> Announcement? {
     5 => :divided(try OrderNumber.of(row[3]), try OrderNumber.of(row[4]))
     6 => :dissolved(try OrderNumber.of(row[3]))
     8 => :assigned(try ReportNumber.of(row[3]))
+    10 => :closed(try ReportNumber.of(row[3]))
+    12 => :released(try ReportNumber.of(row[3]))
     else => none
   }
 }
