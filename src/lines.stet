@@ -4,6 +4,7 @@ import ./density { Report, ReportNumber }
 import ./engine { Outcome }
 import ./history { Entry, Job, JobNumber }
 import ./store { Order, Store }
+import ./waiting { Waiting }
 
 pub fn add_entry(edit out: Text, entry: Entry) {
   out.add("change {entry.number}: {entry.change}\n")
@@ -21,6 +22,11 @@ pub fn add_order(edit out: Text, order: Order) {
   (reports, cores) =
     (order.reports.with_noun("report", "reports"), order.cores.with_noun("core", "cores"))
   out.add("order {order.number}: {reports}, {cores}\n")
+}
+
+pub fn add_waiting(edit out: Text, free: Waiting) {
+  count = free.reports.with_commas()
+  out.add("order {free.order}: {count} waiting, from {free.low} to {free.high}\n")
 }
 
 pub fn add_report(edit out: Text, edit db: Store, report: Report) {

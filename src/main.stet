@@ -13,6 +13,7 @@ import ./pager
 import ./pages { Damaged }
 import ./printer { Backlog }
 import ./store { Store }
+import ./waiting
 
 // A store changes only by `engine.record`, so every command keeps that function's claims.
 claim never uses Store.put_report except [engine.record]
@@ -42,6 +43,7 @@ type Command =
   | order(order: OrderNumber)  // show a work order and its reports
   | reports  // list the open reports
   | report(report: ReportNumber)  // show a report
+  | waiting  // list the orders that have free reports
   | jobs  // list the jobs that are out
   | job(job: JobNumber)  // show a job and its reports
   | log(LogOptions)  // list the changes and announcements
@@ -155,6 +157,9 @@ fn run(folder: Path, command: Command) {
     })
     :report(number) => query(folder, (edit db, edit out) => {
       out = lines.of_report(edit db, number) else fail Refusal.unknown_report(number)
+    })
+    :waiting => query(folder, (edit db, edit out) => {
+      for order in waiting.orders(edit db) { lines.add_waiting(edit out, order) }
     })
     :jobs => query(folder, (edit db, edit out) => {
       for number, job in db.jobs() {
