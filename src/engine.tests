@@ -4,6 +4,7 @@ import ./audit
 import ./density { Density }
 import ./grid { Grid }
 import ./model { Model }
+import ./waiting
 
 with Fs, Disk, FileInfo, FileControl = FakeDisk.new()
 
@@ -103,4 +104,71 @@ test "a town that fills, empties and fills again agrees with the model, through 
   announcements = db.log_after(0).flat_map(entry => copy entry.announcements)
   expect announcements.count(each => each is :merged(_, _)) >= 5
   expect announcements.count(each => each is :divided(_, _)) >= 5
+}
+
+// Makes a change to the model, and returns it with what it announces.
+fn draw_change(
+  edit rng: random.Rng,
+  edit plain: Model,
+  width: Int,
+) -> (Change, List<Announcement>) {
+  (kind, fresh) = (rng.below(24), 1 + rng.below(Int.max_value()))
+  if kind < 3 and rng.choice(plain.order_of_core.values()) is some(order) {
+    return (:dispatch(fresh, order), plain.dispatch(fresh, order))
+  }
+
+  if kind == 3 and rng.choice(plain.jobs_out.keys()) is some(job) {
+    if rng.below(4) == 0 { return (:cancel(job), plain.cancel(job)) }
+    return (:finish(job), plain.finish(job))
+  }
+
+  if kind < 7 and rng.choice(plain.places.keys()) is some(number) {
+    return (:close(number), plain.close(number))
+  }
+
+  at = Point { x: rng.below(width) - 30, y: rng.below(16) - 8 }
+  (:add(fresh, at), plain.add(fresh, at))
+}
+
+fn expect_same_jobs(edit db: Store, plain: Model) {
+  for number, job in db.jobs() {
+    expect (job.state is :out) == plain.jobs_out.has(number)
+    expect db.job_list(number).map(report => Int(report)) == plain.reports_in(number)
+  }
+
+  for number, _ in plain.places { expect db.assignment(number) == plain.job_of(number) }
+  expect waiting.orders(edit db) == plain.waiting()
+}
+
+test "a street with crews agrees with the model, through commits and crashes" (seed: u16) {
+  set_time_limit(120s)
+  var rng = random.new(seed)
+  (min_neighbors, width) = (rng.below(5), 20 + rng.below(130))
+  store.create("db", Density { grid: Grid { radius: 10 }, min_neighbors })
+  var committed = Model { radius: 10, min_neighbors }
+  for _ in 0..4 {
+    var db = store.open("db", :writing, cramped), plain = copy committed
+    for _ in 0..50 {
+      (change, announcements) = draw_change(edit rng, edit plain, width)
+      if change is :dispatch(_, order) and announcements.is_empty() {
+        expect record(edit db, change) fails Refusal.nothing_free(order)
+      } else {
+        entry = Entry { number: db.changes_made + 1, change, announcements }
+        expect record(edit db, change) == :recorded(entry)
+      }
+
+      expect db.reports() == plain.reports() and db.orders() == plain.orders()
+      expect_same_jobs(edit db, plain)
+      if rng.below(8) == 0 {
+        db.commit()
+        committed = copy plain
+      }
+    }
+
+    for entry in db.log_after(0) {
+      expect record(edit db, entry.change) == :repeated(entry.number, entry.change)
+    }
+
+    _ = audit.check(edit db)
+  }
 }

@@ -519,6 +519,19 @@ test "whatever fails, a division happens whole or not at all" with scenarios {
   })
 }
 
+const state_with_jobs: [Text] = ["db log", "db reports", "db jobs", "db check"]
+
+test "whatever fails, a store's first job is made whole or not at all" with scenarios {
+  with_two_orders(() => check_all_or_nothing("db dispatch 1 2", reads: state_with_jobs))
+}
+
+test "whatever fails, a job ends whole or not at all" with scenarios {
+  with_two_orders(() => {
+    _ = ok("apply", "dispatch 1 2\nadd 7 0 0\nadd 8 40 0\nadd 9 45 0\nadd 10 50 0\n")
+    check_all_or_nothing("db {each("finish", "cancel")} 1", reads: state_with_jobs)
+  })
+}
+
 test "whatever fails, a commit that adds pages happens whole or not at all" with scenarios {
   with_two_orders(() => {
     changes = List.filled_by(70, at => "add {at + 7} {5 * at} 0\n").join("")
@@ -575,6 +588,26 @@ test "when three callers send one change at once, one of them announces it" with
     merger = "change 7: add 7 0 0\nchange 7: order 2 merged into order 1\n"
     repeat = "repeat of change 7: add 7 0 0\n"
     expect printed.sorted() == [merger, repeat, repeat] and ok("log --after 6") == merger
+  })
+}
+
+test "of three crews that are sent to one order at once, one gets it" with scenarios {
+  with_two_orders(() => {
+    results =
+      simulate(only: [], () => tasks.map_index(3, at => run_command("db dispatch {at + 1} 2")))
+    winner = results.find_where(result => result.exit_code == 0) else panic("one gets it")
+    expect results.count(result => result == failure(1, "order 2 has no free report")) == 2
+    expect ok("jobs") == "job {winner + 1}: out since change 7, 3 reports\n"
+    expect ok("log --after 6") == results[winner].stdout
+  })
+}
+
+test "a finish and another change to its job act as if one ran after the other" with scenarios {
+  set_time_limit(120s)
+  with_two_orders(() => {
+    _ = ok("dispatch 1 2")
+    other = each("db finish 1", "db cancel 1", "db close 5")
+    check_concurrent("db finish 1", other, reads: state_with_jobs)
   })
 }
 

@@ -4,6 +4,7 @@ import ./density { Membership, Report }
 import ./grid { Point }
 import ./history { Announcement }
 import ./store { Order }
+import ./waiting { Waiting }
 
 pub data Model {
   radius: Int,
@@ -11,6 +12,7 @@ pub data Model {
   places: Map<Int, Point> = Map(),
   order_of_core: Map<Int, Int> = Map(),
   orders_made: Int = 0,
+  jobs_out: Map<Int, List<Int>> = Map(),  // all that each was given, even what's closed by now
 }
 
 fn distance(a: Point, b: Point) -> Int { (a.x - b.x).pow(2) + (a.y - b.y).pow(2) }
@@ -123,4 +125,52 @@ pub fn Model.orders(self) -> List<Order> {
     reports: reports.count(report => report.membership?.order == number),
     cores: @order_of_core.count((_, order) => order == number),
   })
+}
+
+pub fn Model.reports_in(self, job: Int) -> List<Int> {
+  given = @jobs_out.get(job) else return []
+  given.filter(number => @places.has(number))
+}
+
+pub fn Model.job_of(self, number: Int) -> Int? {
+  @jobs_out.keys().first_where(job => @reports_in(job).has(number))
+}
+
+fn Model.free_reports(self) -> List<Report> {
+  @reports().filter(report => @job_of(report.number) is none)
+}
+
+// Returns nothing if it's refused.
+pub fn Model.dispatch(edit self, job: Int, order: Int) -> List<Announcement> {
+  given =
+    @free_reports().filter(each => each.membership?.order == order).map(each => Int(each.number))
+  if not given.is_empty() { @jobs_out[job] = given }
+  given.map(number => Announcement.assigned(number))
+}
+
+pub fn Model.finish(edit self, job: Int) -> List<Announcement> {
+  closing = @reports_in(job)
+  _ = @jobs_out.swap_remove(job)
+  closing.map(number => Announcement.closed(number)) + @close_all(closing)
+}
+
+pub fn Model.cancel(edit self, job: Int) -> List<Announcement> {
+  freed = @reports_in(job)
+  _ = @jobs_out.swap_remove(job)
+  freed.map(number => Announcement.released(number))
+}
+
+pub fn Model.waiting(self) -> List<Waiting> {
+  free = @free_reports()
+  var found = List<Waiting>()
+  for order in Set.of(@order_of_core.values()).keys().sorted() {
+    places = free.filter(each => each.membership?.order == order).map(each => each.at)
+    if places.is_empty() { continue }
+    (xs, ys) = (places.map(at => at.x).sorted(), places.map(at => at.y).sorted())
+    last = places.size - 1
+    (low, high) = (Point { x: xs[0], y: ys[0] }, Point { x: xs[last], y: ys[last] })
+    found.push(Waiting { order, reports: places.size, low, high })
+  }
+
+  found.sorted_by(each => -each.reports)
 }
