@@ -20,6 +20,7 @@ data Search { cells: List<Cell> = [], waiting: Deque<Cell> = Deque() }
 type Flood {
   order: OrderNumber,
   searches: List<Search> = [],
+  spreading: Set<Size> = Set(),  // the searches that still get turns
   owners: Map<Cell, Size> = Map(),
   cores: Map<Cell, List<Report>> = Map(),  // the order's cores that have been read so far
   strips_read: Set<Cell> = Set(),          // the first cell of each
@@ -32,6 +33,9 @@ type Flood {
     (every cell in search.cells { @owners.get(cell) == at })
       and every cell in search.waiting.items() { @owners.get(cell) == at }
   }
+
+  // No search loses its turn while it has cells waiting.
+  claim every at, search in @searches { search.waiting.size == 0 or @spreading.has(at) }
 
 // Cells are read in strips of this many rows, since finding their page costs more than reading it.
 const strip_rows = 8
@@ -53,7 +57,7 @@ pub fn leaving(edit db: Store, order: Order, seeds: Set<Cell>) -> List<Piece> {
 
   var flood = Flood.from(order.number, seeds)
   proof if is_ready { a_flood_starts_right(flood, stored, seeds) }
-  while flood.spreading() > 1 {
+  while flood.spreading.size > 1 {
     // Each search stays within one cluster, and has all that's linked to the cells that it has
     // left.
     invariant if db.reads_agree and is_ready { flood.is_right(stored, none) }
@@ -71,7 +75,7 @@ pub fn leaving(edit db: Store, order: Order, seeds: Set<Cell>) -> List<Piece> {
   if pieces.all(piece => piece.cores.size < cores_left) { return pieces }
 
   // What's left is no larger than a piece that has been walked already.
-  while flood.spreading() > 0 { flood.take_turns(edit db) }
+  while flood.spreading.size > 0 { flood.take_turns(edit db) }
 
   pieces = flood.finished_pieces()
   proof if db.reads_agree and is_ready {
@@ -102,8 +106,6 @@ fn Flood.from(order: OrderNumber, seeds: Set<Cell>) -> Flood {
   flood
 }
 
-fn Flood.spreading(self) -> Int { @searches.count(search => search.waiting.size > 0) }
-
 fn Flood.take_turns(edit self, edit db: Store) {
   spec is_ready = is_searchable(old db.stored) and (old self).is_right(old db.stored, none)
   claim identical(db.stored, old db.stored), db.orders_made == old db.orders_made
@@ -111,7 +113,7 @@ fn Flood.take_turns(edit self, edit db: Store) {
   claim @continues(old self)
   claim if succeeds and db.reads_agree and is_ready { @is_right(db.stored, none) }
 
-  for search in 0..@searches.size {
+  for search in @spreading.keys() {
     invariant if db.reads_agree and is_ready { @is_right(db.stored, none) }
 
     spec before = self
@@ -120,13 +122,15 @@ fn Flood.take_turns(edit self, edit db: Store) {
         other == cell or @is_waiting(other) == before.is_waiting(other)
       }
 
-      @spread(edit db, search, cell)
+      @spread(edit db, cell)
     }
+
+    if @searches[search].waiting.is_empty() { @spreading.swap_remove(search) }
   }
 }
 
-fn Flood.spread(edit self, edit db: Store, search: Size, cell: Cell) {
-  proved require @owners.get(cell) == search
+fn Flood.spread(edit self, edit db: Store, cell: Cell) {
+  proved require @owners.has(cell)
   spec stored = old db.stored
   spec is_ready = is_searchable(stored) and (old self).is_right(stored, cell)
   claim identical(db.stored, stored), db.orders_made == old db.orders_made
@@ -138,30 +142,31 @@ fn Flood.spread(edit self, edit db: Store, search: Size, cell: Cell) {
   @read(edit db, window)
   spec is_known = db.reads_agree and is_ready
   for column in window.low.column..=window.high.column {
-    invariant @continues(old self), @owners.get(cell) == search
+    invariant @continues(old self)
     invariant if is_known { @is_spreading(stored, cell, column, window.low.row) }
 
     for row in window.low.row..=window.high.row {
-      invariant @continues(old self), @owners.get(cell) == search
+      invariant @continues(old self)
       invariant if is_known { @is_spreading(stored, cell, column, row) }
 
-      @cross(db, search, cell, Cell { column, row })
+      @cross(db, cell, Cell { column, row })
     }
   }
 
   proof city.links_stay_in_windows(stored.city)
 }
 
-// Takes the other cell for the search, if it has a core that's near one of this cell's.
-fn Flood.cross(edit self, db: Store, search: Size, cell: Cell, other: Cell) {
-  proved require @owners.get(cell) == search
-  claim @continues(old self), @has_only_spread(old self, search)
+// Puts the other cell in one search with this one, if it has a core that's near one of this one's.
+fn Flood.cross(edit self, db: Store, cell: Cell, other: Cell) {
+  proved require @owners.has(cell)
+  claim @continues(old self), @has_only_spread(old self)
   claim if is_searchable(db.stored)
       and (old self).is_right(db.stored, cell)
       and (old self).knows_around(db.stored, cell)
       and grid.is_around(cell, other) {
     @is_right(db.stored, cell)
-      and (@owners.get(other) == search or not db.stored.city.are_cells_linked(cell, other))
+      and (@owners.get(other) == @owners.get(cell)
+        or not db.stored.city.are_cells_linked(cell, other))
   }
 
   proof if is_searchable(db.stored)
@@ -173,9 +178,17 @@ fn Flood.cross(edit self, db: Store, search: Size, cell: Cell, other: Cell) {
 
   spec before = self
   those = @cores.get(other) else return
+  search = @owners.get(cell) else panic("a search has reached it")
   owner = @owners.get(other)
   if owner == search or not are_linked(db.density.grid, @cores_in(cell), those) { return }
-  if owner is some(met) { @absorb(search, met) } else { @reach(search, other) }
+
+  // The smaller search moves, or thousands that meet along a street would each move all the others.
+  match owner {
+    none => @reach(search, other)
+    some(met) if @searches[met].cells.size > @searches[search].cells.size => @absorb(met, search)
+    some(met) => @absorb(search, met)
+  }
+
   proof if is_searchable(db.stored)
       and before.is_right(db.stored, cell)
       and db.stored.city.are_cells_linked(cell, other) {
@@ -191,7 +204,7 @@ fn are_linked(map: grid.Grid, these: [Report], those: [Report]) -> Bool {
 
 fn Flood.reach(edit self, search: Size, cell: Cell) {
   proved require search < @searches.size, not @owners.has(cell)
-  claim @continues(old self), @has_only_spread(old self, search)
+  claim @continues(old self), @has_only_spread(old self)
   claim every other: Cell {
     if other == cell {
       @owners.get(other) == search and @is_waiting(other)
@@ -201,6 +214,7 @@ fn Flood.reach(edit self, search: Size, cell: Cell) {
     }
   }
 
+  @spreading.add(search)
   @owners[cell] = search
   @searches[search].cells.push(cell)
   @searches[search].waiting.push_back(cell)
@@ -208,7 +222,7 @@ fn Flood.reach(edit self, search: Size, cell: Cell) {
 
 fn Flood.absorb(edit self, search: Size, met: Size) {
   proved require search < @searches.size, met < @searches.size, search != met
-  claim @continues(old self), @has_only_spread(old self, search)
+  claim @continues(old self), @has_only_spread(old self)
   claim every cell: Cell {
     was = (old @owners).get(cell)
     (if was == met { @owners.get(cell) == search } else { @owners.get(cell) == was })
@@ -216,6 +230,8 @@ fn Flood.absorb(edit self, search: Size, met: Size) {
   }
 
   Search { cells, waiting } = replace(edit @searches[met], Search {})
+  @spreading.swap_remove(met)
+  @spreading.add(search)
   for done, cell in cells {
     invariant every other: Cell {
       if cells[..done].has(other) {

@@ -140,11 +140,15 @@ spec fn Flood.continues(self, before: Flood) -> Bool {
   }
 }
 
-spec fn Flood.has_only_spread(self, before: Flood, search: Size) -> Bool {
+spec fn Flood.has_only_spread(self, before: Flood) -> Bool {
   identical(@cores, before.cores)
     and identical(@strips_read, before.strips_read)
     and every cell: Cell {
-      if before.owners.get(cell) == search { @owners.get(cell) == search }
+      every other: Cell {
+        if before.owners.has(cell) and before.owners.get(cell) == before.owners.get(other) {
+          @owners.get(cell) == @owners.get(other)
+        }
+      }
     }
 }
 
@@ -279,9 +283,9 @@ proof fn pieces_are_clusters(flood: Flood, stored: Ledger, pieces: [Piece]) {
 proof fn one_search_has_the_rest(flood: Flood, stored: Ledger, seeds: Set<Cell>, pieces: [Piece]) {
   require flood.is_right(stored, none), flood.lists_pieces(pieces, flood.searches.size)
   require are_seeds(stored, flood.order, seeds), every cell in seeds { flood.owners.has(cell) }
-  require flood.spreading() <= 1
+  require flood.spreading.size <= 1
   claim leave_one_cluster(stored, flood.order, pieces)
-  claim if flood.spreading() == 0 {
+  claim if flood.spreading.size == 0 {
     every core: ReportNumber {
       if stored.is_core_of(flood.order, core) { is_in_a_piece(pieces, core) }
     }
