@@ -68,13 +68,14 @@ fn count_out(edit db: Store, places: Map<ReportNumber, Point>) -> List<Report> {
   claim if db.reads_agree { old db.reads_agree }
   claim if succeeds and db.reads_agree and start.has_right_counts() {
     db.stored.city.is_left_of(start.city, places)
+      and db.stored.city.is_within(start.city)
       and db.stored.has_right_counts()
       and start.lists_cores_beyond(db.stored.city, result)
       and has_dropped(start, db.stored, places, result)
   }
 
   // They all go first, so that no work is spent on the count of one that's about to go.
-  closed = places.map((number, at) => db.remove_report(number, at))
+  closed = remove_all(edit db, places)
   var lost_cores = closed.filter(report => db.density.is_core(report))
   bystanders = bystanders_of(edit db, closed)
   spec agreed = db.reads_agree
@@ -99,10 +100,47 @@ fn count_out(edit db: Store, places: Map<ReportNumber, Point>) -> List<Report> {
   lost_cores
 }
 
+// Returns the reports as they were.
+fn remove_all(edit db: Store, places: Map<ReportNumber, Point>) -> List<Report> {
+  spec start = old db.stored
+  claim if db.reads_agree { old db.reads_agree }
+  claim if succeeds and db.reads_agree {
+    has_removed(start, db.stored, result)
+      and every number: ReportNumber { has_number(result, number) == places.has(number) }
+  }
+
+  var closed = List<Report>()
+  for number, at in places {
+    invariant if db.reads_agree { old db.reads_agree }
+    invariant if db.reads_agree {
+      has_removed(start, db.stored, closed) and every other: ReportNumber {
+        has_number(closed, other) == (places.has(other) and not _rest.has(other))
+      }
+    }
+
+    proof city.a_closure_takes_from_crowds(db.stored.city, number)
+    closed.push(db.remove_report(number, at))
+  }
+
+  closed
+}
+
 fn bystanders_of(edit db: Store, closed: [Report]) -> Map<ReportNumber, Bystander> {
+  spec stored = old db.stored
+  claim identical(db.stored, stored)
+  claim if db.reads_agree { old db.reads_agree }
+  claim if succeeds and db.reads_agree { are_bystanders(stored, closed, [], result) }
+
   var bystanders = Map<ReportNumber, Bystander>()
-  for gone in closed {
-    for report in db.reports_near(gone.at) {
+  for done, gone in closed {
+    invariant if db.reads_agree { are_bystanders(stored, closed[..done], [], bystanders) }
+
+    near = db.reports_near(gone.at)
+    for at, report in near {
+      invariant if db.reads_agree {
+        are_bystanders(stored, closed[..done], near[..at], bystanders)
+      }
+
       bystanders.get_or_insert(report.number, Bystander { report }).neighbors_lost += 1
     }
   }

@@ -49,7 +49,7 @@ pub fn record(edit db: Store, change: Change) -> Outcome {
   claim if db.reads_agree and was_right and succeeds and result is :recorded(_) {
     match change {
       :add(number, at) => identical(db.stored.city, earlier.with_report(number, at))
-      :close(number) => identical(db.stored.city, earlier.without(number))
+      :close(number) => db.stored.city == earlier.without(number)
       :finish(job) => db.stored.city.rule == earlier.rule and every number: ReportNumber {
         db.stored.city.places.get(number)
           == if (old db.roster).has(job, number) { none } else { earlier.places.get(number) }
@@ -172,8 +172,7 @@ fn finish(edit db: Store, number: JobNumber) -> Outcome {
   }
 
   reports = db.job_list(number)
-  var places = Map<ReportNumber, Point>()
-  for report in reports { places[report] = db.open_filing(report).at }
+  places = places_of(edit db, reports)
   orders = dividing.close(edit db, places)
 
   entry = db.append_to_log(change, reports.map(report => Announcement.closed(report)) + orders)
@@ -201,6 +200,23 @@ fn cancel(edit db: Store, number: JobNumber) -> Outcome {
   for report in reports { db.unassign(number, report) }
   db.put_job(number, Job { ..job, state: :canceled(entry.number) })
   :recorded(entry)
+}
+
+// The reports have to be open.
+fn places_of(edit db: Store, reports: [ReportNumber]) -> Map<ReportNumber, Point> {
+  claim if db.reads_agree { old db.reads_agree }
+  claim if succeeds {
+    every number: ReportNumber { result.has(number) == reports.has(number) }
+  }
+
+  var places = Map<ReportNumber, Point>()
+  for done, report in reports {
+    invariant every number: ReportNumber { places.has(number) == reports[..done].has(number) }
+
+    places[report] = db.open_filing(report).at
+  }
+
+  places
 }
 
 spec fn is_closed(filed: SpecMap<ReportNumber, Filing>, number: ReportNumber) -> Bool {

@@ -192,7 +192,11 @@ fn Flood.cross(edit self, db: Store, cell: Cell, other: Cell) {
   proof if is_searchable(db.stored)
       and before.is_right(db.stored, cell)
       and db.stored.city.are_cells_linked(cell, other) {
-    crossing_a_link_is_right(before, self, db.stored, cell, other)
+    if @owners.get(cell) == search {
+      crossing_a_link_is_right(before, self, db.stored, cell, cell, other)
+    } else {
+      crossing_a_link_is_right(before, self, db.stored, cell, other, cell)
+    }
   }
 }
 

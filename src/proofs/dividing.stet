@@ -1,6 +1,46 @@
 // What holds partway through a closure.
 part of dividing
 
+spec fn count_near(map: City, point: Point, closed: [Report]) -> Int {
+  closed.count(gone => grid.are_near(map.rule.grid, point, gone.at))
+}
+
+// Just these reports have gone, and the others are stored as they were.
+spec fn has_removed(start: Ledger, now: Ledger, closed: [Report]) -> Bool {
+  now.city.rule == start.city.rule
+    and start.holds_each(closed)
+    and (every point: Point {
+      now.city.crowd(point) == start.city.crowd(point) - count_near(start.city, point, closed)
+    })
+    and every number: ReportNumber {
+      if has_number(closed, number) {
+        not now.city.is_open(number)
+      } else {
+        now.city.places.get(number) == start.city.places.get(number)
+          and now.counts.get(number) == start.counts.get(number)
+          and now.is_unmoved(start, number)
+      }
+    }
+}
+
+// Each open report has lost a neighbor for each closed one that's near it, and one more if it's
+// among those `seen` beside the next.
+spec fn are_bystanders(
+  stored: Ledger,
+  closed: [Report],
+  seen: [Report],
+  found: Map<ReportNumber, Bystander>,
+) -> Bool {
+  (every number, each in found { each.report.number == number and stored.holds(each.report) })
+    and every number: ReportNumber {
+      if stored.city.is_open(number) {
+        (found.get(number)?.neighbors_lost else 0)
+          == count_near(stored.city, stored.city.place(number), closed)
+            + Int(has_number(seen, number))
+      }
+    }
+}
+
 // The closed reports and the lost cores belong to nothing, and no other report has moved.
 spec fn has_dropped(
   start: Ledger,
@@ -50,6 +90,7 @@ spec fn is_counted_out(
 ) -> Bool {
   start.matches_fresh_calculation()
     and now.city.is_left_of(start.city, closed)
+    and now.city.is_within(start.city)
     and now.has_right_counts()
     and start.lists_cores_beyond(now.city, lost_cores)
     and has_dropped(start, now, closed, lost_cores)
@@ -63,7 +104,7 @@ proof fn counting_leaves_borders(
 ) {
   require is_counted_out(start, now, closed, lost_cores)
   claim now.has_right_borders_but_near(lost_cores.map(core => core.at), 0)
-  claim pieces.is_searchable(now), now.city.is_within(start.city)
+  claim pieces.is_searchable(now)
 
   ledger.a_fresh_ledger_is_coherent(start)
   prove every number: ReportNumber { now.follows_its_core(number) }

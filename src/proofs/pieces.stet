@@ -211,15 +211,17 @@ proof fn known_cores_show_links(flood: Flood, stored: Ledger, cell: Cell, other:
       and have_a_link(stored.city.rule.grid, these, those))
 }
 
+// The first cell's search takes the other cell, along with any search that has it.
 proof fn crossing_a_link_is_right(
   before: Flood,
   now: Flood,
   stored: Ledger,
+  busy: Cell,
   cell: Cell,
   other: Cell,
 ) {
   require is_searchable(stored),
-    before.is_right(stored, cell),
+    before.is_right(stored, busy),
     stored.city.are_cells_linked(cell, other)
   require before.owners.has(cell), now.order == before.order
   require identical(now.cores, before.cores), identical(now.strips_read, before.strips_read)
@@ -230,7 +232,7 @@ proof fn crossing_a_link_is_right(
       and now.is_waiting(each) == (before.is_waiting(each) or (is_taken and was is none))
   }
 
-  claim now.is_right(stored, cell)
+  claim now.is_right(stored, busy)
 
   city.a_cell_links_its_cores(stored.city)
   city.links_stay_in_clusters(stored.city)
