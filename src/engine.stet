@@ -1,4 +1,5 @@
 // The one path by which a store changes.
+import ./crews { is_waiting }
 import ./density { OrderNumber, ReportNumber }
 import ./dividing
 import ./grid { Point }
@@ -39,6 +40,7 @@ pub Refusal is Shown {
 // Updates the clusters and logs the change with its announcements, all for the next commit.
 pub fn record(edit db: Store, change: Change) -> Outcome {
   spec was_right = (old db).is_sound() and (old db).has_filed_its_reports()
+  spec jobs_were_right = was_right and (old db).has_sound_jobs()
   spec earlier = old db.stored.city
 
   // Rules 1 and 2: the orders still match a fresh calculation, for just the reports that are open.
@@ -59,7 +61,7 @@ pub fn record(edit db: Store, change: Change) -> Outcome {
   }
 
   claim if fails Refusal or (succeeds and result is :repeated(_, _)) {
-    identical(db.stored, old db.stored)
+    identical(db.stored, old db.stored) and identical(db.roster, old db.roster)
   }
 
   // A report's number stays on file for good, and a report is added just if its number is new.
@@ -84,6 +86,71 @@ pub fn record(edit db: Store, change: Change) -> Outcome {
 
   claim if db.reads_agree and succeeds and change is :close(number) { is_closed(db.filed, number) }
 
+  // Rule 11: jobs still have only open reports, and none of them twice.
+  claim if db.reads_agree and jobs_were_right and (succeeds or fails Refusal) {
+    db.has_sound_jobs()
+  }
+
+  // Rule 12: a job that's out has just the reports that it was given and that are still open. Those
+  // are the ones that a finish takes from the city, as claimed above, and files as closed.
+  claim if db.reads_agree and jobs_were_right and succeeds {
+    every job: JobNumber {
+      every number: ReportNumber {
+        if (old db.roster).jobs.has(job) {
+          db.roster.has(job, number)
+            == ((old db.roster).has(job, number)
+              and db.stored.city.is_open(number)
+              and db.roster.is_out(job))
+        }
+      }
+    }
+  }
+
+  claim if db.reads_agree and succeeds and change is :finish(job) and result is :recorded(entry) {
+    every number: ReportNumber {
+      if (old db.roster).has(job, number) {
+        db.filed.get(number)?.closed_by == entry.number
+      } else {
+        db.filed.get(number) == (old db.filed).get(number)
+      }
+    }
+  }
+
+  // A dispatch takes effect just if its number is new and its order has a free report, and then the
+  // job gets just those.
+  claim if db.reads_agree
+      and jobs_were_right
+      and (succeeds or fails Refusal)
+      and change is :dispatch(job, order) {
+    (succeeds and result is :recorded(_))
+      == (not (old db.roster).jobs.has(job)
+        and any number: ReportNumber { is_waiting(old db, order, number) })
+  }
+
+  claim if db.reads_agree
+      and jobs_were_right
+      and succeeds
+      and change is :dispatch(job, order)
+      and result is :recorded(_) {
+    every number: ReportNumber {
+      db.roster.has(job, number) == is_waiting(old db, order, number)
+    }
+  }
+
+  // A finish or a cancel takes effect just if the job is out.
+  claim if db.reads_agree
+      and (succeeds or fails Refusal)
+      and change is :finish(job) | :cancel(job) {
+    (succeeds and result is :recorded(_)) == (old db.roster).is_out(job)
+  }
+
+  // Nothing else makes, ends or alters a job.
+  claim if db.reads_agree and succeeds and result is :recorded(entry) {
+    every job: JobNumber {
+      db.roster.jobs.get(job) == job_after(change, entry.number, job, (old db.roster).jobs.get(job))
+    }
+  }
+
   // A report is added only if its number has never been used, and closed only if it's open.
   claim before joining.add(_, number, _) { last Store.filing(_, number) returned none }
   claim before dividing.close(_, places) {
@@ -97,8 +164,17 @@ pub fn record(edit db: Store, change: Change) -> Outcome {
     logged == change and match change {
       :add(_, _) => joining.add returned announcements
       :close(_) => dividing.close returned announcements
-      :finish(_) => any dividing.close returned orders { announcements.ends_with(orders) }
-      :dispatch(_, _) | :cancel(_) => joining.add never called and dividing.close never called
+      :finish(job) => any Store.job_list(_, listed) returned reports {
+        listed == job and any dividing.close returned orders {
+          announcements == reports.map(report => Announcement.closed(report)) + orders
+        }
+      }
+      :cancel(job) => any Store.job_list(_, listed) returned reports {
+        listed == job and announcements == reports.map(report => Announcement.released(report))
+      }
+      :dispatch(_, order) => any crews.free_reports(_, asked) returned reports {
+        asked == order and announcements == reports.map(report => Announcement.assigned(report))
+      }
     }
   }
 
@@ -151,14 +227,20 @@ fn dispatch(edit db: Store, number: JobNumber, order: OrderNumber) -> Outcome {
     return :repeated(job.dispatched_by, change)
   }
 
-  members = db.members(order)
-  if members.is_empty() { fail Refusal.unknown_order(order) }
-  free = members.map(report => report.number).filter(report => db.assignment(report) is none)
-  if free.is_empty() { fail Refusal.nothing_free(order) }
+  free = crews.free_reports(edit db, order)
+  if free.is_empty() {
+    fail if db.order(order) is none {
+      Refusal.unknown_order(order)
+    } else {
+      Refusal.nothing_free(order)
+    }
+  }
+
+  prove if db.reads_agree and (old db).has_sound_jobs() { is_waiting(old db, order, free[0]) }
 
   entry = db.append_to_log(change, free.map(report => Announcement.assigned(report)))
   db.put_job(number, Job { order, dispatched_by: entry.number })
-  for report in free { db.assign(number, report) }
+  crews.assign_all(edit db, number, free)
   :recorded(entry)
 }
 
@@ -172,16 +254,12 @@ fn finish(edit db: Store, number: JobNumber) -> Outcome {
   }
 
   reports = db.job_list(number)
-  places = places_of(edit db, reports)
+  places = crews.places_of(edit db, reports)
   orders = dividing.close(edit db, places)
 
   entry = db.append_to_log(change, reports.map(report => Announcement.closed(report)) + orders)
-  for report in reports {
-    filing = db.open_filing(report)
-    db.put_filing(report, Filing { ..filing, closed_by: entry.number })
-    db.unassign(number, report)
-  }
-
+  crews.file_as_closed(edit db, reports, entry.number)
+  crews.unassign_all(edit db, number, reports)
   db.put_job(number, Job { ..job, state: :finished(entry.number) })
   :recorded(entry)
 }
@@ -197,28 +275,21 @@ fn cancel(edit db: Store, number: JobNumber) -> Outcome {
 
   reports = db.job_list(number)
   entry = db.append_to_log(change, reports.map(report => Announcement.released(report)))
-  for report in reports { db.unassign(number, report) }
+  crews.unassign_all(edit db, number, reports)
   db.put_job(number, Job { ..job, state: :canceled(entry.number) })
   :recorded(entry)
 }
 
-// The reports have to be open.
-fn places_of(edit db: Store, reports: [ReportNumber]) -> Map<ReportNumber, Point> {
-  claim if db.reads_agree { old db.reads_agree }
-  claim if succeeds {
-    every number: ReportNumber { result.has(number) == reports.has(number) }
-  }
-
-  var places = Map<ReportNumber, Point>()
-  for done, report in reports {
-    invariant every number: ReportNumber { places.has(number) == reports[..done].has(number) }
-
-    places[report] = db.open_filing(report).at
-  }
-
-  places
-}
-
 spec fn is_closed(filed: SpecMap<ReportNumber, Filing>, number: ReportNumber) -> Bool {
   filed.get(number) is some(filing) and filing.closed_by is not none
+}
+
+// What's on file for a job once this change has taken effect, as the change numbered `by`.
+spec fn job_after(change: Change, by: ChangeNumber, number: JobNumber, before: Job?) -> Job? {
+  match (change, before) {
+    (:dispatch(job, order), none) if job == number => Job { order, dispatched_by: by }
+    (:finish(job), some(out)) if job == number => Job { ..out, state: :finished(by) }
+    (:cancel(job), some(out)) if job == number => Job { ..out, state: :canceled(by) }
+    else => before
+  }
 }

@@ -82,6 +82,8 @@ pub spec fn Store.has_filed_its_reports(self) -> Bool {
   }
 }
 
+pub spec fn Store.has_sound_jobs(self) -> Bool { @roster.is_sound(@stored.city) }
+
 pub fn create(folder: Path, rule: Density) {
   first_row = [0, rule.grid.radius, rule.min_neighbors, 0, 0]
   pager.create(
@@ -93,7 +95,9 @@ pub fn create(folder: Path, rule: Density) {
 // The ledger starts as a new store's. The claims about a change cover a later run too, since they
 // hold for any ledger, including the one that the last commit left, and no code can read it.
 pub fn open(folder: Path, access: pager.Access, limits: pager.Limits = pager.Limits {}) -> Store {
-  claim if succeeds { result.is_sound() and result.has_filed_its_reports() }
+  claim if succeeds {
+    result.is_sound() and result.has_filed_its_reports() and result.has_sound_jobs()
+  }
 
   var file = pager.open(folder, access, limits)
   row = summary.get(edit file, [0]) else fail bad_row("the summary")
