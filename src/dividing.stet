@@ -111,7 +111,6 @@ fn remove_all(edit db: Store, places: Map<ReportNumber, Point>) -> List<Report> 
 
   var closed = List<Report>()
   for number, at in places {
-    invariant if db.reads_agree { old db.reads_agree }
     invariant if db.reads_agree {
       has_removed(start, db.stored, closed) and every other: ReportNumber {
         has_number(closed, other) == (places.has(other) and not _rest.has(other))

@@ -142,11 +142,9 @@ fn Flood.spread(edit self, edit db: Store, cell: Cell) {
   @read(edit db, window)
   spec is_known = db.reads_agree and is_ready
   for column in window.low.column..=window.high.column {
-    invariant @continues(old self)
     invariant if is_known { @is_spreading(stored, cell, column, window.low.row) }
 
     for row in window.low.row..=window.high.row {
-      invariant @continues(old self)
       invariant if is_known { @is_spreading(stored, cell, column, row) }
 
       @cross(db, cell, Cell { column, row })

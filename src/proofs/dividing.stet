@@ -115,9 +115,6 @@ proof fn counting_leaves_borders(
         and not is_beside(now.city, lost_cores, number) {
       now.city.is_nearest_core(now.city.place(number), now.core(number))
     }
-  } by {
-    unfold start.city.is_nearest_core(start.city.place(number), start.core(number))
-    unfold now.city.is_nearest_core(now.city.place(number), now.core(number))
   }
 }
 
@@ -231,7 +228,6 @@ proof fn counting_cuts_orders(
         any each in group { each.at == start.city.place(lost) }
       }
     } by {
-      prove has_number(lost_cores, lost)
       if lost_cores.first_where(each => each.number == lost) is some(report) {
         prove group.has(report)
       }
