@@ -500,6 +500,22 @@ test "whichever page is damaged, check says so, and no query gives a wrong answe
   })
 }
 
+test "whichever page of the jobs is damaged, a command that needs it says so" with scenarios {
+  with_two_orders(() => {
+    _ = ok("dispatch 1 2")
+    page = each(7..10)
+    var bytes = read_file_bytes("db/pages") else panic("the store has been made")
+    bytes[page * 4096 + 40] ^= 1
+    write_file("db/pages", bytes)
+    for command in ["check", "job 1", "finish 1", "cancel 1"] {
+      expect run_command("db {command}")
+        == failure(4, "the store is damaged: page {page} is unreadable")
+    }
+
+    expect read_file_bytes("db/pages") == bytes
+  })
+}
+
 const state: [Text] = ["db log", "db reports", "db check"]
 
 test "whatever fails, a store is made whole or not at all" with scenarios {

@@ -227,6 +227,32 @@ test "check finds any wrong number, lost row or extra row among the reports and 
     tried.scan(edit store.file, [], [], row => rows.push(copy row))
   }
 
+  expect_each_slip_found(tried, rows)
+}
+
+test "check finds any wrong number, lost row or extra row among the jobs" {
+  var rows = List<List<Int>>()
+  tried = {
+    var store = store_with_a_history()
+    for change in [Change.dispatch(1, 1), :cancel(1), :dispatch(2, 1), :finish(2)] {
+      _ = engine.record(edit store, change)
+    }
+
+    _ = engine.record(edit store, :dispatch(4, store.orders()[0].number))
+    store.commit()
+    store.checkpoint()
+    expect audit.check(edit store) == audit.Totals { reports: 6, orders: 1, changes: 18 }
+    tables = store.job_tables else panic("there has been a job")
+    chosen = each(tables.jobs, tables.lists, tables.assignments)
+    chosen.scan(edit store.file, [], [], row => rows.push(copy row))
+    chosen
+  }
+
+  expect rows.size == 3
+  expect_each_slip_found(tried, rows)
+}
+
+fn expect_each_slip_found(tried: Tree, rows: [List<Int>]) {
   slips = [Slip.lost_row]
     + List.filled_by(tried.columns, column => Slip.wrong_number(column))
     + List.filled_by(tried.key_columns, column => Slip.extra_row(column))
