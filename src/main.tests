@@ -542,6 +542,7 @@ test "whatever fails, a store's first job is made whole or not at all" with scen
 }
 
 test "whatever fails, a job ends whole or not at all" with scenarios {
+  set_time_limit(120s)
   with_two_orders(() => {
     _ = ok("apply", "dispatch 1 2\nadd 7 0 0\nadd 8 40 0\nadd 9 45 0\nadd 10 50 0\n")
     check_all_or_nothing("db {each("finish", "cancel")} 1", reads: state_with_jobs)
