@@ -1,7 +1,7 @@
 # Notes
 
 ## Open questions
-None.
+- Should a sweep leave out the reports that are already in a job? The ticket gives it "the open reports in that rectangle", but rule 11 forbids sharing one with a job that's out, and rule 12 forbids taking it away. So it takes just the free ones, as `dispatch` does, and is refused if there's none. The other way to keep both rules is to refuse any sweep that overlaps another job's reports.
 
 ## Rules that must always hold
 1. The work orders are the ones that a fresh calculation gives for the open reports, whatever order those came in.
@@ -17,6 +17,8 @@ None.
 11. No report is ever in two jobs that are out.
 12. Finishing a job closes exactly the reports that it was given and that are still open, all or none.
 13. After a finish, the orders are those of a fresh calculation.
+14. A sweep never gives its job a report from outside its rectangle.
+15. A sweep changes no order, and no report's place or neighbors.
 
 ## Other rules
 - The caller numbers the reports, so that ties don't depend on the order of arrival.
@@ -29,12 +31,13 @@ None.
 - An order that only gains or loses reports isn't announced, and nor is a report that moves to another order's core.
 - Reports at the same place are separate reports, and neighbors.
 - A closed report can't be reopened. Adding it again at its old place is a repeat, and it stays closed. Adding any known number at another place is refused.
-- A job gets all of its order's free reports, cores or not, and never gains another. It loses one only when that's closed, and stays out until it's finished or canceled, even with none left.
+- A job gets all the free reports of its order or its rectangle, cores or not, and never gains another. It loses one only when that's closed, and stays out until it's finished or canceled, even with none left.
 - A finish announces only the difference between before and after. Orders that lose cores are taken by number, and each is dissolved or divided by the rules above, with cores counted after the whole change.
 - A `dispatch` of a known job with the same order is a repeat, whatever has become of either. With another order it's refused, even if the first was merged into that one.
-- A report that stands alone is in no order, so it can't be dispatched and `waiting` doesn't count it. One that's in a job stays in it when it comes to stand alone.
+- A `sweep` of a known job with the same rectangle is a repeat, even once the job has ended. Any other `sweep` or `dispatch` with a known job's number is refused, and names that job's order or rectangle. A refused one doesn't use up its number.
+- A report that stands alone is in no order, so only a sweep can put it in a job, and `waiting` doesn't count it. One that's in a job stays in it when it comes to stand alone.
 - The counts in `waiting`, `jobs` and `job` have commas from 1,000 up, as other counts do.
-- A store's first job marks it with a new format. Earlier builds then call its format unknown, and leave it alone. Until then they can still open it.
+- A store's first job marks it with a new format, and so does its first sweep. Builds from before jobs, or before sweeps, then call its format unknown, and leave it alone. Until then they can still open it.
 - `apply` changes nothing if any line is malformed, and names the first. At a line that's refused, it keeps the changes before it and stops. It skips blank lines.
 - `init` refuses a folder that has a store, even with the same settings.
 - The store's folder may be reached through a link, but `pages` and `journal` can't be links.
