@@ -14,6 +14,13 @@ pub Point is Shown {
   fn text(self) -> Text { "{@x} {@y}" }
 }
 
+// A rectangle of the map, with its edges included. It may be a line or a single point.
+pub data Area { low: Point, high: Point } where low.x <= high.x and low.y <= high.y
+
+pub fn Area.has(self, point: Point) -> Bool {
+  @low.x <= point.x <= @high.x and @low.y <= point.y <= @high.y
+}
+
 pub data Cell { column: Int, row: Int }
 
 // A rectangle of cells, with both corners included.
@@ -54,6 +61,11 @@ fn Grid.cell_at(self, x: Int, y: Int) -> Cell {
 }
 
 pub fn Grid.cell_of(self, point: Point) -> Cell { @cell_at(point.x, point.y) }
+
+// The cells that can hold something in the area.
+pub fn Grid.cells_under(self, area: Area) -> Window {
+  Window { low: @cell_of(area.low), high: @cell_of(area.high) }
+}
 
 // The cells that can hold something near the point.
 pub fn Grid.around_point(self, point: Point) -> Window {

@@ -1,6 +1,6 @@
 // The store's tables, and what their rows mean. Nothing here is durable until `commit`.
 import ./density { Density, Membership, OrderNumber, Report, ReportNumber, Threshold }
-import ./grid { Cell, Coordinate, Grid, Point, Radius, Window }
+import ./grid { Area, Cell, Coordinate, Grid, Point, Radius, Window }
 import ./history { Announcement, Change, ChangeNumber, Entry, Filing, Job, JobNumber, JobState }
 import ./ledger { Ledger }
 import ./pager { Pager }
@@ -239,6 +239,20 @@ pub fn Store.reports_near(edit self, point: Point) -> List<Report> {
   }
 
   found.retain(report => map.is_near(point, report.at))
+  found
+}
+
+// Returns the area's open reports, in no useful order.
+pub fn Store.reports_inside(edit self, area: Area) -> List<Report> {
+  // This is one scan, and not one for each column as in `reports_in`, since an area can be two
+  // billion columns wide. So it also passes the other rows of those columns.
+  window = @density.grid.cells_under(area)
+  var found = List<Report>()
+  cells.scan(edit @file, [window.low.column], [window.high.column], row => {
+    if window.low.row <= row[1] <= window.high.row { found.push(report_of(row)) }
+  })
+
+  found.retain(report => area.has(report.at))
   found
 }
 

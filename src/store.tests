@@ -37,6 +37,21 @@ test "a search finds the reports within the radius, in whichever cells they are"
   expect found == List.filled_by(21, at => at - 11)
 }
 
+test "an area's reports are found at once, with its edges, however many cells it has" {
+  create("db", Density { ..rule, grid: Grid { radius: each(1, 10, grid.max_coordinate) } })
+  var store = open("db", :writing)
+  marks: List<Coordinate> = [-grid.max_coordinate, -1, 0, 1, grid.max_coordinate]
+  places = marks.flat_map(x => marks.map(y => Point { x, y }))
+  for at, place in places {
+    store.put_report(Report { number: at + 1, at: place, neighbors: 0 })
+  }
+
+  (first, last) = each((0, 4), (1, 3), (2, 2), (4, 4), (0, 1))
+  area = Area { low: places[5 * first + 1], high: places[5 * last + 4] }
+  expect store.reports_inside(area).map(report => report.at).sorted_by(at => (at.x, at.y))
+    == marks[first..last + 1].flat_map(x => marks[1..].map(y => Point { x, y }))
+}
+
 test "an order's list and totals follow its reports" {
   var store = new_store()
   store.put_report(member(2, 50, 1, 1))
@@ -93,6 +108,11 @@ fn expect_agreement(edit rng: random.Rng, edit store: Store, model: Map<ReportNu
       Cell { column, row } = rule.grid.cell_of(report.at)
       low.column <= column <= high.column and low.row <= row <= high.row
     })
+
+  corner = Point { x: rng.below(70) - 40, y: rng.below(220) - 120 }
+  far = Point { x: corner.x + rng.below(40), y: corner.y + rng.below(80) }
+  expect store.reports_inside(Area { low: corner, high: far }).sorted_by(report => report.number)
+    == all.filter(each => corner.x <= each.at.x <= far.x and corner.y <= each.at.y <= far.y)
 
   for number in 1..=3 {
     listed = all.filter(report => report.membership?.order == number)
