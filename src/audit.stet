@@ -2,7 +2,7 @@
 import graph
 import ./density { Density, OrderNumber, Report, ReportNumber }
 import ./grid { Cell, Point }
-import ./history { Announcement, ChangeNumber, Entry, Filing, Job, JobNumber, JobState }
+import ./history { Announcement, ChangeNumber, Entry, Filing, Job, JobNumber, JobState, Target }
 import ./pages { Damaged }
 import ./store { Order, RowCounts, Store }
 
@@ -141,7 +141,11 @@ fn check_log(edit db: Store, replay: Replay, reports: [Report], orders: [Order],
 
 // It has to give the jobs too, each with the open reports that it was given.
 fn check_jobs(edit db: Store, replay: Replay, rows: RowCounts) {
-  if db.jobs() != replay.jobs { fail wrong("the list of jobs doesn't match the log") }
+  if db.jobs() != replay.jobs
+      or rows.areas != replay.jobs.count((_, job) => job.target is :area(_)) {
+    fail wrong("the list of jobs doesn't match the log")
+  }
+
   for job, _ in replay.jobs {
     listed = db.job_list(job)
     if listed != replay.reports_in(job) or listed.any(report => db.assignment(report) != job) {
@@ -181,8 +185,7 @@ fn Replay.follow(edit self, entry: Entry) -> Bool {
       @follow_orders(entry.announcements)
     }
     :close(number) => @close(number, entry.number) and @follow_orders(entry.announcements)
-    :dispatch(job, order) =>
-      @dispatch(job, Job { order, dispatched_by: entry.number }, entry.announcements)
+    :dispatch(job, order) => @orders.open.has(order) and @begin(job, :order(order), entry)
     :finish(job) => {
       reports = @end(job, :finished(entry.number)) else return false
       closures = reports.map(report => Announcement.closed(report))
@@ -207,17 +210,17 @@ fn Replay.close(edit self, report: ReportNumber, change: ChangeNumber) -> Bool {
   replace(edit filing.closed_by, change) is none
 }
 
-fn Replay.dispatch(edit self, number: JobNumber, job: Job, announcements: [Announcement]) -> Bool {
-  if @jobs.has(number) or not @orders.open.has(job.order) { return false }
+fn Replay.begin(edit self, number: JobNumber, target: Target, entry: Entry) -> Bool {
+  if @jobs.has(number) { return false }
   var given = List<ReportNumber>()
-  for announcement in announcements {
+  for announcement in entry.announcements {
     :assigned(report) = announcement else return false
     if not @is_open(report) or @assignments.has(report) { return false }
     @assignments[report] = number
     given.push(report)
   }
 
-  @jobs[number] = job
+  @jobs[number] = Job { target, dispatched_by: entry.number }
   @given[number] = given
   not given.is_empty() and given.is_sorted()
 }

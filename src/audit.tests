@@ -110,8 +110,9 @@ test "each kind of fault among the jobs is found" {
   expect check(edit db) == Totals { reports: 6, orders: 2, changes: 11 }
   fault = each(JobFault.all)
   match fault {
-    :unlogged_job => db.put_job(2, Job { order: 2, dispatched_by: 10 })
-    :ended_quietly => db.put_job(1, Job { order: 1, dispatched_by: 10, state: :canceled(11) })
+    :unlogged_job => db.put_job(2, Job { target: :order(2), dispatched_by: 10 })
+    :ended_quietly =>
+      db.put_job(1, Job { target: :order(1), dispatched_by: 10, state: :canceled(11) })
     :gained_report => db.assign(1, 5)
     :lost_report => db.unassign(1, 2)
     :kept_closed_report => db.assign(1, 4)

@@ -3,7 +3,7 @@ import ./crews { is_waiting }
 import ./density { OrderNumber, ReportNumber }
 import ./dividing
 import ./grid { Point }
-import ./history { Announcement, Change, ChangeNumber, Entry, Filing, Job, JobNumber }
+import ./history { Announcement, Change, ChangeNumber, Entry, Filing, Job, JobNumber, Target }
 import ./joining
 import ./pager
 import ./store { Store }
@@ -17,7 +17,7 @@ pub type Refusal =
   | unknown_report(ReportNumber)
   | unknown_order(OrderNumber)
   | nothing_free(OrderNumber)
-  | job_taken(JobNumber, OrderNumber)
+  | job_taken(JobNumber, Target)
   | unknown_job(JobNumber)
   | already_finished(JobNumber, ChangeNumber)
   | already_canceled(JobNumber, ChangeNumber)
@@ -29,7 +29,9 @@ pub Refusal is Shown {
       :unknown_report(number) => "there's no report {number}"
       :unknown_order(order) => "there's no open order {order}"
       :nothing_free(order) => "order {order} has no free report"
-      :job_taken(job, order) => "job {job} was already dispatched, to order {order}"
+      :job_taken(job, :order(order)) => "job {job} was already dispatched, to order {order}"
+      :job_taken(job, :area(area)) =>
+        "job {job} was already dispatched, to sweep from {area.low} to {area.high}"
       :unknown_job(job) => "there's no job {job}"
       :already_finished(job, change) => "job {job} was finished by change {change}"
       :already_canceled(job, change) => "job {job} was canceled by change {change}"
@@ -223,7 +225,7 @@ fn close(edit db: Store, number: ReportNumber) -> Outcome {
 fn dispatch(edit db: Store, number: JobNumber, order: OrderNumber) -> Outcome {
   change = Change.dispatch(number, order)
   if db.job(number) is some(job) {
-    if job.order != order { fail Refusal.job_taken(number, job.order) }
+    if job.target != :order(order) { fail Refusal.job_taken(number, job.target) }
     return :repeated(job.dispatched_by, change)
   }
 
@@ -239,7 +241,7 @@ fn dispatch(edit db: Store, number: JobNumber, order: OrderNumber) -> Outcome {
   prove if db.reads_agree and (old db).has_sound_jobs() { is_waiting(old db, order, free[0]) }
 
   entry = db.append_to_log(change, free.map(report => Announcement.assigned(report)))
-  db.put_job(number, Job { order, dispatched_by: entry.number })
+  db.put_job(number, Job { target: :order(order), dispatched_by: entry.number })
   crews.assign_all(edit db, number, free)
   :recorded(entry)
 }
@@ -287,7 +289,10 @@ spec fn is_closed(filed: SpecMap<ReportNumber, Filing>, number: ReportNumber) ->
 // What's on file for a job once this change has taken effect, as the change numbered `by`.
 spec fn job_after(change: Change, by: ChangeNumber, number: JobNumber, before: Job?) -> Job? {
   match (change, before) {
-    (:dispatch(job, order), none) if job == number => Job { order, dispatched_by: by }
+    (:dispatch(job, order), none) if job == number => Job {
+      target: :order(order),
+      dispatched_by: by,
+    }
     (:finish(job), some(out)) if job == number => Job { ..out, state: :finished(by) }
     (:cancel(job), some(out)) if job == number => Job { ..out, state: :canceled(by) }
     else => before

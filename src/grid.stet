@@ -17,6 +17,11 @@ pub Point is Shown {
 // A rectangle of the map, with its edges included. It may be a line or a single point.
 pub data Area { low: Point, high: Point } where low.x <= high.x and low.y <= high.y
 
+// Returns none unless the lowest X and Y come first.
+pub fn Area.between(low: Point, high: Point) -> Area? {
+  if low.x <= high.x and low.y <= high.y { Area { low, high } } else { none }
+}
+
 pub fn Area.has(self, point: Point) -> Bool {
   @low.x <= point.x <= @high.x and @low.y <= point.y <= @high.y
 }

@@ -1,6 +1,6 @@
 // What happens to a store, and what it announces.
 import ./density { OrderNumber, ReportNumber }
-import ./grid { Point }
+import ./grid { Area, Point }
 
 pub type ChangeNumber = Int where it >= 1
 pub type JobNumber = Int where it >= 1, "has to be 1 or more"
@@ -55,5 +55,8 @@ pub data Filing { at: Point, added_by: ChangeNumber, closed_by: ChangeNumber? = 
 
 pub type JobState = out | finished(by: ChangeNumber) | canceled(by: ChangeNumber)
 
-// What's kept for good about a job, even once it has ended. `order` is the one that it was sent to.
-pub data Job { order: OrderNumber, dispatched_by: ChangeNumber, state: JobState = :out }
+// Where a job's crew was sent.
+pub type Target = order(OrderNumber) | area(Area)
+
+// What's kept for good about a job, even once it has ended.
+pub data Job { target: Target, dispatched_by: ChangeNumber, state: JobState = :out }

@@ -28,7 +28,9 @@ data Header {
 
 const magic = 0x706f_7468_6f6c_6573  // "potholes"
 const first_version = 1
-const version = 2  // It has the tables of jobs, which earlier builds wouldn't keep in step.
+pub const version_with_jobs = 2    // Earlier builds wouldn't keep the tables of jobs in step.
+pub const version_with_sweeps = 3  // Earlier builds would call a sweep's rows damaged.
+const version = version_with_sweeps
 const free_mark = -1
 const page_file = "pages"
 const journal_file = "journal"
@@ -223,7 +225,9 @@ fn Pager.replay(edit self, head: journal.Head) {
 pub fn Pager.page_count(self) -> Size { @header.page_count }
 
 // From the next commit on, builds that only know an earlier version refuse the store.
-pub fn Pager.raise_version(edit self) { @header.version = version }
+pub fn Pager.raise_version(edit self, needed: Int) {
+  @header.version = max(@header.version, needed)
+}
 
 // Lends the page to `look`, and returns its answer.
 pub fn Pager.read<R: Owned, E>(edit self, number: Int, look: fn(Page) -> R fails E) -> R {

@@ -1,7 +1,9 @@
 // The store's tables, and what their rows mean. Nothing here is durable until `commit`.
 import ./density { Density, Membership, OrderNumber, Report, ReportNumber, Threshold }
 import ./grid { Area, Cell, Coordinate, Grid, Point, Radius, Window }
-import ./history { Announcement, Change, ChangeNumber, Entry, Filing, Job, JobNumber, JobState }
+import ./history {
+  Announcement, Change, ChangeNumber, Entry, Filing, Job, JobNumber, JobState, Target,
+}
 import ./ledger { Ledger }
 import ./pager { Pager }
 import ./pages { Damaged }
@@ -11,7 +13,7 @@ import ./tree { Tree }
 // In each comment, the key comes before the bar. A 0 stands for none.
 
 // 0 | radius, min_neighbors, orders made, changes made
-// 1 | the roots of the three tables of jobs, and a 0
+// 1 | the roots of the four tables of jobs
 const summary = Tree { root: 1, key_columns: 1, columns: 5 }
 
 // column, row, report | x, y, neighbors, order, core
@@ -32,11 +34,13 @@ const log = Tree { root: 6, key_columns: 2, columns: 6 }
 
 const trees = [summary, cells, orders, members, filings, log]
 
-// These are made for a store's first job, in whichever pages are free then.
+// These are made in whichever pages are free: `areas` for a store's first sweep, and the others for
+// its first job. A job has either an order or a row in `areas`.
 data JobTables {
   jobs: Tree,         // job | order, dispatched by, finished by, canceled by
   lists: Tree,        // job, report
   assignments: Tree,  // report | job
+  areas: Tree?,       // job | lowest x and y, highest x and y
 }
 
 fn JobTables.at(roots: [Int]) -> JobTables {
@@ -44,6 +48,7 @@ fn JobTables.at(roots: [Int]) -> JobTables {
     jobs: Tree { root: roots[0], key_columns: 1, columns: 5 },
     lists: Tree { root: roots[1], key_columns: 2, columns: 2 },
     assignments: Tree { root: roots[2], key_columns: 1, columns: 2 },
+    areas: if roots[3] == 0 { none } else { Tree { root: roots[3], key_columns: 1, columns: 5 } },
   }
 }
 
@@ -131,6 +136,8 @@ pub fn Store.check_pages(edit self) {
     for each in [tables.jobs, tables.lists, tables.assignments] {
       each.check(edit @file, edit seen)
     }
+
+    if tables.areas is some(areas) { areas.check(edit @file, edit seen) }
   }
 
   if seen.size != @file.page_count() - 1 {
@@ -139,7 +146,13 @@ pub fn Store.check_pages(edit self) {
 }
 
 // How many rows these tables have, including any that no lookup would reach.
-pub data RowCounts { members: Int = 0, filings: Int = 0, job_lists: Int = 0, assignments: Int = 0 }
+pub data RowCounts {
+  members: Int = 0,
+  filings: Int = 0,
+  job_lists: Int = 0,
+  assignments: Int = 0,
+  areas: Int = 0,
+}
 
 // Also checks that each report is under its own cell, where a search will look for it.
 pub fn Store.check_rows(edit self) -> RowCounts {
@@ -154,6 +167,7 @@ pub fn Store.check_rows(edit self) -> RowCounts {
   if @job_tables is some(tables) {
     tables.lists.scan(edit @file, [], [], _ => counts.job_lists += 1)
     tables.assignments.scan(edit @file, [], [], _ => counts.assignments += 1)
+    if tables.areas is some(areas) { areas.scan(edit @file, [], [], _ => counts.areas += 1) }
   }
 
   counts
@@ -410,14 +424,33 @@ pub fn Store.put_filing(edit self, number: ReportNumber, filing: Filing) {
 fn Store.job_tables_to_write(edit self) -> JobTables {
   if @job_tables is some(tables) { return tables }
   roots = List.filled_by(3, _ => tree.plant(edit @file))
-  summary.put(edit @file, [1, roots[0], roots[1], roots[2], 0])
-  @file.raise_version()
+  @file.raise_version(pager.version_with_jobs)
+  @put_job_roots([roots[0], roots[1], roots[2], 0])
+}
+
+fn Store.areas_to_write(edit self) -> Tree {
+  JobTables { jobs, lists, assignments, areas } = @job_tables_to_write()
+  if areas is some(made) { return made }
+  root = tree.plant(edit @file)
+  @file.raise_version(pager.version_with_sweeps)
+  @put_job_roots([jobs.root, lists.root, assignments.root, root]).areas else panic("it has a root")
+}
+
+fn Store.put_job_roots(edit self, roots: [Int; 4]) -> JobTables {
+  summary.put(edit @file, [1, roots[0], roots[1], roots[2], roots[3]])
   tables = JobTables.at(roots)
   @job_tables = tables
   tables
 }
 
-fn try_job_of(row: [Int]) -> Job? {
+fn Store.target_of(edit self, job_row: [Int]) -> Target? {
+  if job_row[1] != 0 { return :order(try OrderNumber.of(job_row[1])) }
+  areas = try @job_tables?.areas
+  row = try areas.get(edit @file, job_row[..1])
+  :area(try Area.between(try point_of(row[1], row[2]), try point_of(row[3], row[4])))
+}
+
+fn Store.try_job_of(edit self, row: [Int]) -> Job? {
   state: JobState = match (row[3], row[4]) {
     (0, 0) => :out
     (change, 0) => :finished(try ChangeNumber.of(change))
@@ -425,17 +458,17 @@ fn try_job_of(row: [Int]) -> Job? {
     else => return none
   }
 
-  Job { order: try OrderNumber.of(row[1]), dispatched_by: try ChangeNumber.of(row[2]), state }
+  Job { target: try @target_of(row), dispatched_by: try ChangeNumber.of(row[2]), state }
 }
 
-fn job_of(row: [Int]) -> Job { try_job_of(row) else fail bad_row("job {row[0]}") }
+fn Store.job_of(edit self, row: [Int]) -> Job { @try_job_of(row) else fail bad_row("job {row[0]}") }
 
 pub fn Store.job(edit self, number: JobNumber) -> Job? {
   claim if succeeds and @reads_agree { result == @roster.jobs.get(number) }
 
   var found: Job? = none
   if @job_tables is some(tables) {
-    found = tables.jobs.get(edit @file, [number]).map(row => job_of(row))
+    found = tables.jobs.get(edit @file, [number]).map(row => @job_of(row))
   }
 
   @reads_agree = proof_only(@reads_agree and found == @roster.jobs.get(number))
@@ -446,10 +479,12 @@ pub fn Store.job(edit self, number: JobNumber) -> Job? {
 pub fn Store.jobs(edit self) -> Map<JobNumber, Job> {
   var found = Map<JobNumber, Job>()
   tables = @job_tables else return found
-  tables.jobs.scan(edit @file, [], [], row => {
+  var rows = List<List<Int>>()
+  tables.jobs.scan(edit @file, [], [], row => rows.push(copy row))
+  for row in rows {
     number = JobNumber.of(row[0]) else fail bad_row("job {row[0]}")
-    found[number] = job_of(row)
-  })
+    found[number] = @job_of(row)
+  }
 
   found
 }
@@ -458,11 +493,20 @@ pub fn Store.put_job(edit self, number: JobNumber, job: Job) {
   claim identical(@roster, (old @roster).with_job(number, job))
 
   @roster = proof_only(@roster.with_job(number, job))
+  order: Int = match job.target {
+    :order(sent_to) => sent_to
+    :area(Area { low, high }) => {
+      areas = @areas_to_write()
+      areas.put(edit @file, [number, low.x, low.y, high.x, high.y])
+      0
+    }
+  }
+
   tables = @job_tables_to_write()
   tables.jobs.put(edit @file, match job.state {
-    :out => [number, job.order, job.dispatched_by, 0, 0]
-    :finished(change) => [number, job.order, job.dispatched_by, change, 0]
-    :canceled(change) => [number, job.order, job.dispatched_by, 0, change]
+    :out => [number, order, job.dispatched_by, 0, 0]
+    :finished(change) => [number, order, job.dispatched_by, change, 0]
+    :canceled(change) => [number, order, job.dispatched_by, 0, change]
   })
 }
 

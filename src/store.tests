@@ -130,16 +130,19 @@ test "a filing reads back" (number: ReportNumber, filing: Filing) {
   expect store.filing(number) == filing
 }
 
-test "a job reads back in the next run" (number: JobNumber, job: Job) {
+test "jobs read back in the next run" (number: JobNumber, job: Job, others: Map<JobNumber, Job>) {
+  var all = copy others
+  all[number] = job
   {
     var store = new_store()
     expect store.job(number) is none and store.jobs().is_empty()
-    store.put_job(number, job)
+    for key, each in all { store.put_job(key, each) }
     store.commit()
   }
 
   var store = open("db", :reading)
-  expect store.job(number) == job and store.jobs() == Map.of_pairs([(number, job)])
+  expect store.job(number) == job and store.jobs() == all
+  store.check_pages()
 }
 
 // The proofs take this for granted too.
@@ -168,14 +171,22 @@ test "the jobs' lists and the assignments agree with a map, in a store of many p
   }
 }
 
-// Earlier builds open just version 1, and would close a report without taking it out of its job.
-test "a store keeps version 1 until its first job" {
+const spot = Area { low: Point { x: 0, y: 0 }, high: Point { x: 0, y: 0 } }
+
+// Builds from before jobs open just version 1, and those from before sweeps open version 2 as well.
+test "a store keeps version 1 until its first job, and version 2 until its first sweep" {
   create("db", rule)
-  for (has_job, version) in [(false, 1), (true, 2), (false, 2)] {
+  steps: List<(Target?, Int)> = if each(false, true) {
+    [(none, 1), (:order(1), 2), (none, 2), (:area(spot), 3), (:order(1), 3)]
+  } else {
+    [(:area(spot), 3), (:order(1), 3)]
+  }
+
+  for at, (sent_to, version) in steps {
     var store = open("db", :writing)
     _ = store.new_order_number()
     _ = (store.job(1), store.jobs(), store.job_list(1), store.assignment(1))
-    if has_job { store.put_job(1, Job { order: 1, dispatched_by: 1 }) }
+    if sent_to is some(target) { store.put_job(at + 1, Job { target, dispatched_by: 1 }) }
     store.commit()
     store.checkpoint()
     expect io.read("db/pages").le64(8) == u64(version)
