@@ -1,7 +1,7 @@
 // Checks a whole store: its pages, its clusters against a fresh calculation, its jobs and its log.
 import graph
 import ./density { Density, OrderNumber, Report, ReportNumber }
-import ./grid { Cell, Point }
+import ./grid { Area, Cell, Point }
 import ./history { Announcement, ChangeNumber, Entry, Filing, Job, JobNumber, JobState, Target }
 import ./pages { Damaged }
 import ./store { Order, RowCounts, Store }
@@ -176,6 +176,10 @@ fn Replay.reports_in(self, job: JobNumber) -> List<ReportNumber> {
   given.filter(report => @assignments.get(report) == job)
 }
 
+fn Replay.lies_inside(self, job: JobNumber, area: Area) -> Bool {
+  @reports_in(job).all(report => @filings.get(report) is some(filing) and area.has(filing.at))
+}
+
 // This and the methods that it calls return false if the change can't come next.
 fn Replay.follow(edit self, entry: Entry) -> Bool {
   match entry.change {
@@ -186,6 +190,7 @@ fn Replay.follow(edit self, entry: Entry) -> Bool {
     }
     :close(number) => @close(number, entry.number) and @follow_orders(entry.announcements)
     :dispatch(job, order) => @orders.open.has(order) and @begin(job, :order(order), entry)
+    :sweep(job, area) => @begin(job, :area(area), entry) and @lies_inside(job, area)
     :finish(job) => {
       reports = @end(job, :finished(entry.number)) else return false
       closures = reports.map(report => Announcement.closed(report))

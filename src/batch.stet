@@ -1,27 +1,33 @@
 // Reads changes from text, a line for each, in the words of the command line.
 import ./density { OrderNumber, ReportNumber }
-import ./grid { Coordinate, Point }
+import ./grid { Area, Coordinate, Point }
 import ./history { Change, JobNumber }
 
 // `line` is none for a change from the command line.
 pub data Request { change: Change, line: Int? = none }
 
 pub table Flaw | message: Str {
-  not_a_change | "expected add REPORT X Y, close REPORT, dispatch JOB ORDER, finish JOB or cancel JOB, with numbers in range"
+  not_a_change | "expected add REPORT X Y, close REPORT, dispatch JOB ORDER, sweep JOB X1 Y1 X2 Y2, finish JOB or cancel JOB, with numbers in range"
+  backward     | "X1 can't be above X2, or Y1 above Y2"
   unfinished   | "the last line is unfinished, as it has no line end"
 }
 
 pub data BadLine { line: Int, flaw: Flaw }
 
+fn parse_point(x: [u8], y: [u8]) -> Point? {
+  Point { x: try Coordinate.of(try x.to_int()), y: try Coordinate.of(try y.to_int()) }
+}
+
 fn parse_change(line: [u8]) -> Change? {
   match line.words().list() {
-    ["add", number, x, y] => {
-      at = Point { x: try Coordinate.of(try x.to_int()), y: try Coordinate.of(try y.to_int()) }
-      :add(try ReportNumber.of(try number.to_int()), at)
-    }
+    ["add", number, x, y] => :add(try ReportNumber.of(try number.to_int()), try parse_point(x, y))
     ["close", number] => :close(try ReportNumber.of(try number.to_int()))
     ["dispatch", job, order] =>
       :dispatch(try JobNumber.of(try job.to_int()), try OrderNumber.of(try order.to_int()))
+    ["sweep", job, x1, y1, x2, y2] => {
+      (low, high) = (try parse_point(x1, y1), try parse_point(x2, y2))
+      :sweep(try JobNumber.of(try job.to_int()), Area.between(low, high) else fail Flaw.backward)
+    }
     ["finish", job] => :finish(try JobNumber.of(try job.to_int()))
     ["cancel", job] => :cancel(try JobNumber.of(try job.to_int()))
     else => none
@@ -37,7 +43,8 @@ pub fn parse(input: [u8]) -> List<Request> {
     if text.trim().is_empty() { continue }
     line = at + 1
     if line == lines.size and not input.ends_with("\n") { fail BadLine { line, flaw: :unfinished } }
-    change = parse_change(text) else fail BadLine { line, flaw: :not_a_change }
+    parsed = parse_change(text) catch flaw { fail BadLine { line, flaw } }
+    change = parsed else fail BadLine { line, flaw: :not_a_change }
     requests.push(Request { change, line })
   }
 
@@ -59,11 +66,19 @@ test "a line that's no change is named" {
     "dispatch 1",
     "dispatch 0 1",
     "dispatch 1 0",
+    "sweep 1 0 0 0",
+    "sweep 0 0 0 0 0",
+    "sweep 1 0 0 0 1000000001",
     "finish 0",
     "cancel 1 1",
   )
   expect parse("close 1\n{text}\n") fails BadLine { line: 2, flaw: :not_a_change }
   expect parse("close 1\n{text}") fails BadLine { line: 2, flaw: :unfinished }
+}
+
+test "a sweep's lowest X and Y have to come first" {
+  corners = each("1 0 0 5", "0 1 5 0", "-1 -1 -2 -2")
+  expect parse("close 1\nsweep 1 {corners}\n") fails BadLine { line: 2, flaw: :backward }
 }
 
 test "a blank last line needs no line end" {

@@ -1,6 +1,6 @@
 // The steps of a change to a job that go through its reports one by one.
-import ./density { OrderNumber, ReportNumber }
-import ./grid { Point }
+import ./density { OrderNumber, Report, ReportNumber }
+import ./grid { Area, Point }
 import ./history { ChangeNumber, Filing, JobNumber }
 import ./ledger { has_number }
 import ./store { Store }
@@ -18,13 +18,24 @@ pub fn free_reports(edit db: Store, order: OrderNumber) -> List<ReportNumber> {
   }
 
   members = db.members(order)
+  free_among(edit db, members)
+}
+
+// Returns the area's free reports, by number.
+pub fn free_reports_inside(edit db: Store, area: Area) -> List<ReportNumber> {
+  var inside = db.reports_inside(area)
+  inside.sort_by_int(report => report.number)
+  free_among(edit db, inside)
+}
+
+fn free_among(edit db: Store, reports: [Report]) -> List<ReportNumber> {
   spec agreed = db.reads_agree
   var free = List<ReportNumber>()
-  for done, report in members {
+  for done, report in reports {
     invariant if db.reads_agree {
       agreed and every number: ReportNumber {
         free.has(number)
-          == (has_number(members[..done], number) and not db.roster.assignments.has(number))
+          == (has_number(reports[..done], number) and not db.roster.assignments.has(number))
       }
     }
 

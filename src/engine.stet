@@ -2,7 +2,7 @@
 import ./crews { is_waiting }
 import ./density { OrderNumber, ReportNumber }
 import ./dividing
-import ./grid { Point }
+import ./grid { Area, Point }
 import ./history { Announcement, Change, ChangeNumber, Entry, Filing, Job, JobNumber, Target }
 import ./joining
 import ./pager
@@ -17,6 +17,7 @@ pub type Refusal =
   | unknown_report(ReportNumber)
   | unknown_order(OrderNumber)
   | nothing_free(OrderNumber)
+  | nothing_to_sweep(Area)
   | job_taken(JobNumber, Target)
   | unknown_job(JobNumber)
   | already_finished(JobNumber, ChangeNumber)
@@ -29,6 +30,7 @@ pub Refusal is Shown {
       :unknown_report(number) => "there's no report {number}"
       :unknown_order(order) => "there's no open order {order}"
       :nothing_free(order) => "order {order} has no free report"
+      :nothing_to_sweep(area) => "there's no free report from {area.low} to {area.high}"
       :job_taken(job, :order(order)) => "job {job} was already dispatched, to order {order}"
       :job_taken(job, :area(area)) =>
         "job {job} was already dispatched, to sweep from {area.low} to {area.high}"
@@ -58,7 +60,7 @@ pub fn record(edit db: Store, change: Change) -> Outcome {
         db.stored.city.places.get(number)
           == if (old db.roster).has(job, number) { none } else { earlier.places.get(number) }
       }
-      :dispatch(_, _) | :cancel(_) => identical(db.stored, old db.stored)
+      :dispatch(_, _) | :sweep(_, _) | :cancel(_) => identical(db.stored, old db.stored)
     }
   }
 
@@ -177,6 +179,9 @@ pub fn record(edit db: Store, change: Change) -> Outcome {
       :dispatch(_, order) => any crews.free_reports(_, asked) returned reports {
         asked == order and announcements == reports.map(report => Announcement.assigned(report))
       }
+      :sweep(_, area) => any crews.free_reports_inside(_, asked) returned reports {
+        asked == area and announcements == reports.map(report => Announcement.assigned(report))
+      }
     }
   }
 
@@ -195,6 +200,7 @@ pub fn record(edit db: Store, change: Change) -> Outcome {
     :add(number, at) => add(edit db, number, at)
     :close(number) => close(edit db, number)
     :dispatch(job, order) => dispatch(edit db, job, order)
+    :sweep(job, area) => sweep(edit db, job, area)
     :finish(job) => finish(edit db, job)
     :cancel(job) => cancel(edit db, job)
   }
@@ -224,9 +230,8 @@ fn close(edit db: Store, number: ReportNumber) -> Outcome {
 
 fn dispatch(edit db: Store, number: JobNumber, order: OrderNumber) -> Outcome {
   change = Change.dispatch(number, order)
-  if db.job(number) is some(job) {
-    if job.target != :order(order) { fail Refusal.job_taken(number, job.target) }
-    return :repeated(job.dispatched_by, change)
+  if already_sent(edit db, number, :order(order)) is some(earlier) {
+    return :repeated(earlier, change)
   }
 
   free = crews.free_reports(edit db, order)
@@ -240,9 +245,38 @@ fn dispatch(edit db: Store, number: JobNumber, order: OrderNumber) -> Outcome {
 
   prove if db.reads_agree and (old db).has_sound_jobs() { is_waiting(old db, order, free[0]) }
 
-  entry = db.append_to_log(change, free.map(report => Announcement.assigned(report)))
-  db.put_job(number, Job { target: :order(order), dispatched_by: entry.number })
-  crews.assign_all(edit db, number, free)
+  begin_job(edit db, change, number, :order(order), free)
+}
+
+// A report that's in another job stays there, by rules 11 and 12.
+fn sweep(edit db: Store, number: JobNumber, area: Area) -> Outcome {
+  change = Change.sweep(number, area)
+  if already_sent(edit db, number, :area(area)) is some(earlier) {
+    return :repeated(earlier, change)
+  }
+
+  free = crews.free_reports_inside(edit db, area)
+  if free.is_empty() { fail Refusal.nothing_to_sweep(area) }
+  begin_job(edit db, change, number, :area(area), free)
+}
+
+// Returns the change that made this very job, or none if its number is new.
+fn already_sent(edit db: Store, number: JobNumber, target: Target) -> ChangeNumber? {
+  job = try db.job(number)
+  if job.target != target { fail Refusal.job_taken(number, job.target) }
+  job.dispatched_by
+}
+
+fn begin_job(
+  edit db: Store,
+  change: Change,
+  number: JobNumber,
+  target: Target,
+  reports: [ReportNumber],
+) -> Outcome {
+  entry = db.append_to_log(change, reports.map(report => Announcement.assigned(report)))
+  db.put_job(number, Job { target, dispatched_by: entry.number })
+  crews.assign_all(edit db, number, reports)
   :recorded(entry)
 }
 
@@ -293,6 +327,7 @@ spec fn job_after(change: Change, by: ChangeNumber, number: JobNumber, before: J
       target: :order(order),
       dispatched_by: by,
     }
+    (:sweep(job, area), none) if job == number => Job { target: :area(area), dispatched_by: by }
     (:finish(job), some(out)) if job == number => Job { ..out, state: :finished(by) }
     (:cancel(job), some(out)) if job == number => Job { ..out, state: :canceled(by) }
     else => before

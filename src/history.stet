@@ -9,6 +9,7 @@ pub type Change =
   | add(ReportNumber, Point)
   | close(ReportNumber)
   | dispatch(JobNumber, OrderNumber)
+  | sweep(JobNumber, Area)
   | finish(JobNumber)
   | cancel(JobNumber)
 
@@ -18,6 +19,7 @@ pub Change is Shown {
       :add(number, at) => "add {number} {at}"
       :close(number) => "close {number}"
       :dispatch(job, order) => "dispatch {job} {order}"
+      :sweep(job, area) => "sweep {job} {area.low} {area.high}"
       :finish(job) => "finish {job}"
       :cancel(job) => "cancel {job}"
     }

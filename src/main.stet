@@ -6,7 +6,7 @@ import ./audit
 import ./batch { Request }
 import ./density { Density, OrderNumber, ReportNumber, Threshold }
 import ./engine { Refusal }
-import ./grid { Coordinate, Grid, Point, Radius }
+import ./grid { Area, Coordinate, Grid, Point, Radius }
 import ./history { JobNumber }
 import ./lines
 import ./pager
@@ -36,6 +36,7 @@ type Command =
   | add(report: ReportNumber, x: Coordinate, y: Coordinate)  // add a report
   | close(report: ReportNumber)  // close a repaired report
   | dispatch(job: JobNumber, order: OrderNumber)  // put an order's free reports in a new job
+  | sweep(job: JobNumber, Corners)  // put a rectangle's free reports in a new job
   | finish(job: JobNumber)  // close a job's open reports
   | cancel(job: JobNumber)  // free a job's open reports
   | apply(ApplyOptions)  // make the changes on standard input
@@ -54,6 +55,13 @@ data Settings {
   neighbors: Threshold,  // a report with at least this many neighbors is a core
 }
 
+data Corners {
+  x1: Coordinate,  // the lowest X
+  y1: Coordinate,  // the lowest Y
+  x2: Coordinate,  // the highest X
+  y2: Coordinate,  // the highest Y
+} where x1 <= x2 and y1 <= y2, "X1 can't be above X2, or Y1 above Y2"
+
 data ApplyOptions {
   group: GroupSize = 1,  // how many changes share a commit, for a faster load
 }
@@ -66,6 +74,7 @@ type GroupSize = Int where it >= 1, "has to be 1 or more"
 type Count = Int where it >= 0, "can't be negative"
 
 Options is cli.Cli { folder as "STORE", command as "COMMAND" }
+Corners is cli.Cli { x1 as "X1", y1 as "Y1", x2 as "X2", y2 as "Y2" }
 
 type RefusedRequest { line: Int?, refusal: Refusal }
 
@@ -142,6 +151,10 @@ fn run(folder: Path, command: Command) {
     :add(number, x, y) => make_changes(folder, [Request { change: :add(number, Point { x, y }) }])
     :close(number) => make_changes(folder, [Request { change: :close(number) }])
     :dispatch(job, order) => make_changes(folder, [Request { change: :dispatch(job, order) }])
+    :sweep(job, Corners { x1, y1, x2, y2 }) => {
+      area = Area { low: Point { x: x1, y: y1 }, high: Point { x: x2, y: y2 } }
+      make_changes(folder, [Request { change: :sweep(job, area) }])
+    }
     :finish(job) => make_changes(folder, [Request { change: :finish(job) }])
     :cancel(job) => make_changes(folder, [Request { change: :cancel(job) }])
     :apply(options) => make_changes(folder, batch.parse(io.read_stdin()), options.group)

@@ -139,7 +139,7 @@ test "apply keeps what came before a refused line, and nothing after it" with sc
   })
 }
 
-const not_a_change = "expected add REPORT X Y, close REPORT, dispatch JOB ORDER, finish JOB or cancel JOB, with numbers in range"
+const not_a_change = "expected add REPORT X Y, close REPORT, dispatch JOB ORDER, sweep JOB X1 Y1 X2 Y2, finish JOB or cancel JOB, with numbers in range"
 
 test "apply changes nothing if a line can't be read" with scenarios {
   with_two_orders(() => {
@@ -453,6 +453,107 @@ test "jobs keep their reports while orders grow, merge and divide" with scenario
       == "job 1: out since change 24, 3 reports\njob 3: out since change 23, 3 reports\n"
     expect run_command("db dispatch 4 1") == failure(1, "order 1 has no free report")
     expect ok("check") == "ok: 6 open reports, 2 orders, 26 changes\n"
+  })
+}
+
+test "a sweep takes a stretch of street, and its job is like any other" with scenarios {
+  scenarios.run(main, autostart: false, () => {
+    _ = ok("init --radius 10 --neighbors 2")
+    avenue = List.filled_by(9, at => "add {at + 1} {10 * at} 0\n").join("")
+    others = "add 20 35 -30\nadd 21 40 -31\nadd 22 45 -20\nclose 22\nadd 30 -500 -500\n"
+    expect ok("apply", avenue + others) == """
+      change 1: add 1 0 0
+      change 2: add 2 10 0
+      change 3: add 3 20 0
+      change 3: order 1 created
+      change 4: add 4 30 0
+      change 5: add 5 40 0
+      change 6: add 6 50 0
+      change 7: add 7 60 0
+      change 8: add 8 70 0
+      change 9: add 9 80 0
+      change 10: add 20 35 -30
+      change 11: add 21 40 -31
+      change 12: add 22 45 -20
+      change 13: close 22
+      change 14: add 30 -500 -500
+
+      """
+
+    expect ok("sweep 4 30 -30 50 0") == """
+      change 15: sweep 4 30 -30 50 0
+      change 15: report 4 assigned
+      change 15: report 5 assigned
+      change 15: report 6 assigned
+      change 15: report 20 assigned
+
+      """
+
+    expect ok("job 4") == """
+      job 4: out since change 15, 4 reports
+      report 4 at 30 0: 2 neighbors, core of order 1, in job 4
+      report 5 at 40 0: 2 neighbors, core of order 1, in job 4
+      report 6 at 50 0: 2 neighbors, core of order 1, in job 4
+      report 20 at 35 -30: 1 neighbor, alone, in job 4
+
+      """
+
+    evening = """
+      add 23 40 -15
+      sweep 4 30 -30 50 0
+      sweep 5 -500 -500 -500 -500
+      cancel 5
+      finish 4
+      sweep 4 30 -30 50 0
+      dispatch 6 2
+      finish 6
+      sweep 7 -1000000000 -1000000000 1000000000 1000000000
+      sweep 4 30 -30 50 1
+      finish 7
+
+      """
+
+    printed = """
+      change 16: add 23 40 -15
+      repeat of change 15: sweep 4 30 -30 50 0
+      change 17: sweep 5 -500 -500 -500 -500
+      change 17: report 30 assigned
+      change 18: cancel 5
+      change 18: report 30 released
+      change 19: finish 4
+      change 19: report 4 closed
+      change 19: report 5 closed
+      change 19: report 6 closed
+      change 19: report 20 closed
+      change 19: order 2 divided from order 1
+      repeat of change 15: sweep 4 30 -30 50 0
+      change 20: dispatch 6 2
+      change 20: report 7 assigned
+      change 20: report 8 assigned
+      change 20: report 9 assigned
+      change 21: finish 6
+      change 21: report 7 closed
+      change 21: report 8 closed
+      change 21: report 9 closed
+      change 21: order 2 dissolved
+      change 22: sweep 7 -1000000000 -1000000000 1000000000 1000000000
+      change 22: report 1 assigned
+      change 22: report 2 assigned
+      change 22: report 3 assigned
+      change 22: report 21 assigned
+      change 22: report 23 assigned
+      change 22: report 30 assigned
+
+      """
+
+    taken = "job 4 was already dispatched, to sweep from 30 -30 to 50 0"
+    expect run_command("db apply --group 4", input: evening)
+      == failure(1, "line 10: {taken}", stdout: printed)
+    expect run_command("db sweep 8 60 0 80 0")
+      == failure(1, "there's no free report from 60 0 to 80 0")
+    expect run_command("db apply", input: "finish 7\nsweep 8 10 0 0 0\n")
+      == failure(2, "line 2: X1 can't be above X2, or Y1 above Y2")
+    expect ok("check") == "ok: 6 open reports, 1 order, 22 changes\n"
   })
 }
 

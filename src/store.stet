@@ -1,6 +1,6 @@
 // The store's tables, and what their rows mean. Nothing here is durable until `commit`.
 import ./density { Density, Membership, OrderNumber, Report, ReportNumber, Threshold }
-import ./grid { Area, Cell, Coordinate, Grid, Point, Radius, Window }
+import ./grid { Area, Cell, Coordinate, Grid, Point, Radius, Window, max_coordinate }
 import ./history {
   Announcement, Change, ChangeNumber, Entry, Filing, Job, JobNumber, JobState, Target,
 }
@@ -30,6 +30,7 @@ const members = Tree { root: 4, key_columns: 2, columns: 4 }
 const filings = Tree { root: 5, key_columns: 1, columns: 5 }
 
 // change, line | kind, and up to three values. Line 0 is the change, and the rest announce.
+// Each corner of a sweep is packed into one value.
 const log = Tree { root: 6, key_columns: 2, columns: 6 }
 
 const trees = [summary, cells, orders, members, filings, log]
@@ -561,6 +562,16 @@ pub fn Store.unassign(edit self, job: JobNumber, report: ReportNumber) {
 
 // The log
 
+const map_side = 2 * max_coordinate + 1
+
+fn pack(point: Point) -> Int {
+  (point.x + max_coordinate) * map_side + (point.y + max_coordinate)
+}
+
+fn unpack(packed: Int) -> Point? {
+  point_of(packed.floor_div(map_side) - max_coordinate, packed.floor_mod(map_side) - max_coordinate)
+}
+
 pub fn Store.append_to_log(edit self, change: Change, announcements: [Announcement]) -> Entry {
   claim if succeeds {
     result.number == old @changes_made + 1 and @changes_made == result.number
@@ -573,6 +584,7 @@ pub fn Store.append_to_log(edit self, change: Change, announcements: [Announceme
     :add(report, at) => [number, 0, 1, report, at.x, at.y]
     :close(report) => [number, 0, 2, report, 0, 0]
     :dispatch(job, order) => [number, 0, 7, job, order, 0]
+    :sweep(job, area) => [number, 0, 13, job, pack(area.low), pack(area.high)]
     :finish(job) => [number, 0, 9, job, 0, 0]
     :cancel(job) => [number, 0, 11, job, 0, 0]
   })
@@ -599,6 +611,7 @@ fn change_of(row: [Int]) -> Change? {
     7 => :dispatch(try JobNumber.of(row[3]), try OrderNumber.of(row[4]))
     9 => :finish(try JobNumber.of(row[3]))
     11 => :cancel(try JobNumber.of(row[3]))
+    13 => :sweep(try JobNumber.of(row[3]), try Area.between(try unpack(row[4]), try unpack(row[5])))
     else => none
   }
 }
