@@ -80,6 +80,7 @@ fn store_with_a_job() -> Store {
   db
 }
 
+const stretch = Area { low: Point { x: 20, y: 0 }, high: Point { x: 109, y: 0 } }
 const cannot_follow = "change 12 doesn't follow from those before it"
 
 table JobFault          | message: Str {
@@ -96,6 +97,10 @@ table JobFault          | message: Str {
   given_a_taken_report  | cannot_follow
   given_a_closed_report | cannot_follow
   given_out_of_order    | cannot_follow
+  swept_from_outside    | cannot_follow
+  swept_a_taken_report  | cannot_follow
+  swept_a_known_job     | cannot_follow
+  swept_nothing         | cannot_follow
   assigned_by_a_closure | cannot_follow
   finished_unknown      | cannot_follow
   finished_in_part      | cannot_follow
@@ -124,6 +129,10 @@ test "each kind of fault among the jobs is found" {
     :given_a_taken_report => _ = db.append_to_log(:dispatch(2, 1), [:assigned(1)])
     :given_a_closed_report => _ = db.append_to_log(:dispatch(2, 1), [:assigned(4)])
     :given_out_of_order => _ = db.append_to_log(:dispatch(2, 2), [:assigned(6), :assigned(5)])
+    :swept_from_outside => _ = db.append_to_log(:sweep(2, stretch), [:assigned(5), :assigned(6)])
+    :swept_a_taken_report => _ = db.append_to_log(:sweep(2, stretch), [:assigned(3), :assigned(5)])
+    :swept_a_known_job => _ = db.append_to_log(:sweep(1, stretch), [:assigned(5)])
+    :swept_nothing => _ = db.append_to_log(:sweep(2, stretch), [])
     :assigned_by_a_closure => _ = db.append_to_log(:close(7), [:assigned(5)])
     :finished_unknown => _ = db.append_to_log(:finish(2), [])
     :finished_in_part => _ = db.append_to_log(:finish(1), [:closed(1), :closed(2)])

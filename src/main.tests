@@ -557,6 +557,90 @@ test "a sweep takes a stretch of street, and its job is like any other" with sce
   })
 }
 
+test "a sweep leaves the reports of another job in that job" with scenarios {
+  with_two_orders(() => {
+    _ = ok("dispatch 1 2")
+    expect run_command("db sweep 2 0 0 99 0")
+      == failure(1, "there's no free report from 0 0 to 99 0")
+    expect ok("sweep 2 -10 0 99 0") == "change 8: sweep 2 -10 0 99 0\nchange 8: report 3 assigned\n"
+    expect ok("dispatch 3 1")
+      == "change 9: dispatch 3 1\nchange 9: report 1 assigned\nchange 9: report 2 assigned\n"
+    expect run_command("db sweep 4 -10 0 99 0").exit_code == 1
+    expect ok("jobs") == """
+      job 1: out since change 7, 3 reports
+      job 2: out since change 8, 1 report
+      job 3: out since change 9, 2 reports
+
+      """
+
+    _ = ok("apply", "cancel 1\nclose 5\nadd 7 50 0\n")
+    expect ok("job 2") == """
+      job 2: out since change 8, 1 report
+      report 3 at -10 0: 1 neighbor, attached to core 2 of order 1, in job 2
+
+      """
+
+    expect ok("apply", "sweep 2 -10 0 99 0\nsweep 4 -10 0 99 0\n") == """
+      repeat of change 8: sweep 2 -10 0 99 0
+      change 13: sweep 4 -10 0 99 0
+      change 13: report 4 assigned
+      change 13: report 6 assigned
+      change 13: report 7 assigned
+
+      """
+
+    expect ok("check") == "ok: 6 open reports, 1 order, 13 changes\n"
+  })
+}
+
+test "sweeps and dispatches share the job numbers, even once a job has ended" with scenarios {
+  with_two_orders(() => {
+    _ = ok("apply", "dispatch 1 1\nsweep 2 10 0 20 0\n")
+    if each(false, true) { _ = ok("apply", "cancel 1\nfinish 2\n") }
+    log = ok("log")
+    expect run_command("db sweep 1 30 0 30 0")
+      == failure(1, "job 1 was already dispatched, to order 1")
+    for command in ["dispatch 2 2", "sweep 2 9 0 20 0", "sweep 2 10 -1 20 0", "sweep 2 10 0 30 0"] {
+      expect run_command("db {command}")
+        == failure(1, "job 2 was already dispatched, to sweep from 10 0 to 20 0")
+    }
+
+    expect ok("sweep 2 10 0 20 0") == "repeat of change 8: sweep 2 10 0 20 0\n" and ok("log") == log
+  })
+}
+
+test "a sweep with a backward rectangle is a bad command, even for a known job" with scenarios {
+  with_two_orders(() => {
+    _ = ok("sweep 1 10 0 20 0")
+    for operands in [
+      "1 20 0 10 0", "2 30 1 30 0", "0 30 0 30 0", "2 30 0 30", "2 0 0 1000000001 0",
+    ] {
+      expect run_command("db sweep {operands}").exit_code == 2
+    }
+
+    expect ok("log --after 7") == ""
+  })
+}
+
+test "a sweep of the whole map reaches its corners, whatever the radius" with scenarios {
+  scenarios.run(main, autostart: false, () => {
+    _ = ok("init --radius {each(1, 1_000_000_000)} --neighbors 1")
+    (low, high, last) = (-1_000_000_000, 1_000_000_000, Int.max_value())
+    _ = ok("apply", "add {last} {low} {low}\nadd 2 {high} {high}\nadd 1 {low} {high}\n")
+    printed = ok("sweep {last} {low} {low} {high} {high}")
+    expect printed == """
+      change 4: sweep {last} {low} {low} {high} {high}
+      change 4: report 1 assigned
+      change 4: report 2 assigned
+      change 4: report {last} assigned
+
+      """
+
+    expect ok("log --after 3") == printed
+      and ok("check") == "ok: 3 open reports, 0 orders, 4 changes\n"
+  })
+}
+
 fn expect_closed_output(changes: Str) {
   process = start_command("db apply")
   process.close_output()
@@ -614,6 +698,20 @@ test "whichever page of the jobs is damaged, a command that needs it says so" wi
     }
 
     expect read_file_bytes("db/pages") == bytes
+  })
+}
+
+test "if the page of the sweeps' rectangles is damaged, a command that needs it says so"
+    with scenarios {
+  with_two_orders(() => {
+    _ = ok("sweep 1 0 0 99 0")
+    var bytes = read_file_bytes("db/pages") else panic("the store has been made")
+    bytes[10 * 4096 + 40] ^= 1
+    write_file("db/pages", bytes)
+    for command in ["check", "job 1", "finish 1", "sweep 1 0 0 99 0"] {
+      expect run_command("db {command}")
+        == failure(4, "the store is damaged: page 10 is unreadable")
+    }
   })
 }
 

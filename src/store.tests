@@ -283,6 +283,29 @@ test "check finds any wrong number, lost row or extra row among the jobs" {
   expect_each_slip_found(tried, rows)
 }
 
+test "check finds any wrong number, lost row or extra row among the sweeps" {
+  var rows = List<List<Int>>()
+  tried = {
+    var store = store_with_a_history()
+    for (job, x) in [(1, -30), (3, 500)] {
+      area = Area { low: Point { x, y: 3 }, high: Point { x: x + 15, y: 3 } }
+      _ = engine.record(edit store, :sweep(job, area))
+    }
+
+    _ = engine.record(edit store, :finish(3))
+    store.commit()
+    store.checkpoint()
+    expect audit.check(edit store) == audit.Totals { reports: 8, orders: 2, changes: 16 }
+    tables = store.job_tables else panic("there has been a job")
+    chosen = each(tables.jobs, tables.areas else panic("there has been a sweep"))
+    chosen.scan(edit store.file, [], [], row => rows.push(copy row))
+    chosen
+  }
+
+  expect rows.size == 2
+  expect_each_slip_found(tried, rows)
+}
+
 fn expect_each_slip_found(tried: Tree, rows: [List<Int>]) {
   slips = [Slip.lost_row]
     + List.filled_by(tried.columns, column => Slip.wrong_number(column))
