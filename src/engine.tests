@@ -112,9 +112,15 @@ fn draw_change(
   edit plain: Model,
   width: Int,
 ) -> (Change, List<Announcement>) {
-  (kind, fresh) = (rng.below(24), 1 + rng.below(Int.max_value()))
+  (kind, fresh) = (rng.below(26), 1 + rng.below(Int.max_value()))
   if kind < 3 and rng.choice(plain.order_of_core.values()) is some(order) {
     return (:dispatch(fresh, order), plain.dispatch(fresh, order))
+  }
+
+  if kind >= 24 {
+    low = Point { x: rng.below(width) - 35, y: rng.below(16) - 12 }
+    high = Point { x: low.x + rng.below(width / 2), y: low.y + rng.below(20) }
+    return (:sweep(fresh, Area { low, high }), plain.sweep(fresh, low, high))
   }
 
   if kind == 3 and rng.choice(plain.jobs_out.keys()) is some(job) {
@@ -152,6 +158,8 @@ test "a street with crews agrees with the model, through commits and crashes" (s
       (change, announcements) = draw_change(edit rng, edit plain, width)
       if change is :dispatch(_, order) and announcements.is_empty() {
         expect record(edit db, change) fails Refusal.nothing_free(order)
+      } else if change is :sweep(_, area) and announcements.is_empty() {
+        expect record(edit db, change) fails Refusal.nothing_to_sweep(area)
       } else {
         entry = Entry { number: db.changes_made + 1, change, announcements }
         expect record(edit db, change) == :recorded(entry)

@@ -740,6 +740,14 @@ test "whatever fails, a store's first job is made whole or not at all" with scen
   with_two_orders(() => check_all_or_nothing("db dispatch 1 2", reads: state_with_jobs))
 }
 
+test "whatever fails, a store's first sweep is made whole or not at all" with scenarios {
+  set_time_limit(120s)
+  with_two_orders(() => {
+    if each(false, true) { _ = ok("dispatch 1 2") }
+    check_all_or_nothing("db sweep 2 -20 0 20 0", reads: state_with_jobs)
+  })
+}
+
 test "whatever fails, a job ends whole or not at all" with scenarios {
   set_time_limit(120s)
   with_two_orders(() => {
@@ -815,6 +823,14 @@ test "of three crews that are sent to one order at once, one gets it" with scena
     expect results.count(result => result == failure(1, "order 2 has no free report")) == 2
     expect ok("jobs") == "job {winner + 1}: out since change 7, 3 reports\n"
     expect ok("log --after 6") == results[winner].stdout
+  })
+}
+
+test "a sweep and another change to its reports act as if one ran after the other" with scenarios {
+  set_time_limit(120s)
+  with_two_orders(() => {
+    other = each("db sweep 2 10 0 30 0", "db dispatch 1 2", "db close 4")
+    check_concurrent("db sweep 1 -20 0 20 0", other, reads: state_with_jobs)
   })
 }
 

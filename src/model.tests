@@ -142,8 +142,18 @@ fn Model.free_reports(self) -> List<Report> {
 
 // Returns nothing if it's refused.
 pub fn Model.dispatch(edit self, job: Int, order: Int) -> List<Announcement> {
-  given =
-    @free_reports().filter(each => each.membership?.order == order).map(each => Int(each.number))
+  @give(job, @free_reports().filter(each => each.membership?.order == order))
+}
+
+// Returns nothing if it's refused.
+pub fn Model.sweep(edit self, job: Int, low: Point, high: Point) -> List<Announcement> {
+  @give(job, @free_reports().filter(each => {
+    each.at.x.clamp(low.x, high.x) == each.at.x and each.at.y.clamp(low.y, high.y) == each.at.y
+  }))
+}
+
+fn Model.give(edit self, job: Int, reports: [Report]) -> List<Announcement> {
+  given = reports.map(each => Int(each.number))
   if not given.is_empty() { @jobs_out[job] = given }
   given.map(number => Announcement.assigned(number))
 }
