@@ -2,7 +2,7 @@
 part proofs/city
 
 import ./density { Density, ReportNumber }
-import ./grid { Point, gap }
+import ./grid { Area, Point, gap }
 
 // The open reports' places, and the settings. It knows nothing of how they came to be there.
 pub spec data City { rule: Density, places: SpecMap<ReportNumber, Point> }
@@ -30,6 +30,13 @@ pub spec fn City.cell(self, number: Int) -> grid.Cell { @rule.grid.cell_of(@plac
 
 pub spec fn City.is_within_reach(self, point: Point, number: Int) -> Bool {
   @is_open(number) and grid.are_near(@rule.grid, point, @place(number))
+}
+
+// Whether the report is open and in the area. It's written apart from the code that it judges.
+pub spec fn City.is_inside(self, area: Area, number: Int) -> Bool {
+  @places.get(number) is some(at)
+    and area.low.x <= at.x <= area.high.x
+    and area.low.y <= at.y <= area.high.y
 }
 
 // How many reports are within reach of the point, including any that's at it.

@@ -9,6 +9,10 @@ pub spec fn is_waiting(db: Store, order: OrderNumber, number: ReportNumber) -> B
   db.stored.order(number) == order and db.roster.is_free(number)
 }
 
+pub spec fn is_free_inside(db: Store, area: Area, number: ReportNumber) -> Bool {
+  db.stored.city.is_inside(area, number) and db.roster.is_free(number)
+}
+
 // Returns the order's free reports, by number.
 pub fn free_reports(edit db: Store, order: OrderNumber) -> List<ReportNumber> {
   claim identical(db.stored, old db.stored)
@@ -23,12 +27,26 @@ pub fn free_reports(edit db: Store, order: OrderNumber) -> List<ReportNumber> {
 
 // Returns the area's free reports, by number.
 pub fn free_reports_inside(edit db: Store, area: Area) -> List<ReportNumber> {
+  claim identical(db.stored, old db.stored)
+  claim if db.reads_agree { old db.reads_agree }
+  claim if succeeds and db.reads_agree and db.has_sound_jobs() {
+    every number: ReportNumber { result.has(number) == is_free_inside(db, area, number) }
+  }
+
   var inside = db.reports_inside(area)
   inside.sort_by_int(report => report.number)
   free_among(edit db, inside)
 }
 
 fn free_among(edit db: Store, reports: [Report]) -> List<ReportNumber> {
+  claim identical(db.stored, old db.stored)
+  claim if db.reads_agree { old db.reads_agree }
+  claim if succeeds and db.reads_agree and db.has_sound_jobs() {
+    every number: ReportNumber {
+      result.has(number) == (has_number(reports, number) and db.roster.is_free(number))
+    }
+  }
+
   spec agreed = db.reads_agree
   var free = List<ReportNumber>()
   for done, report in reports {

@@ -1,5 +1,5 @@
 // The one path by which a store changes.
-import ./crews { is_waiting }
+import ./crews { is_free_inside, is_waiting }
 import ./density { OrderNumber, ReportNumber }
 import ./dividing
 import ./grid { Area, Point }
@@ -141,6 +141,50 @@ pub fn record(edit db: Store, change: Change) -> Outcome {
     }
   }
 
+  // A sweep takes effect just if its number is new and its area has a free report, and then the job
+  // gets just those.
+  claim if db.reads_agree
+      and jobs_were_right
+      and (succeeds or fails Refusal)
+      and change is :sweep(job, area) {
+    (succeeds and result is :recorded(_))
+      == (not (old db.roster).jobs.has(job)
+        and any number: ReportNumber { is_free_inside(old db, area, number) })
+  }
+
+  claim if db.reads_agree
+      and jobs_were_right
+      and succeeds
+      and change is :sweep(job, area)
+      and result is :recorded(_) {
+    every number: ReportNumber {
+      db.roster.has(job, number) == is_free_inside(old db, area, number)
+    }
+  }
+
+  // Rule 14: whichever job gains a report by a sweep, it's none from beyond the edges.
+  claim if db.reads_agree and jobs_were_right and succeeds and change is :sweep(_, area) {
+    every job: JobNumber {
+      every number: ReportNumber {
+        if db.roster.has(job, number) and not (old db.roster).has(job, number) {
+          earlier.places.get(number) is some(at)
+            and not (at.x < area.low.x
+              or at.x > area.high.x
+              or at.y < area.low.y
+              or at.y > area.high.y)
+        }
+      }
+    }
+  }
+
+  // Rule 15: however a sweep ends, it has written no report, filing or order.
+  claim if change is :sweep(_, _) {
+    Store.put_report never called
+      and Store.remove_report never called
+      and Store.put_filing never called
+      and Store.new_order_number never called
+  }
+
   // A finish or a cancel takes effect just if the job is out.
   claim if db.reads_agree
       and (succeeds or fails Refusal)
@@ -257,6 +301,8 @@ fn sweep(edit db: Store, number: JobNumber, area: Area) -> Outcome {
 
   free = crews.free_reports_inside(edit db, area)
   if free.is_empty() { fail Refusal.nothing_to_sweep(area) }
+  prove if db.reads_agree and (old db).has_sound_jobs() { is_free_inside(old db, area, free[0]) }
+
   begin_job(edit db, change, number, :area(area), free)
 }
 

@@ -127,6 +127,11 @@ pub proof fn no_neighbor_is_outside_the_window(grid: Grid, a: Point, b: Point) {
   bands_in_reach(a.y, b.y, grid.radius, grid.side())
 }
 
+pub proof fn no_point_is_outside_its_areas_window(grid: Grid, area: Area, point: Point) {
+  require area.has(point)
+  claim covers(grid.cells_under(area), grid.cell_of(point))
+}
+
 // A band is a column or a row of cells.
 proof fn bands_in_reach(a: Int, b: Int, reach: Int, side: Int) {
   require side > 0, (a - b).abs() <= reach, reach <= 2 * side

@@ -63,6 +63,15 @@ pub spec fn Ledger.lists_reach(self, point: grid.Point, found: [Report]) -> Bool
     }
 }
 
+// Whether these are just the reports in the area.
+pub spec fn Ledger.lists_area(self, area: grid.Area, found: [Report]) -> Bool {
+  @holds_each(found)
+    and (every report in found { @city.is_inside(area, report.number) })
+    and every number: ReportNumber {
+      if @city.is_inside(area, number) { has_number(found, number) }
+    }
+}
+
 // Whether these are just the order's reports.
 pub spec fn Ledger.lists_order(self, order: Int, found: [Report]) -> Bool {
   @holds_each(found)

@@ -259,6 +259,8 @@ pub fn Store.reports_near(edit self, point: Point) -> List<Report> {
 
 // Returns the area's open reports, in no useful order.
 pub fn Store.reports_inside(edit self, area: Area) -> List<Report> {
+  claim if succeeds and @reads_agree { @stored.lists_area(area, result) }
+
   // This is one scan, and not one for each column as in `reports_in`, since an area can be two
   // billion columns wide. So it also passes the other rows of those columns.
   window = @density.grid.cells_under(area)
@@ -266,6 +268,13 @@ pub fn Store.reports_inside(edit self, area: Area) -> List<Report> {
   cells.scan(edit @file, [window.low.column], [window.high.column], row => {
     if window.low.row <= row[1] <= window.high.row { found.push(report_of(row)) }
   })
+
+  @reads_agree = proof_only(@reads_agree and @stored.lists_window(window, found))
+  prove every number: ReportNumber {
+    if @stored.city.is_inside(area, number) { grid.covers(window, @stored.city.cell(number)) }
+  } by {
+    grid.no_point_is_outside_its_areas_window(@density.grid, area, @stored.city.place(number))
+  }
 
   found.retain(report => area.has(report.at))
   found
@@ -571,6 +580,8 @@ fn pack(point: Point) -> Int {
 fn unpack(packed: Int) -> Point? {
   point_of(packed.floor_div(map_side) - max_coordinate, packed.floor_mod(map_side) - max_coordinate)
 }
+
+pub proof fn a_corner_reads_back(point: Point) { claim unpack(pack(point)) == point }
 
 pub fn Store.append_to_log(edit self, change: Change, announcements: [Announcement]) -> Entry {
   claim if succeeds {
