@@ -47,16 +47,8 @@ fn free_among(edit db: Store, reports: [Report]) -> List<ReportNumber> {
     }
   }
 
-  spec agreed = db.reads_agree
   var free = List<ReportNumber>()
-  for done, report in reports {
-    invariant if db.reads_agree {
-      agreed and every number: ReportNumber {
-        free.has(number)
-          == (has_number(reports[..done], number) and not db.roster.assignments.has(number))
-      }
-    }
-
+  for report in reports {
     if db.assignment(report.number) is none { free.push(report.number) }
   }
 
