@@ -47,3 +47,65 @@ README.md or NOTES.md allows each of these, but each could hurt. I saw them all.
 8. **Could thousands of reports be at one spot,** such as a default address? Work grows with the
    square of that. Loading 15,000 that were all neighbors took 59 s. With 4,000 at `0 0`, 4,000 at
    `11 0` and three that joined the piles, closing the first pile one by one took about 70 s.
+
+## 2027-01-09, a second look (c083804)
+**One bug found.** It loses no data.
+
+### Bug: a change never gets its turn while queries overlap
+With 100,000 reports, and four callers that each run one query after another:
+
+    ./potholes city init --radius 10 --neighbors 1
+    seq 100000 | awk '{print "add", $1, $1 * 10, 0}' | ./potholes city apply --group 10000 >/dev/null
+    for i in 1 2 3 4; do (until [ -e stop ]; do ./potholes city check >/dev/null; done) & sleep .3; done
+    timeout 125 ./potholes city add 200001 0 0; echo $?; touch stop
+
+**The right answer** is `change 100001: add 200001 0 0`, about when the queries that were already
+running have ended. README.md says that commands "may run at the same time, and take turns". A
+`check` takes about 0.2 s here, and the `add` under 10 ms.
+
+**What it did:** in three runs of three, the `add` was still waiting after 125 s, while over 3,000
+checks ran ahead of it. Its only message was `waiting for the lock on city: end the run that has
+it`, with advice about WASI, though no run was stuck. Once the queries stop, it goes through.
+
+Other loads did it too, on 4 cores:
+
+| Reports | Callers | The `add` waited |
+|-|-|-|
+| 100,000 | 6 of `waiting` | until I stopped them, at 120 s |
+| 100,000 | 3 or 4 of `waiting` | 3 to 5 s |
+| 1,000,000 | 2 of `check` | until I stopped them, at 120 s |
+| 1,000,000 | 8 of `waiting`, each pausing 1 s between runs | 0.2 s, 9 s, and once until I stopped them, at 70 s |
+
+One caller, eight of `report`, or eight of `waiting` that paused for 5 s, didn't hold it up.
+
+### What else I tried, with nothing wrong
+- 250 histories that passed among this build and three older ones (350ab84, 832701a and c9f3186),
+  with kills that left 625 journals. This build recovered each, and the logs matched a clean run's.
+- 184 sweeps and finishes in stores of up to 25,000 reports, against a model of my own. All 17,380
+  announcements of orders matched, and so did every report's line after each finish.
+- One commit of 9 million adds, killed as its 1.7 GB journal was being copied. Recovery took 7 s, a
+  sweep of the whole map 11 s and its finish 48 s, and `check` said ok.
+- The time taken by ten shapes of additions, closures and jobs. Only gap 12's batch took over 10 s.
+- Unread output to a terminal, one stopped by Ctrl-S, and sockets. Nonblocking pipes, and input that
+  ended in a reset or a signal. Eight callers' queries at once after a crash.
+- Injected errors for a quota, a read-only disk, denied writes and no locks. Too few open files,
+  `init` killed at its first sync, and folders with someone else's `pages` or `journal`.
+
+I didn't try a real power cut, a network disk, or a second user.
+
+### More gaps, for the owner to decide
+9. **Should a hard-linked `pages` be refused?** NOTES.md says that it can't be a link, but a hard
+   link is accepted. A backup made by `cp -al` went on changing with the store. And when I ran an
+   `apply` of 2,000 adds in each folder at once, both printed all of theirs, but one's were gone,
+   and `check` said `ok: 2,000 open reports`.
+10. **Should `log --after` refuse a change that hasn't happened?** `log --after 900` on a store of a
+    few changes printed nothing, with exit 0. So a script that follows the log wouldn't notice a
+    restored backup, and would miss any new announcements up to change 900.
+11. **Should a damaged store give up what it still has?** With one bit flipped near the end of a log
+    of 2,000 changes, `log` printed none of them. README.md says to send the changes again to a store
+    with the same settings, but no command shows the settings, even of a sound store.
+12. **Could one report that joins two halves of a huge order come and go often?** Each time costs
+    about half a second for a street of 100,000 reports. Closing its middle report and adding
+    another there, 200 times, took 110 s. README.md gives the cost of one such cut.
+13. **Should the journal be as private as `pages`?** After `chmod 600` on `pages`, the next change's
+    journal, which has copies of its pages, was readable by everyone. A private folder avoids that.
