@@ -1,7 +1,7 @@
 # Notes
 
 ## Open questions
-- Should a sweep leave out the reports that are already in a job? The ticket gives it "the open reports in that rectangle", but rule 11 forbids sharing one with a job that's out, and rule 12 forbids taking it away. So it takes just the free ones, as `dispatch` does, and is refused if there's none. The other way to keep both rules is to refuse any sweep that overlaps another job's reports.
+None.
 
 ## Rules that must always hold
 1. The work orders are the ones that a fresh calculation gives for the open reports, whatever order those came in.
