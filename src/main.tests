@@ -1,5 +1,6 @@
 // These tests run the real main on a simulated machine.
 import crc
+import file_details
 import sim
 import tasks
 import server/scenarios {
@@ -955,6 +956,54 @@ test "whenever two stores swap names, a command works on one of them and leaves 
       expect printed == "change 2: add 3 50 0\n"
       expect logs == [one + printed, two] or logs == [one, two + printed]
     }
+  })
+}
+
+// Copies the store to `backup` as `cp -al` does.
+fn link_backup() {
+  main_host().run_function(() => {
+    io.make_folders("backup")
+    for name in ["pages", "journal"] {
+      if io.exists("db/{name}") { file_details.make_hard_link("db/{name}", "backup/{name}") }
+    }
+  })
+}
+
+fn files_of(folder: Str) -> List<List<u8>?> {
+  ["pages", "journal"].map(name => read_file_bytes("{folder}/{name}"))
+}
+
+const hard_linked = "the file pages has another hard link, so it can't be changed. Make a real copy of the store's folder, as cp -R does, and use that"
+
+test "neither a store nor its hard-linked copy takes a change, until one is removed"
+    with scenarios {
+  with_two_orders(() => {
+    _ = ok("dispatch 1 1")
+    link_backup()
+    before = files_of("db")
+    for folder in ["db", "backup"] {
+      for change in [
+        "add 7 0 0", "close 1", "dispatch 2 2", "sweep 2 0 0 99 0", "finish 1", "cancel 1", "apply",
+      ] {
+        expect run_command("{folder} {change}", input: "close 1\n") == failure(3, hard_linked)
+      }
+
+      expect run_command("{folder} check").stdout == "ok: 6 open reports, 2 orders, 7 changes\n"
+      expect files_of(folder) == before
+    }
+
+    scenarios.remove_file("backup/pages")
+    expect ok("add 7 99 0") == "change 8: add 7 99 0\n"
+  })
+}
+
+test "a query doesn't recover a hard-linked store" with scenarios {
+  with_two_orders(() => {
+    leave_journal("db", :close(1))
+    link_backup()
+    before = files_of("db")
+    expect run_command("{each("db", "backup")} check") == failure(3, hard_linked)
+    expect files_of("db") == before and files_of("backup") == before
   })
 }
 
