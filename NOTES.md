@@ -19,6 +19,7 @@ None.
 13. After a finish, the orders are those of a fresh calculation.
 14. A sweep never gives its job a report from outside its rectangle.
 15. A sweep changes no order, and no report's place or neighbors.
+16. No command changes a page file that another name also links to.
 
 ## Other rules
 - The caller numbers the reports, so that ties don't depend on the order of arrival.

@@ -25,6 +25,12 @@ claim never uses Store.assign except [engine.record]
 claim never uses Store.unassign except [engine.record]
 claim never uses Store.append_to_log except [engine.record]
 
+// Nothing else writes in place, so these functions' claims cover every such write to the page file.
+// Those of `commit` go to the journal.
+claim never uses io.File.write_at except [pager.Pager.commit, pager.Pager.write_back]
+claim never uses io.File.add except [pager.Pager.commit, io.Folder.save]
+claim never uses io.File.resize except [pager.Pager.replay]
+
 // Keeps one work order for each dense patch of pothole reports.
 data Options {
   folder: cli.File,  // the store's folder

@@ -960,10 +960,10 @@ test "whenever two stores swap names, a command works on one of them and leaves 
 }
 
 // Copies the store to `backup` as `cp -al` does.
-fn link_backup() {
+fn link_backup(names: [Str] = ["pages", "journal"]) {
   main_host().run_function(() => {
     io.make_folders("backup")
-    for name in ["pages", "journal"] {
+    for name in names {
       if io.exists("db/{name}") { file_details.make_hard_link("db/{name}", "backup/{name}") }
     }
   })
@@ -1004,6 +1004,43 @@ test "a query doesn't recover a hard-linked store" with scenarios {
     before = files_of("db")
     expect run_command("{each("db", "backup")} check") == failure(3, hard_linked)
     expect files_of("db") == before and files_of("backup") == before
+  })
+}
+
+// Counts the pages that differ, with any that only one of the files has.
+fn pages_apart(one: [u8], other: [u8]) -> Int {
+  (these, those) = (one.chunks(4096).list(), other.chunks(4096).list())
+  List
+    .filled_by(max(these.size, those.size), at => these.get(at) != those.get(at))
+    .count(is_apart => is_apart)
+}
+
+test "whenever the page file is hard-linked, it's left alone from then on, and nothing printed is lost"
+    with scenarios {
+  set_time_limit(120s)
+  with_two_orders(() => {
+    if each(false, true) { leave_journal("db", :close(1)) }
+    (command, operation) = (each("apply", "log"), each(1..=120))
+    (result, linked) = sim.pause_at_file_operation(
+      operation,
+      1m,
+      () => run_command("db {command}", input: "add 7 0 0\nclose 7\n"),
+      _ => {
+        link_backup(["pages"])
+        read_file_bytes("db/pages") else panic("the store has been made")
+      },
+    )
+
+    if operation == 120 { expect linked is none }  // So no operation was left out.
+    before = linked else return
+
+    // No program can stop the one write that it was about to make.
+    expect pages_apart(before, read_file_bytes("db/pages") else panic("it stays")) <= 1
+    expect result == CommandResult { stdout: result.stdout }
+      or result == failure(3, hard_linked, stdout: result.stdout)
+
+    scenarios.remove_file("backup/pages")
+    expect ok("log").contains(result.stdout) and ok("check").starts_with("ok: ")
   })
 }
 

@@ -6,6 +6,7 @@
 //
 // A run reaches its files only through the open folder that it has locked. The folder's path could
 // come to mean another store at any time.
+import file_details
 import io
 import ./journal
 import ./pages { Damaged, Page, page_bytes }
@@ -209,6 +210,13 @@ fn fits_journal(found: Header, head: journal.Head, last: Header) -> Bool {
   found.fingerprint == last.old_fingerprint or last.fingerprint == 0
 }
 
+// Whether the latest look at a file's links found no other name, and nothing has been written
+// since.
+spec fn has_just_seen_one_name() -> Bool {
+  (last file_details.metadata_of<io.File> returned found and found.links <= 1)
+    and after io.File.write_at(_, _, _) returned _ { file_details.metadata_of<io.File> returned _ }
+}
+
 // After a failed sync, bytes can read back without being on the disk, and no later sync saves them.
 // So this saves the journal anew, as one confirmed commit, and cuts off the pages that it adds to
 // the page file.
@@ -216,6 +224,9 @@ fn Pager.replay(edit self, head: journal.Head) {
   proved require @uncommitted.is_empty()
   claim before io.File.resize(_, _) { io.Folder.save(durable: true) returned _ }
   claim before io.File.write_at(_, _, _) { io.Folder.save(durable: true) returned _ }
+
+  // Rule 16.
+  claim before io.File.resize(_, _) { has_just_seen_one_name() }
 
   @folder.save(journal_file, journal.begin(head, @changed.keys(), @changed))
   @file.resize(head.page_count * page_bytes)
@@ -385,6 +396,9 @@ fn Pager.write_back(edit self) {
   // The journal is only removed once all that was written to the page file is on the disk.
   claim before io.Folder.remove(_, _, _) { io.File.sync returned _ }
   claim before io.File.write_at(_, _, _) { io.File.sync never called }
+
+  // Rule 16.
+  claim before io.File.write_at(_, _, _) { has_just_seen_one_name() }
 
   var bytes = List<u8>()
   for number in @changed.keys().sorted() {
