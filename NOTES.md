@@ -41,7 +41,8 @@ None.
 - A store's first job marks it with a new format, and so does its first sweep. Builds from before jobs, or before sweeps, then call its format unknown, and leave it alone. Until then they can still open it.
 - `apply` changes nothing if any line is malformed, and names the first. At a line that's refused, it keeps the changes before it and stops. It skips blank lines.
 - `init` refuses a folder that has a store, even with the same settings.
-- The store's folder may be reached through a link, but `pages` and `journal` can't be links.
+- The store's folder may be reached through a link, but `pages` and `journal` can't be symbolic links.
+- While `pages` has another hard link, a change exits with 3 even if it would have been a repeat or been refused. So does `apply` with no lines.
 - If its output fails, `apply` stops within a commit or two of finding that out, so it may have made changes that it didn't print.
 - A journal with no page file is a damaged store. A journal is taken on trust if the page file's first page is unreadable. If it or the page file that it began with is from a build before the fingerprints, only the count of commits may tell two stores apart.
 - A journal that's garbled may be called damaged even if no change is missing from it.

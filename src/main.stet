@@ -225,6 +225,10 @@ fn main() -> u8 {
       pager.Problem(:already_a_store) => stop(:refused, "there's a store there already")
       pager.Problem(:no_store) => stop(:misused, "there's no store there. Make one with init")
       pager.Problem(:unknown_version) => stop(:damaged, "the store's format is unknown")
+      pager.Problem(:hard_linked) => stop(
+        :io_failed,
+        "the file pages has another hard link, so it can't be changed. Make a real copy of the store's folder, as cp -R does, and use that",
+      )
       Damaged(damage) => stop(:damaged, "the store is damaged: {damage.what}")
       io.Error(error) => stop(:io_failed, "{error}")
     }

@@ -8,6 +8,7 @@ import server/scenarios {
   run_command, start_command, write_file,
 }
 import ./history
+import ./journal
 
 // Runs a command that has to succeed, and returns what it prints.
 fn ok(command: Str, input: Str = "") -> Text {
@@ -891,21 +892,21 @@ test "if printed changes are lost from the journal, each command says so and alt
     printed = kill_apply_at(50, changes) else panic("there are more operations than that")
     expect printed.lines().size >= 4
 
-    var journal = read_file_bytes("db/journal") else panic("the run was killed")
+    var harmed = read_file_bytes("db/journal") else panic("the run was killed")
     if each(false, true) {
-      journal.truncate(journal.size / 2)
+      harmed.truncate(harmed.size / 2)
     } else {
-      for at in journal.size / 2..journal.size { journal[at] = 0 }
+      for at in harmed.size / 2..harmed.size { harmed[at] = 0 }
     }
 
-    write_file("db/journal", journal)
+    write_file("db/journal", harmed)
     page_file = read_file_bytes("db/pages")
     queries = ["check", "log", "orders", "order 1", "reports", "report 1"]
     for command in queries.list() + ["add 99 0 0", "close 1", "apply"] {
       result = run_command("db {command}", input: "close 1\n")
       expect result.exit_code == 4 and result.stdout == ""
       expect result.stderr.starts_with("potholes: the store is damaged: commit ")
-      expect read_file_bytes("db/journal") == journal and read_file_bytes("db/pages") == page_file
+      expect read_file_bytes("db/journal") == harmed and read_file_bytes("db/pages") == page_file
     }
   })
 }
@@ -943,10 +944,10 @@ test "whenever two stores swap names, a command works on one of them and leaves 
       if not has_journals { expect run_command("{folder} check").exit_code == 0 }
     }
 
-    (command, operation) = (each("add 3 50 0", "log"), each(1..=60))
+    (command, operation) = (each("add 3 50 0", "log"), each(1..=90))
     (printed, swapped) =
       sim.pause_at_file_operation(operation, 1m, () => ok(command), _ => swap_folders())
-    if operation == 60 { expect swapped is none }  // So no operation was left out.
+    if operation == 90 { expect swapped is none }  // So no operation was left out.
 
     (one, two) = ("change 1: add 1 0 0\n", "change 1: add 2 0 0\n")
     logs = ["db", "other"].map(folder => run_command("{folder} log").stdout).sorted()
@@ -969,8 +970,13 @@ fn link_backup(names: [Str] = ["pages", "journal"]) {
   })
 }
 
-fn files_of(folder: Str) -> List<List<u8>?> {
-  ["pages", "journal"].map(name => read_file_bytes("{folder}/{name}"))
+fn unlink_backup() { main_host().run_function(() => io.remove_tree("backup")) }
+
+// `read_file_bytes` would find a hard-linked file by only one of its names.
+fn files_of(folder: Str) -> List<(Text, List<u8>)> {
+  main_host().run_function(() => {
+    io.list_names("./{folder}").map(name => (copy name, io.read("./{folder}/{name}")))
+  })
 }
 
 const hard_linked = "the file pages has another hard link, so it can't be changed. Make a real copy of the store's folder, as cp -R does, and use that"
@@ -992,7 +998,7 @@ test "neither a store nor its hard-linked copy takes a change, until one is remo
       expect files_of(folder) == before
     }
 
-    scenarios.remove_file("backup/pages")
+    unlink_backup()
     expect ok("add 7 99 0") == "change 8: add 7 99 0\n"
   })
 }
@@ -1004,6 +1010,27 @@ test "a query doesn't recover a hard-linked store" with scenarios {
     before = files_of("db")
     expect run_command("{each("db", "backup")} check") == failure(3, hard_linked)
     expect files_of("db") == before and files_of("backup") == before
+  })
+}
+
+test "a run that's hard-linked between its commits adds nothing to the journal that they share"
+    with scenarios {
+  with_two_orders(() => {
+    changes = List.filled_by(20, at => "add {at + 7} {100 * (at + 1)} 0\n").join("")
+    (result, linked) = sim.pause_at_file_operation(
+      each(50..60),
+      1m,
+      () => run_command("db apply", input: changes),
+      _ => {
+        link_backup()
+        read_file_bytes("db/journal") else panic("the run has made some commits")
+      },
+    )
+
+    expect result == failure(3, hard_linked, stdout: result.stdout)
+    before = linked else panic("there are more operations than that")
+    after = read_file_bytes("db/journal") else panic("the run was stopped")
+    expect journal.read(after).commits <= journal.read(before).commits + 1
   })
 }
 
@@ -1039,7 +1066,7 @@ test "whenever the page file is hard-linked, it's left alone from then on, and n
     expect result == CommandResult { stdout: result.stdout }
       or result == failure(3, hard_linked, stdout: result.stdout)
 
-    scenarios.remove_file("backup/pages")
+    unlink_backup()
     expect ok("log").contains(result.stdout) and ok("check").starts_with("ok: ")
   })
 }

@@ -12,7 +12,7 @@ import ./journal
 import ./pages { Damaged, Page, page_bytes }
 
 pub type Access = reading | writing
-pub type Problem = no_store | already_a_store | unknown_version
+pub type Problem = no_store | already_a_store | unknown_version | hard_linked
 
 // Both are counts of pages. Uncommitted pages stay in memory, however many there are.
 pub data Limits { cache: Size = 16_384, journal: Size = 16_384 }
@@ -140,8 +140,15 @@ pub fn open(path: Path, access: Access, limits: Limits = Limits {}) -> Pager {
   folder = open_folder(path, :writing)
   lock = folder.lock()
   file = folder.open_to_write(page_file, create: false)
-  if not folder.exists(journal_file) { return from_page_file(folder, lock, file, limits) }
-  recover(folder, lock, file, limits, access)
+  if folder.exists(journal_file) { return recover(folder, lock, file, limits, access) }
+  if access is :writing { refuse_hard_link(file) }
+  from_page_file(folder, lock, file, limits)
+}
+
+// Another folder that links to the page file has its own lock and journal. A link can be made at
+// any time, so this comes before each write.
+fn refuse_hard_link(file: io.File) {
+  if file_details.metadata_of(file).links > 1 { fail Problem.hard_linked }
 }
 
 fn open_folder(path: Path, access: Access) -> io.Folder {
@@ -189,7 +196,7 @@ fn recover(
   }
 
   var pager = Pager { folder, lock, file, limits, header, checkpointed: header, changed }
-  pager.replay(head) catch e {
+  pager.replay(head) catch io.Error(e) {
     // On a full disk, a reader can still answer from the journal's pages.
     if access is :writing or e.reason is not :full { fail e }
     pager.folder.sync_all([journal_file, ""])
@@ -228,7 +235,9 @@ fn Pager.replay(edit self, head: journal.Head) {
   // Rule 16.
   claim before io.File.resize(_, _) { has_just_seen_one_name() }
 
+  refuse_hard_link(@file)
   @folder.save(journal_file, journal.begin(head, @changed.keys(), @changed))
+  refuse_hard_link(@file)
   @file.resize(head.page_count * page_bytes)
   @write_back()
 }
@@ -336,6 +345,7 @@ pub fn Pager.commit(edit self) {
   }
 
   if @uncommitted.is_empty() { return }
+  refuse_hard_link(@file)
   @header.commits += 1
   @header.old_fingerprint = @checkpointed.fingerprint
   for number in @uncommitted {
@@ -404,6 +414,7 @@ fn Pager.write_back(edit self) {
   for number in @changed.keys().sorted() {
     bytes.clear()
     pages.seal(edit bytes, @changed.get(number) else panic("it's one of the keys"), number)
+    refuse_hard_link(@file)
     @file.write_at(number * page_bytes, bytes)
   }
 
