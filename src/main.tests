@@ -1071,6 +1071,28 @@ test "whenever the page file is hard-linked, it's left alone from then on, and n
   })
 }
 
+fn flip_bit(path: Str, at: Int) {
+  var bytes = read_file_bytes(path) else panic("the file has been made")
+  bytes[at] ^= 1
+  write_file(path, bytes)
+}
+
+test "a small store's journal isn't replayed over a large store whose first page is unreadable"
+    with scenarios {
+  with_two_orders(() => {
+    _ = ok("apply --group 300", List.filled_by(300, at => "add {at + 7} {5 * at} 0\n").join(""))
+    expect run_command("small init --radius 10 --neighbors 2").exit_code == 0
+    leave_journal("small", :add(1, Point { x: 0, y: 0 }))
+    write_file("db/journal", read_file_bytes("small/journal") else panic("it was left"))
+    flip_bit("db/pages", 0)
+
+    before = files_of("db")
+    expect run_command("db {each("check", "add 999 0 0")}")
+      == failure(4, "the store is damaged: the page file's size doesn't fit the journal")
+    expect files_of("db") == before
+  })
+}
+
 // If this fails, stores that already exist may be misread. Raise the pager's version.
 test "the page file's format hasn't changed" with scenarios {
   with_two_orders(() => {
