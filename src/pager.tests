@@ -365,6 +365,45 @@ test "a journal is replayed onto just the page file that it began with or led to
   }
 }
 
+test "a journal is replayed just if the page file's size is one that its own run went through" (
+  seed: u16,
+) {
+  var rng = random.new(seed)
+  create("db", [filled(0), filled(0)])
+  for _ in 0..rng.below(4) { random_run(edit rng, "db", finish: true) }
+  {
+    var pager = open("db", :writing)
+    for _ in 0..=rng.below(3) {
+      pager.put(1, filled(rng.below(1_000_000)))
+      for _ in 0..rng.below(3) { _ = pager.allocate(filled(1)) }
+      pager.commit()
+    }
+  }
+
+  (before, left) = (io.read("db/pages"), io.read("db/journal"))
+  words = first_words(:reading)
+  after = io.read("db/pages")
+
+  edges = [before.size - 1, before.size, after.size, after.size + 1]
+  for size in edges.list() + List.filled_by(6, _ => rng.below(2 * after.size)) {
+    // Its first page is the old one, the new one or unreadable.
+    var file = if rng.below(2) == 0 { copy before } else { copy after }
+    if rng.below(2) == 0 { file[..16].fill(0) }
+    file.grow_to(size, 7)
+    file.truncate(size)
+    io.save("db/pages", file)
+    io.save("db/journal", left)
+
+    access = rng.choice(Access.all) else panic("there are two")
+    if before.size <= size <= after.size {
+      expect first_words(access) == words and io.read("db/pages") == after
+    } else {
+      expect first_words(access) fails Damaged { .. }
+      expect io.read("db/pages") == file and io.read("db/journal") == left
+    }
+  }
+}
+
 test "a journal from a build without fingerprints is replayed" {
   create("db", [filled(1)])
   var bytes = List<u8>()
