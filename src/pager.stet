@@ -195,6 +195,11 @@ fn recover(
     fail Damaged { what: "the journal doesn't belong to the page file" }
   }
 
+  // The journal's own page file only grows, from its size at the start to that of the last commit.
+  if not head.page_count * page_bytes <= file.size() <= header.page_count * page_bytes {
+    fail Damaged { what: "the page file's size doesn't fit the journal" }
+  }
+
   var pager = Pager { folder, lock, file, limits, header, checkpointed: header, changed }
   pager.replay(head) catch io.Error(e) {
     // On a full disk, a reader can still answer from the journal's pages.
