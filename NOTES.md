@@ -20,6 +20,7 @@ None.
 14. A sweep never gives its job a report from outside its rectangle.
 15. A sweep changes no order, and no report's place or neighbors.
 16. No command changes a page file that another name also links to.
+17. A change gets its turn, however many queries keep arriving.
 
 ## Other rules
 - The caller numbers the reports, so that ties don't depend on the order of arrival.
@@ -43,6 +44,8 @@ None.
 - `init` refuses a folder that has a store, even with the same settings.
 - The store's folder may be reached through a link, but `pages` and `journal` can't be symbolic links.
 - While `pages` has another hard link, a change exits with 3 even if it would have been a repeat or been refused. So does `apply` with no lines.
+- A command that's suspended while it waits, as by Ctrl-Z, keeps its place, and holds up the later ones that can't share the store with it.
+- A query that finds a journal to replay goes to the back of the queue, and waits as a change does.
 - If its output fails, `apply` stops within a commit or two of finding that out, so it may have made changes that it didn't print.
 - A journal with no page file is a damaged store. If a journal or the page file that it began with is from a build before the fingerprints, only the count of commits and the size may tell two stores apart.
 - A page file of the wrong size for its journal is damaged even if its first page is the right one.

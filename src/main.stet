@@ -31,6 +31,9 @@ claim never uses io.File.write_at except [pager.Pager.commit, pager.Pager.write_
 claim never uses io.File.add except [pager.Pager.commit, io.Folder.save]
 claim never uses io.File.resize except [pager.Pager.replay]
 
+// No run goes around the queue for a store, except to make one.
+claim never uses io.Folder.lock except [pager.lock_in_turn, pager.create]
+
 // Keeps one work order for each dense patch of pothole reports.
 data Options {
   folder: cli.File,  // the store's folder

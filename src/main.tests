@@ -889,7 +889,7 @@ test "if printed changes are lost from the journal, each command says so and alt
     with scenarios {
   with_two_orders(() => {
     changes = List.filled_by(20, at => "add {at + 7} {100 * (at + 1)} 0\n").join("")
-    printed = kill_apply_at(50, changes) else panic("there are more operations than that")
+    printed = kill_apply_at(60, changes) else panic("there are more operations than that")
     expect printed.lines().size >= 4
 
     var harmed = read_file_bytes("db/journal") else panic("the run was killed")

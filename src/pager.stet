@@ -6,8 +6,12 @@
 //
 // A run reaches its files only through the open folder that it has locked. The folder's path could
 // come to mean another store at any time.
+part turns
+
 import file_details
 import io
+import system { Disk }
+import tasks
 import ./journal
 import ./pages { Damaged, Page, page_bytes }
 
@@ -98,17 +102,22 @@ fn load(file: io.File, number: Size) -> Page? {
 
 fn has_store(folder: io.Folder) -> Bool { folder.exists(page_file) or folder.exists(journal_file) }
 
+fn refuse_second_store(folder: io.Folder) {
+  if has_store(folder) {
+    folder.sync()  // The run that made it may have been killed before it synced the name.
+    fail Problem.already_a_store
+  }
+}
+
 // Makes a store whose pages, from page 1 on, are these.
 pub fn create(path: Path, first_pages: [Page]) {
   // Whoever is told that there's a store can count on it after a power cut.
   claim if fails Problem(_) { io.Folder.sync returned _ }
 
   folder = io.Folder.open_or_create(path)
+  refuse_second_store(folder)  // A store's lock may never be free for a run that doesn't queue.
   _lock = folder.lock()
-  if has_store(folder) {
-    folder.sync()  // The run that made it may have been killed before it synced the name.
-    fail Problem.already_a_store
-  }
+  refuse_second_store(folder)
 
   var header = Header { commits: 0, page_count: first_pages.size + 1, first_free: 0 }
   for at, page in first_pages {
@@ -130,7 +139,7 @@ pub fn open(path: Path, access: Access, limits: Limits = Limits {}) -> Pager {
 
   if access is :reading {
     folder = open_folder(path, :reading)
-    shared_lock = folder.lock(shared: true)
+    shared_lock = lock_in_turn(folder, :reading)
     if not folder.exists(journal_file) {
       file = folder.open(page_file)
       return from_page_file(folder, shared_lock, file, limits)
@@ -138,7 +147,7 @@ pub fn open(path: Path, access: Access, limits: Limits = Limits {}) -> Pager {
   }
 
   folder = open_folder(path, :writing)
-  lock = folder.lock()
+  lock = lock_in_turn(folder, :writing)
   file = folder.open_to_write(page_file, create: false)
   if folder.exists(journal_file) { return recover(folder, lock, file, limits, access) }
   if access is :writing { refuse_hard_link(file) }
