@@ -845,6 +845,48 @@ test "a finish and another change to its job act as if one ran after the other" 
   })
 }
 
+test "a command that's killed while it waits holds nobody up" with scenarios {
+  with_two_orders(() => {
+    (_, results) = tasks.all(
+      () => main_host().run_function(() => {
+        _lock = io.lock("db/", shared: true)  // This stands for a long query.
+        _ = tasks.sleep(3s)
+      }),
+      () => {
+        commands = ["add 7 0 0", "report 7", "close 1", "orders"].map(command => {
+          _ = tasks.sleep(100ms)
+          start_command("db {command}")
+        })
+
+        expect commands[3].wait_for_exit(200ms) is none
+        for at in [0, 1, 2] { commands[at].signal(:kill) }
+        (commands[3].wait_for_exit(200ms), commands[3].stdout())
+      },
+    )
+
+    expect results == (0, ok("orders")) and ok("add 7 99 0") == "change 7: add 7 99 0\n"
+  })
+}
+
+test "each command that has waited for ten seconds says so" with scenarios {
+  with_two_orders(() => {
+    (_, results) = tasks.all(
+      () => main_host().run_function(() => {
+        _lock = io.lock("db/", shared: true)
+        _ = tasks.sleep(11s)
+      }),
+      () => tasks.map(["add 7 99 0", "log --after 6"], command => {
+        _ = tasks.sleep(if command.starts_with("add") { 100ms } else { 200ms })
+        run_command("db {command}")
+      }),
+    )
+
+    for result in results {
+      expect result.stdout == "change 7: add 7 99 0\n" and result.stderr.count("waiting for") == 1
+    }
+  })
+}
+
 // Leaves the change in the store's journal, as a run does that's killed before its checkpoint.
 fn leave_journal(folder: Path, change: history.Change) {
   main_host().run_function(() => {

@@ -640,3 +640,31 @@ test "readers that keep coming don't hold up one that has found a journal" {
 
   expect waits.all(wait => wait <= 6 * 250ms + 500ms)
 }
+
+test "a reader queues with no permission to write, and leaves no file" {
+  create("db", [filled(1)])
+  file_details.chmod("db/pages", 0o444)
+  file_details.chmod("db", 0o555)
+  expect first_words(:reading) == [1] and io.list_names("db") == ["pages"]
+  expect first_words(:writing) fails io.Error { reason: :denied, .. }
+}
+
+test "a run is kept apart from an earlier build, which takes just the folder's lock" {
+  create("db", [filled(1)])
+  (access, is_shared, goes_first) = (each(Access.all), each(false, true), each(false, true))
+  (new, earlier) = tasks.all(
+    () => {
+      if not goes_first { _ = tasks.sleep(100ms) }
+      visit(access, 500ms)
+    },
+    () => {
+      if goes_first { _ = tasks.sleep(100ms) }
+      _lock = io.lock("db/", shared: is_shared)
+      entered = Clock.monotonic()
+      _ = tasks.sleep(500ms)
+      (entered, Clock.monotonic())
+    },
+  )
+
+  expect (new.entered < earlier.1 and earlier.0 < new.left) == (access is :reading and is_shared)
+}

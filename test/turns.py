@@ -1,7 +1,7 @@
 #!/usr/bin/env python3
 """Has callers of the built program, $PROGRAM, run one command after another on a store of 100,000
 reports. A command of the other kind still has to get its turn."""
-import itertools, os, subprocess, time
+import fcntl, itertools, os, subprocess, time
 from concurrent.futures import ThreadPoolExecutor
 
 PROGRAM = os.environ["PROGRAM"]
@@ -24,6 +24,15 @@ def check():
 def add():
     number = next(numbers)
     return run(f"add {number} {10 * number} 0")
+
+
+def load():
+    batch = itertools.islice(numbers, 5000)
+    return run("apply --group 5000", "".join(f"add {n} {10 * n} 0\n" for n in batch))
+
+
+def report():
+    return run("report 1")
 
 
 def try_among(repeated, command):
@@ -54,3 +63,25 @@ def try_among(repeated, command):
 run("init --radius 10 --neighbors 1")
 run("apply --group 10000", "".join(f"add {n} {10 * n} 0\n" for n in range(1, 100_001)))
 try_among(check, add)
+try_among(load, report)
+
+# The folder's lock stands for a long query, of any build. A change waits for that, and a new query
+# waits for the change until that's killed.
+folder = os.open("city", os.O_RDONLY)
+fcntl.flock(folder, fcntl.LOCK_SH)
+report()
+change = subprocess.Popen([PROGRAM, "city", "close", "1"])
+try:
+    for _ in range(30):
+        subprocess.run([PROGRAM, "city", "report", "1"], stdout=subprocess.DEVNULL, timeout=1)
+        time.sleep(0.1)
+    raise AssertionError("queries keep going ahead of the change")
+except subprocess.TimeoutExpired:
+    assert change.poll() is None
+finally:
+    change.kill()
+    change.wait()
+report()
+os.close(folder)
+add()
+assert os.listdir("city") == ["pages"]
