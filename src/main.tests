@@ -97,6 +97,35 @@ test "a command that's refused says why, and changes nothing" with scenarios {
   })
 }
 
+test "a follower of the log is told when the store is behind it, as after a restore"
+    with scenarios {
+  scenarios.run(main, autostart: false, () => {
+    _ = ok("init --radius 25 --neighbors 2")
+    expect run_command("db log --after 1") == failure(1, "the store's last change is 0")
+    expect ok("log --after 0") == ""
+
+    _ = ok("apply", "add 1 0 0\nadd 2 15 20\n")
+    backup = read_file_bytes("db/pages") else panic("the store has been made")
+    _ = ok("apply", "add 3 30 40\nadd 2 15 20\nsweep 1 0 0 15 20\nfinish 1\n")
+    expect ok("log --after 4") == """
+      change 5: finish 1
+      change 5: report 1 closed
+      change 5: report 2 closed
+      change 5: order 1 dissolved
+
+      """
+
+    expect ok("log --after 5") == ""
+    for after in [6, Int.max_value()] {
+      expect run_command("db log --after {after}") == failure(1, "the store's last change is 5")
+    }
+
+    write_file("db/pages", backup)
+    expect run_command("db log --after 5") == failure(1, "the store's last change is 2")
+    expect ok("log --after 2") == ""
+  })
+}
+
 test "the largest numbers work" with scenarios {
   scenarios.run(main, autostart: false, () => {
     last = Int.max_value()
