@@ -642,7 +642,8 @@ fn announcement_of(row: [Int]) -> Announcement? {
 
 // Returns the changes that came after this many.
 pub fn Store.log_after(edit self, count: Int) -> List<Entry> {
-  require count >= 0
+  // An empty answer says that the caller is up to date, so it can't be given to one who's ahead.
+  proved require 0 <= count <= @changes_made
 
   var entries = List<Entry>()
   if count >= @changes_made { return entries }

@@ -193,15 +193,13 @@ test "a store keeps version 1 until its first job, and version 2 until its first
   }
 }
 
-test "the log reads back from any point" (
-  changes: List<(Change, List<Announcement>)>,
-  skipped: u8,
-) {
+test "the log reads back from any point" (changes: List<(Change, List<Announcement>)>) {
   var store = new_store()
   entries = changes.map(((change, announcements)) => store.append_to_log(change, announcements))
   expect entries.map(entry => (entry.change, copy entry.announcements)) == changes
-  expect store.log_after(skipped) == entries.filter(entry => entry.number > skipped)
-  expect store.log_after(Int.max_value()).is_empty()
+  for count in 0..=entries.size {
+    expect store.log_after(count) == entries.filter(entry => entry.number > count)
+  }
 }
 
 // It has cores, attached, lone and closed reports, and each kind of announcement.
