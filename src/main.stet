@@ -198,6 +198,7 @@ fn run(folder: Path, command: Command) {
       }
     })
     :log(options) => query(folder, (edit db, edit out) => {
+      if options.after > db.changes_made { fail Refusal.beyond_the_log(db.changes_made) }
       for entry in db.log_after(options.after) { lines.add_entry(edit out, entry) }
     })
     :check => query(folder, (edit db, edit out) => lines.add_totals(edit out, audit.check(edit db)))
