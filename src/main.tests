@@ -1164,6 +1164,39 @@ test "a small store's journal isn't replayed over a large store whose first page
   })
 }
 
+// A page that holds rows of the log, and the change and line that it starts with.
+data LogPage { number: Int, change: Int, line: Int }
+
+fn log_pages(bytes: [u8]) -> List<LogPage> {
+  var found = List<LogPage>()
+  for number, sealed in bytes.chunks(4096) {
+    words = pages.unseal(sealed, number) else panic("the store is sound")
+    if words[..2] == [6, 0] {
+      found.push(LogPage { number, change: words[3], line: words[4] })
+    }
+  }
+
+  found.sorted_by(page => (page.change, page.line))
+}
+
+test "a bad page at the end of the log doesn't hide the changes before it" with scenarios {
+  scenarios.run(main, autostart: false, () => {
+    _ = ok("init --radius 10 --neighbors 1")
+    changes = List.filled_by(200, at => "add {at + 1} {100 * at} 0\n").join("")
+    printed = ok("apply --group 200", changes).lines().map(line => "{line}\n")
+    last = log_pages(read_file_bytes("db/pages") else panic("it's made")).last()
+      else panic("it has some")
+    flip_bit("db/pages", last.number * 4096 + 40)
+
+    // Two pages have 168 changes, but the last of those might go on in the third.
+    expect run_command("db log") == failure(
+      4,
+      "the store is damaged: page {last.number} is unreadable",
+      printed[..167].join(""),
+    )
+  })
+}
+
 // If this fails, stores that already exist may be misread. Raise the pager's version.
 test "the page file's format hasn't changed" with scenarios {
   with_two_orders(() => {
