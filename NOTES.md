@@ -21,6 +21,7 @@ None.
 15. A sweep changes no order, and no report's place or neighbors.
 16. No command changes a page file that another name also links to.
 17. A change gets its turn, however many queries keep arriving.
+18. What `log` prints from a store with a bad page is the start of what it would have printed without the damage, and never ends inside a change.
 
 ## Other rules
 - The caller numbers the reports, so that ties don't depend on the order of arrival.

@@ -1,6 +1,7 @@
 // These tests run the real main on a simulated machine.
 import crc
 import file_details
+import random
 import sim
 import tasks
 import server/scenarios {
@@ -1194,6 +1195,58 @@ test "a bad page at the end of the log doesn't hide the changes before it" with 
       "the store is damaged: page {last.number} is unreadable",
       printed[..167].join(""),
     )
+  })
+}
+
+// Some of its changes have one line, some have two, and some have more than fit in a page.
+fn random_changes(edit rng: random.Rng) -> Text {
+  var changes = "", reports = 0
+  for job in 1..=3 {
+    for _ in 0..10 + rng.below(100) {
+      reports += 1
+      changes.add("add {reports} {20 * rng.below(200)} {100 * job}\n")
+    }
+
+    changes.add(
+      "sweep {job} 0 0 9999 9999\n{if rng.below(2) == 0 { "finish" } else { "cancel" }} {job}\n"
+    )
+  }
+
+  changes
+}
+
+fn change_of_line(line: Str) -> Int {
+  line.trim_prefix("change ").cut(':').0.to_int() else panic("each line names its change")
+}
+
+test "whichever page is bad, log prints just the whole changes that come before it" with scenarios {
+  set_time_limit(120s)
+  scenarios.run(main, autostart: false, () => {
+    var rng = random.new(each(0..6))
+    _ = ok("init --radius 10 --neighbors 1")
+    sound = ok("apply --group 999", random_changes(edit rng)).lines().map(line => "{line}\n")
+    bytes = read_file_bytes("db/pages") else panic("the store has been made")
+    of_log = log_pages(bytes)
+    for number in 0..bytes.size / 4096 {
+      write_file("db/pages", bytes)
+      flip_bit("db/pages", number * 4096 + rng.below(4096))
+
+      // The line before a bad page may or may not end its change, so that change is left out.
+      first_lost = match of_log.first_where(page => page.number == number) {
+        some(page) => page.change - Int(page.line == 0)
+        none if number is 0 | 1 | 6 => 0  // These are the header, the summary and the log's root.
+        none => {
+          expect ok("log") == sound.join("")
+          continue
+        }
+      }
+
+      for after in [0, rng.below(max(first_lost, 1))] {
+        whole = sound.filter(line => after < change_of_line(line) < first_lost).join("")
+        expect run_command("db log --after {after}")
+          == failure(4, "the store is damaged: page {number} is unreadable", whole)
+      }
+    }
   })
 }
 
