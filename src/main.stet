@@ -149,6 +149,18 @@ fn query<E>(folder: Path, answer: fn(edit Store, edit Text) fails E) {
   io.write_stdout(out)
 }
 
+// For a query that helps to rebuild a store. What it has by the time it meets damage is printed
+// too.
+fn salvage<E>(answer: fn(edit Text) fails E | Damaged) {
+  var out = ""
+  answer(edit out) catch Damaged(damage) {
+    io.write_stdout(out)
+    fail damage
+  }
+
+  io.write_stdout(out)
+}
+
 fn run(folder: Path, command: Command) {
   match command {
     :init(settings) => {
@@ -197,9 +209,10 @@ fn run(folder: Path, command: Command) {
         lines.add_report(edit out, edit db, report)
       }
     })
-    :log(options) => query(folder, (edit db, edit out) => {
+    :log(options) => salvage((edit out) => {
+      var db = store.open(folder, :reading)
       if options.after > db.changes_made { fail Refusal.beyond_the_log(db.changes_made) }
-      for entry in db.log_after(options.after) { lines.add_entry(edit out, entry) }
+      db.scan_log(options.after, entry => lines.add_entry(edit out, entry))
     })
     :check => query(folder, (edit db, edit out) => lines.add_totals(edit out, audit.check(edit db)))
   }

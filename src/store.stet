@@ -640,23 +640,33 @@ fn announcement_of(row: [Int]) -> Announcement? {
   }
 }
 
-// Returns the changes that came after this many.
-pub fn Store.log_after(edit self, count: Int) -> List<Entry> {
+// Visits the changes that came after this many. Only the start of the next change, or the end of
+// the log, shows that a change is whole. So the one just before any damage isn't visited.
+pub fn Store.scan_log(edit self, count: Int, visit: fn(Entry)) {
   // An empty answer says that the caller is up to date, so it can't be given to one who's ahead.
   proved require 0 <= count <= @changes_made
 
-  var entries = List<Entry>()
-  if count >= @changes_made { return entries }
+  if count == @changes_made { return }
+  var latest: Entry? = none
   log.scan(edit @file, [count + 1], [], row => {
     number = ChangeNumber.of(row[0]) else fail bad_row("change {row[0]}")
     if row[1] == 0 {
-      entries.push(Entry { number, change: change_of(row) else fail bad_row("change {number}") })
-    } else if edit entries.last() is some(entry) and entry.number == number {
+      next = Entry { number, change: change_of(row) else fail bad_row("change {number}") }
+      if replace(edit latest, next) is some(whole) { visit(whole) }
+    } else if edit latest is some(entry) and entry.number == number {
       entry.announcements.push(announcement_of(row) else fail bad_row("change {number}"))
     } else {
       fail bad_row("change {number}")
     }
   })
 
+  if latest is some(whole) { visit(whole) }
+}
+
+pub fn Store.log_after(edit self, count: Int) -> List<Entry> {
+  proved require 0 <= count <= @changes_made
+
+  var entries = List<Entry>()
+  @scan_log(count, entry => entries.push(entry))
   entries
 }
