@@ -51,6 +51,7 @@ None.
 - A journal with no page file is a damaged store. If a journal or the page file that it began with is from a build before the fingerprints, only the count of commits and the size may tell two stores apart.
 - A page file of the wrong size for its journal is damaged even if its first page is the right one.
 - At a bad page, `log` leaves out the change that it was reading, even if that turns out to have been whole. It prints nothing if either of the store's first two pages is bad, or if a read fails with a file error.
+- `settings` reads only the journal and the first two pages, so it exits with 0 if the damage is elsewhere. It prints nothing from a store whose format is unknown.
 - A journal that's garbled may be called damaged even if no change is missing from it.
 - Earlier builds can't read this build's journals. They call the store damaged, and leave it alone.
 - After a crash, the next command recovers the store, so even a query then needs permission to write. On a full disk, queries still work, though a last commit that was never printed may only show once there's room.

@@ -1,6 +1,6 @@
 // The lines that the command prints.
 import ./audit { Totals }
-import ./density { Report, ReportNumber }
+import ./density { Density, Report, ReportNumber }
 import ./engine { Outcome }
 import ./history { Entry, Job, JobNumber }
 import ./store { Order, Store }
@@ -57,6 +57,11 @@ pub fn add_totals(edit out: Text, totals: Totals) {
   reports = totals.reports.with_noun("open report", "open reports")
   orders = totals.orders.with_noun("order", "orders")
   out.add("ok: {reports}, {orders}, {totals.changes.with_noun("change", "changes")}\n")
+}
+
+// These are the words that `init` takes, so the numbers have no commas.
+pub fn add_settings(edit out: Text, rule: Density) {
+  out.add("--radius {rule.grid.radius} --neighbors {rule.min_neighbors}\n")
 }
 
 // Describes a report whether it's open or closed. Returns none if there has never been one.

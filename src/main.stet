@@ -57,6 +57,7 @@ type Command =
   | jobs  // list the jobs that are out
   | job(job: JobNumber)  // show a job and its reports
   | log(LogOptions)  // list the changes and announcements
+  | settings  // show the options that the store was made with
   | check  // compare all with a fresh calculation
 
 data Settings {
@@ -213,6 +214,9 @@ fn run(folder: Path, command: Command) {
       var db = store.open(folder, :reading)
       if options.after > db.changes_made { fail Refusal.beyond_the_log(db.changes_made) }
       db.scan_log(options.after, entry => lines.add_entry(edit out, entry))
+    })
+    :settings => salvage((edit out) => {
+      store.show_settings(folder, rule => lines.add_settings(edit out, rule))
     })
     :check => query(folder, (edit db, edit out) => lines.add_totals(edit out, audit.check(edit db)))
   }

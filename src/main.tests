@@ -1250,6 +1250,71 @@ test "whichever page is bad, log prints just the whole changes that come before 
   })
 }
 
+test "settings prints what init was given" with scenarios {
+  scenarios.run(main, autostart: false, () => {
+    expect run_command("db settings") == failure(2, "there's no store there. Make one with init")
+    options = each(
+      "--radius 25 --neighbors 2",
+      "--radius 1 --neighbors 0",
+      "--radius 1000000000 --neighbors 5000",
+    )
+    _ = ok("init {options}")
+    expect ok("settings") == "{options}\n"
+
+    _ = ok("apply", "add 1 0 0\nsweep 1 0 0 0 0\n")
+    leave_journal("db", :finish(1))
+    expect ok("settings") == "{options}\n" and read_file_bytes("db/journal") is none
+  })
+}
+
+type JournalState = absent | garbled | foreign
+
+test "whatever is damaged, settings prints them if their page is readable, and alters no file"
+    with scenarios {
+  with_two_orders(() => {
+    (left, bad_page) = (each(JournalState.all), each(none, 0, 1, 2))
+    match left {
+      :absent => {}
+      :garbled => {
+        leave_journal("db", :close(1))
+        flip_bit("db/journal", 3 * 4096)
+      }
+      :foreign => {
+        expect run_command("other init --radius 77 --neighbors 7").exit_code == 0
+        expect run_command("other apply", input: "add 1 0 0\nsweep 1 0 0 0 0\n").exit_code == 0
+        leave_journal("other", :close(1))
+        write_file("db/journal", read_file_bytes("other/journal") else panic("it was left"))
+      }
+    }
+
+    if bad_page is some(page) { flip_bit("db/pages", page * 4096 + 40) }
+    before = files_of("db")
+    result = run_command("db settings")
+    expect result.stdout == if bad_page == 1 { "" } else { "--radius 10 --neighbors 2\n" }
+    if left is :absent and bad_page is none | some(2) {
+      expect result.exit_code == 0 and result.stderr == ""
+    } else {
+      expect result
+        == failure(4, run_command("db log").stderr.trim().trim_prefix("potholes: "), result.stdout)
+    }
+
+    expect files_of("db") == before
+  })
+}
+
+test "settings reads nothing from a store of a later format, even beside a journal" with scenarios {
+  with_two_orders(() => {
+    bytes = read_file_bytes("db/pages") else panic("the store has been made")
+    var header = pages.unseal(bytes[..4096], 0) else panic("the header is sound")
+    var later = List<u8>()
+    header[1] = 99
+    pages.seal(edit later, header, 0)
+    write_file("db/pages", later + bytes[4096..])
+    if each(false, true) { write_file("db/journal", "of a later format") }
+    expect run_command("db settings") == failure(4, "the store's format is unknown")
+  })
+}
+
 // If this fails, stores that already exist may be misread. Raise the pager's version.
 test "the page file's format hasn't changed" with scenarios {
   with_two_orders(() => {

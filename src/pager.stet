@@ -79,8 +79,12 @@ fn Header.page(self) -> Page {
   page
 }
 
-fn header_of(page: Page) -> Header {
+fn refuse_unknown_version(page: Page) {
   if page[0] != magic or not first_version <= page[1] <= version { fail Problem.unknown_version }
+}
+
+fn header_of(page: Page) -> Header {
+  refuse_unknown_version(page)
   if not 0 <= page[4] < page[3] <= 1 << 48 { fail unreadable(0) }
   Header {
     commits: Size.of(page[2]) else fail unreadable(0),
@@ -132,6 +136,20 @@ pub fn create(path: Path, first_pages: [Page]) {
 
 // Waits for its turn. Readers share the store, and a writer has it alone.
 pub fn open(path: Path, access: Access, limits: Limits = Limits {}) -> Pager {
+  open_with(path, access, limits, _ => {})
+}
+
+// Opens the store to read. First, in case that fails, it sets `found` to this page as the page file
+// has it, if it's readable. The journal may have a later copy.
+pub fn open_and_salvage(path: Path, number: Size, edit found: Page?) -> Pager {
+  open_with(path, :reading, Limits {}, file => {
+    if load(file, 0) is some(page) { refuse_unknown_version(page) }
+    found = load(file, number)
+  })
+}
+
+// Lends the page file to `peek` once the store is locked, and before anything is checked.
+fn open_with<E>(path: Path, access: Access, limits: Limits, peek: fn(io.File) fails E) -> Pager {
   // Recovery writes, so even a reader has the store alone for that.
   claim before recover(_, _, _, _, _) {
     last io.Folder.lock(shared: is_shared) returned _ and not is_shared
@@ -142,6 +160,7 @@ pub fn open(path: Path, access: Access, limits: Limits = Limits {}) -> Pager {
     shared_lock = lock_in_turn(folder, :reading)
     if not folder.exists(journal_file) {
       file = folder.open(page_file)
+      peek(file)
       return from_page_file(folder, shared_lock, file, limits)
     }
   }
@@ -149,6 +168,7 @@ pub fn open(path: Path, access: Access, limits: Limits = Limits {}) -> Pager {
   folder = open_folder(path, :writing)
   lock = lock_in_turn(folder, :writing)
   file = folder.open_to_write(page_file, create: false)
+  peek(file)
   if folder.exists(journal_file) { return recover(folder, lock, file, limits, access) }
   if access is :writing { refuse_hard_link(file) }
   from_page_file(folder, lock, file, limits)

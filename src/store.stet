@@ -6,7 +6,7 @@ import ./history {
 }
 import ./ledger { Ledger }
 import ./pager { Pager }
-import ./pages { Damaged }
+import ./pages { Damaged, Page }
 import ./roster { Roster }
 import ./tree { Tree }
 
@@ -107,11 +107,9 @@ pub fn open(folder: Path, access: pager.Access, limits: pager.Limits = pager.Lim
 
   var file = pager.open(folder, access, limits)
   row = summary.get(edit file, [0]) else fail bad_row("the summary")
-  radius = Radius.of(row[1]) else fail bad_row("the summary")
-  min_neighbors = Threshold.of(row[2]) else fail bad_row("the summary")
+  rule = rule_of(row) else fail bad_row("the summary")
   orders_made = Size.of(row[3]) else fail bad_row("the summary")
   changes_made = Size.of(row[4]) else fail bad_row("the summary")
-  rule = Density { grid: Grid { radius }, min_neighbors }
   job_tables = summary.get(edit file, [1]).map(roots => JobTables.at(roots[1..]))
   Store {
     file,
@@ -121,6 +119,31 @@ pub fn open(folder: Path, access: pager.Access, limits: pager.Limits = pager.Lim
     changes_made,
     stored: proof_only(ledger.empty(rule)),
   }
+}
+
+fn rule_of(row: [Int]) -> Density? {
+  if row[0] != 0 { return none }
+  Density { grid: Grid { radius: try Radius.of(row[1]) }, min_neighbors: try Threshold.of(row[2]) }
+}
+
+// Shows the settings. If the store is damaged, it shows them before it fails, so long as the
+// summary's one page is readable. They never change, so any copy of that page will do.
+pub fn show_settings(folder: Path, show: fn(Density)) {
+  var salvaged: Page? = none
+  row = {
+    var file = pager.open_and_salvage(folder, summary.root, edit salvaged)
+    summary.get(edit file, [0]) else fail bad_row("the summary")
+  } catch Damaged(damage) {
+    if salvaged is some(page)
+        and summary.first_row(page) is some(first)
+        and rule_of(first) is some(rule) {
+      show(rule)
+    }
+
+    fail damage
+  }
+
+  show(rule_of(row) else fail bad_row("the summary"))
 }
 
 fn bad_row(what: Str) -> Damaged { Damaged { what: "the row for {what} is missing or invalid" } }

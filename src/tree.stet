@@ -34,6 +34,12 @@ pub fn Tree.page(self, rows: [Int], level: Int = 0) -> Page {
   page
 }
 
+// Returns the first row of the page, if that's one of this table's leaves.
+pub fn Tree.first_row(self, page: Page) -> List<Int>? {
+  if page[0] != @root or page[level_at] != 0 or page[count_at] < 1 { return none }
+  page[rows_at..rows_at + @columns].list()
+}
+
 // Makes an empty table in a free page, and returns its root.
 pub fn plant(edit file: Pager) -> Int {
   var page = pages.blank()

@@ -56,7 +56,8 @@ def try_unread(command, changes=""):
         process.kill()
 
 
-for command in ["orders", "order 1", "reports", "report 1", "log", "check", "add 2 0 0", "close 1"]:
+QUERIES = ["orders", "order 1", "reports", "report 1", "log", "settings", "check"]
+for command in QUERIES + ["add 2 0 0", "close 1"]:
     try_unread(command)
 for command in ["apply", "apply --group 50"]:
     try_unread(command, CHANGES)
