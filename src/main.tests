@@ -1315,6 +1315,26 @@ test "settings reads nothing from a store of a later format, even beside a journ
   })
 }
 
+test "whenever a damaged store swaps names with a sound one, settings speaks of just one"
+    with scenarios {
+  scenarios.run(main, autostart: false, () => {
+    (damaged, sound) = ("--radius 1 --neighbors 1", "--radius 2 --neighbors 2")
+    _ = ok("init {damaged}")
+    write_file("db/journal", "garbled")
+    expect run_command("other init {sound}").exit_code == 0
+
+    operation = each(1..=40)
+    (result, swapped) = sim.pause_at_file_operation(
+      operation,
+      1m,
+      () => run_command("db settings"),
+      _ => swap_folders(),
+    )
+    if operation == 40 { expect swapped is none }  // So no operation was left out.
+    expect [(4, "{damaged}\n"), (0, "{sound}\n")].has((Int(result.exit_code), result.stdout))
+  })
+}
+
 // If this fails, stores that already exist may be misread. Raise the pager's version.
 test "the page file's format hasn't changed" with scenarios {
   with_two_orders(() => {
