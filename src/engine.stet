@@ -49,7 +49,7 @@ pub fn record(edit db: Store, change: Change) -> Outcome {
   spec jobs_were_right = was_right and (old db).has_sound_jobs()
   spec earlier = old db.stored.city
 
-  // Rules 1 and 2: the orders still match a fresh calculation, for just the reports that are open.
+  // The orders still match a fresh calculation, for just the reports that are open.
   claim if db.reads_agree and was_right and (succeeds or fails Refusal) {
     db.is_sound() and db.has_filed_its_reports()
   }
@@ -92,12 +92,12 @@ pub fn record(edit db: Store, change: Change) -> Outcome {
 
   claim if db.reads_agree and succeeds and change is :close(number) { is_closed(db.filed, number) }
 
-  // Rule 11: jobs still have only open reports, and none of them twice.
+  // Jobs still have only open reports, and none of them twice.
   claim if db.reads_agree and jobs_were_right and (succeeds or fails Refusal) {
     db.has_sound_jobs()
   }
 
-  // Rule 12: a job that's out has just the reports that it was given and that are still open. Those
+  // A job that's out has just the reports that it was given and that are still open. Those
   // are the ones that a finish takes from the city, as claimed above, and files as closed.
   claim if db.reads_agree and jobs_were_right and succeeds {
     every job: JobNumber {
@@ -164,7 +164,7 @@ pub fn record(edit db: Store, change: Change) -> Outcome {
     }
   }
 
-  // Rule 14: whichever job gains a report by a sweep, it's none from beyond the edges.
+  // Whichever job gains a report by a sweep, it's none from beyond the edges.
   claim if db.reads_agree and jobs_were_right and succeeds and change is :sweep(_, area) {
     every job: JobNumber {
       every number: ReportNumber {
@@ -179,7 +179,7 @@ pub fn record(edit db: Store, change: Change) -> Outcome {
     }
   }
 
-  // Rule 15: however a sweep ends, it has written no report, filing or order.
+  // However a sweep ends, it has written no report, filing or order.
   claim if change is :sweep(_, _) {
     Store.put_report never called
       and Store.remove_report never called
@@ -294,7 +294,7 @@ fn dispatch(edit db: Store, number: JobNumber, order: OrderNumber) -> Outcome {
   begin_job(edit db, change, number, :order(order), free)
 }
 
-// A report that's in another job stays there, by rules 11 and 12.
+// A report that's in another job stays there, since that job's finish has to close it.
 fn sweep(edit db: Store, number: JobNumber, area: Area) -> Outcome {
   change = Change.sweep(number, area)
   if already_sent(edit db, number, :area(area)) is some(earlier) {

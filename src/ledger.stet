@@ -141,7 +141,7 @@ pub spec fn Ledger.is_unmoved(self, before: Ledger, number: Int) -> Bool {
   @memberships.get(number) == before.memberships.get(number)
 }
 
-// Rules 1 and 2: what's stored is what a fresh calculation gives for the open reports.
+// Whether what's stored is what a fresh calculation gives for the open reports.
 pub spec fn Ledger.matches_fresh_calculation(self) -> Bool {
   @has_right_cores()
     and (every a: ReportNumber {

@@ -266,7 +266,7 @@ fn Pager.replay(edit self, head: journal.Head) {
   claim before io.File.resize(_, _) { io.Folder.save(durable: true) returned _ }
   claim before io.File.write_at(_, _, _) { io.Folder.save(durable: true) returned _ }
 
-  // Rule 16.
+  // It never changes a page file that another name also links to.
   claim before io.File.resize(_, _) { has_just_seen_one_name() }
 
   refuse_hard_link(@file)
@@ -441,7 +441,7 @@ fn Pager.write_back(edit self) {
   claim before io.Folder.remove(_, _, _) { io.File.sync returned _ }
   claim before io.File.write_at(_, _, _) { io.File.sync never called }
 
-  // Rule 16.
+  // It never changes a page file that another name also links to.
   claim before io.File.write_at(_, _, _) { has_just_seen_one_name() }
 
   var bytes = List<u8>()

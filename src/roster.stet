@@ -35,7 +35,6 @@ pub spec fn Roster.is_sound(self, map: City) -> Bool {
   }
 }
 
-// Rule 11.
 pub proof fn no_report_is_in_two_jobs(roster: Roster, map: City, report: ReportNumber) {
   require roster.is_sound(map)
   claim every one: JobNumber {
