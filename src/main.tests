@@ -72,6 +72,59 @@ test "reports are shown as cores, attached, alone or closed" with scenarios {
   })
 }
 
+test "a report between two orders goes to the lower of its tied cores, and not the older order"
+    with scenarios {
+  scenarios.run(main, autostart: false, () => {
+    _ = ok("init --radius 10 --neighbors 3")
+    east = "add 5 10 0\nadd 6 15 0\nadd 7 16 0\nadd 8 20 0\n"
+    west = "add 2 -10 0\nadd 3 -15 0\nadd 4 -16 0\n"
+    expect ok("apply", east + west + "add 9 0 0\nadd 1 500 500\nadd 10 -500 0\nclose 10\n") == """
+      change 1: add 5 10 0
+      change 2: add 6 15 0
+      change 3: add 7 16 0
+      change 4: add 8 20 0
+      change 4: order 1 created
+      change 5: add 2 -10 0
+      change 6: add 3 -15 0
+      change 7: add 4 -16 0
+      change 8: add 9 0 0
+      change 8: order 2 created
+      change 9: add 1 500 500
+      change 10: add 10 -500 0
+      change 11: close 10
+
+      """
+
+    expect run_command("db add 10 -500 1") == failure(1, "report 10 was already added, at -500 0")
+    expect run_command("db init --radius 10 --neighbors 3")
+      == failure(1, "there's a store there already")
+    expect ok("reports") == """
+      report 1 at 500 500: 0 neighbors, alone
+      report 2 at -10 0: 3 neighbors, core of order 2
+      report 3 at -15 0: 2 neighbors, attached to core 2 of order 2
+      report 4 at -16 0: 2 neighbors, attached to core 2 of order 2
+      report 5 at 10 0: 4 neighbors, core of order 1
+      report 6 at 15 0: 3 neighbors, core of order 1
+      report 7 at 16 0: 3 neighbors, core of order 1
+      report 8 at 20 0: 3 neighbors, core of order 1
+      report 9 at 0 0: 2 neighbors, attached to core 2 of order 2
+
+      """
+
+    expect ok("orders") == "order 1: 4 reports, 4 cores\norder 2: 4 reports, 1 core\n"
+    expect ok("order 2") == """
+      order 2: 4 reports, 1 core
+      report 2 at -10 0: 3 neighbors, core of order 2
+      report 3 at -15 0: 2 neighbors, attached to core 2 of order 2
+      report 4 at -16 0: 2 neighbors, attached to core 2 of order 2
+      report 9 at 0 0: 2 neighbors, attached to core 2 of order 2
+
+      """
+
+    expect ok("report 10") == "report 10 at -500 0: closed by change 11\n"
+  })
+}
+
 test "a command that's refused says why, and changes nothing" with scenarios {
   with_two_orders(() => {
     before = ok("log")
@@ -1342,6 +1395,15 @@ test "the page file's format hasn't changed" with scenarios {
     bytes = read_file_bytes("db/pages") else panic("the store has been made")
     expect crc.crc32(0, bytes) == 256970984
     expect crc.crc32(0, without_fingerprints(bytes)) == 3509786075
+  })
+}
+
+// With the test above, this covers every table, and every kind of line in the log.
+test "the format of jobs and sweeps hasn't changed" with scenarios {
+  with_two_orders(() => {
+    _ = ok("apply", "dispatch 1 1\ncancel 1\nsweep 2 -30 -1 10 2\nfinish 2\nsweep 3 20 0 30 0\n")
+    bytes = read_file_bytes("db/pages") else panic("the store has been made")
+    expect crc.crc32(0, bytes) == 3218363502
   })
 }
 
