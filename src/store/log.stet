@@ -5,6 +5,44 @@ part of store
 // Each corner of a sweep is packed into one value.
 const log = Tree { root: 6, key_columns: 2, columns: 6 }
 
+// The codes are on the disk, so a kind keeps its code for good, and a new kind takes the next one.
+table LineKind | code: Int {
+  add          | 1
+  close        | 2
+  dispatch     | 7
+  sweep        | 13
+  finish       | 9
+  cancel       | 11
+
+  created      | 3
+  merged       | 4
+  divided      | 5
+  dissolved    | 6
+  assigned     | 8
+  closed       | 10
+  released     | 12
+}
+
+// No two kinds share a code.
+claim every one: LineKind {
+  every other: LineKind { (one.code == other.code) == (one == other) }
+}
+
+fn kind_of(row: [Int]) -> LineKind? {
+  for kind in LineKind.all {
+    if kind.code == row[2] { return kind }
+  }
+
+  none
+}
+
+// A row of the log, without its key.
+data Line { kind: LineKind, values: [Int; 3] }
+
+fn Line.row(self, change: ChangeNumber, line: Size) -> [Int; 6] {
+  [change, line, @kind.code, @values[0], @values[1], @values[2]]
+}
+
 const map_side = 2 * max_coordinate + 1
 
 fn pack(point: Point) -> Int {
@@ -17,6 +55,55 @@ fn unpack(packed: Int) -> Point? {
 
 pub proof fn a_corner_reads_back(point: Point) { claim unpack(pack(point)) == point }
 
+fn line_of_change(change: Change) -> Line {
+  match change {
+    :add(report, at) => Line { kind: :add, values: [report, at.x, at.y] }
+    :close(report) => Line { kind: :close, values: [report, 0, 0] }
+    :dispatch(job, order) => Line { kind: :dispatch, values: [job, order, 0] }
+    :sweep(job, area) => Line { kind: :sweep, values: [job, pack(area.low), pack(area.high)] }
+    :finish(job) => Line { kind: :finish, values: [job, 0, 0] }
+    :cancel(job) => Line { kind: :cancel, values: [job, 0, 0] }
+  }
+}
+
+fn change_of(row: [Int]) -> Change? {
+  match try kind_of(row) {
+    :add => :add(try ReportNumber.of(row[3]), try point_of(row[4], row[5]))
+    :close => :close(try ReportNumber.of(row[3]))
+    :dispatch => :dispatch(try JobNumber.of(row[3]), try OrderNumber.of(row[4]))
+    :sweep =>
+      :sweep(try JobNumber.of(row[3]), try Area.between(try unpack(row[4]), try unpack(row[5])))
+    :finish => :finish(try JobNumber.of(row[3]))
+    :cancel => :cancel(try JobNumber.of(row[3]))
+    else => none
+  }
+}
+
+fn line_of_announcement(announcement: Announcement) -> Line {
+  match announcement {
+    :created(order) => Line { kind: :created, values: [order, 0, 0] }
+    :merged(order, into) => Line { kind: :merged, values: [order, into, 0] }
+    :divided(order, out_of) => Line { kind: :divided, values: [order, out_of, 0] }
+    :dissolved(order) => Line { kind: :dissolved, values: [order, 0, 0] }
+    :assigned(report) => Line { kind: :assigned, values: [report, 0, 0] }
+    :closed(report) => Line { kind: :closed, values: [report, 0, 0] }
+    :released(report) => Line { kind: :released, values: [report, 0, 0] }
+  }
+}
+
+fn announcement_of(row: [Int]) -> Announcement? {
+  match try kind_of(row) {
+    :created => :created(try OrderNumber.of(row[3]))
+    :merged => :merged(try OrderNumber.of(row[3]), try OrderNumber.of(row[4]))
+    :divided => :divided(try OrderNumber.of(row[3]), try OrderNumber.of(row[4]))
+    :dissolved => :dissolved(try OrderNumber.of(row[3]))
+    :assigned => :assigned(try ReportNumber.of(row[3]))
+    :closed => :closed(try ReportNumber.of(row[3]))
+    :released => :released(try ReportNumber.of(row[3]))
+    else => none
+  }
+}
+
 pub fn Store.append_to_log(edit self, change: Change, announcements: [Announcement]) -> Entry {
   claim if succeeds {
     result.number == old @changes_made + 1 and @changes_made == result.number
@@ -25,53 +112,12 @@ pub fn Store.append_to_log(edit self, change: Change, announcements: [Announceme
   @changes_made += 1
   @put_summary()
   number = @changes_made
-  log.put(edit @file, match change {
-    :add(report, at) => [number, 0, 1, report, at.x, at.y]
-    :close(report) => [number, 0, 2, report, 0, 0]
-    :dispatch(job, order) => [number, 0, 7, job, order, 0]
-    :sweep(job, area) => [number, 0, 13, job, pack(area.low), pack(area.high)]
-    :finish(job) => [number, 0, 9, job, 0, 0]
-    :cancel(job) => [number, 0, 11, job, 0, 0]
-  })
-
+  log.put(edit @file, line_of_change(change).row(number, 0))
   for at, announcement in announcements {
-    log.put(edit @file, match announcement {
-      :created(order) => [number, at + 1, 3, order, 0, 0]
-      :merged(order, into) => [number, at + 1, 4, order, into, 0]
-      :divided(order, out_of) => [number, at + 1, 5, order, out_of, 0]
-      :dissolved(order) => [number, at + 1, 6, order, 0, 0]
-      :assigned(report) => [number, at + 1, 8, report, 0, 0]
-      :closed(report) => [number, at + 1, 10, report, 0, 0]
-      :released(report) => [number, at + 1, 12, report, 0, 0]
-    })
+    log.put(edit @file, line_of_announcement(announcement).row(number, at + 1))
   }
 
   Entry { number, change, announcements }
-}
-
-fn change_of(row: [Int]) -> Change? {
-  match row[2] {
-    1 => :add(try ReportNumber.of(row[3]), try point_of(row[4], row[5]))
-    2 => :close(try ReportNumber.of(row[3]))
-    7 => :dispatch(try JobNumber.of(row[3]), try OrderNumber.of(row[4]))
-    9 => :finish(try JobNumber.of(row[3]))
-    11 => :cancel(try JobNumber.of(row[3]))
-    13 => :sweep(try JobNumber.of(row[3]), try Area.between(try unpack(row[4]), try unpack(row[5])))
-    else => none
-  }
-}
-
-fn announcement_of(row: [Int]) -> Announcement? {
-  match row[2] {
-    3 => :created(try OrderNumber.of(row[3]))
-    4 => :merged(try OrderNumber.of(row[3]), try OrderNumber.of(row[4]))
-    5 => :divided(try OrderNumber.of(row[3]), try OrderNumber.of(row[4]))
-    6 => :dissolved(try OrderNumber.of(row[3]))
-    8 => :assigned(try ReportNumber.of(row[3]))
-    10 => :closed(try ReportNumber.of(row[3]))
-    12 => :released(try ReportNumber.of(row[3]))
-    else => none
-  }
 }
 
 // Visits the changes that came after this many. Only the start of the next change, or the end of
