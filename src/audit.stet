@@ -4,19 +4,20 @@ import ./density { Density, OrderNumber, Report, ReportNumber }
 import ./grid { Area, Cell, Point }
 import ./history { Announcement, ChangeNumber, Entry, Filing, Job, JobNumber, JobState, Target }
 import ./pages { Damaged }
-import ./store { Order, RowCounts, Store }
+import ./store { Order, Store }
 
 pub data Totals { reports: Size, orders: Size, changes: Size }
 
 // Fails with the first thing that's wrong.
 pub fn check(edit db: Store) -> Totals {
   db.check_pages()
-  (rows, reports, orders) = (db.check_rows(), db.reports(), db.orders())
+  db.check_cells()
+  (reports, orders) = (db.reports(), db.orders())
   check_clusters(db.density, reports)
-  check_orders(edit db, reports, orders, rows.members)
+  check_orders(edit db, reports, orders)
   replay = replay_log(edit db)
-  check_log(edit db, replay, reports, orders, rows.filings)
-  check_jobs(edit db, replay, rows)
+  check_log(edit db, replay, reports, orders)
+  check_jobs(edit db, replay)
   Totals { reports: reports.size, orders: orders.size, changes: db.changes_made }
 }
 
@@ -87,7 +88,7 @@ fn positions_near(
   near
 }
 
-fn check_orders(edit db: Store, reports: [Report], orders: [Order], member_rows: Int) {
+fn check_orders(edit db: Store, reports: [Report], orders: [Order]) {
   by_order =
     reports.filter(each => each.membership is not none).group_by(each => each.membership?.order)
   if by_order.size != orders.size { fail wrong("the list of orders doesn't match the reports") }
@@ -100,7 +101,7 @@ fn check_orders(edit db: Store, reports: [Report], orders: [Order], member_rows:
     }
   }
 
-  if member_rows != orders.sum(order => Int(order.reports)) {
+  if db.count_rows(:members) != orders.sum(order => Int(order.reports)) {
     fail wrong("an order that isn't open has reports")
   }
 }
@@ -119,13 +120,16 @@ fn replay_log(edit db: Store) -> Replay {
 }
 
 // Replaying the log has to give the reports and the orders that there are now.
-fn check_log(edit db: Store, replay: Replay, reports: [Report], orders: [Order], filing_rows: Int) {
+fn check_log(edit db: Store, replay: Replay, reports: [Report], orders: [Order]) {
   filings = replay.filings
   for number, filing in filings {
     if db.filing(number) != filing { fail wrong("report {number} doesn't match the log") }
   }
 
-  if filing_rows != filings.size { fail wrong("a report is on file that the log doesn't have") }
+  if db.count_rows(:filings) != filings.size {
+    fail wrong("a report is on file that the log doesn't have")
+  }
+
   if filings.count((_, filing) => filing.closed_by is none) != reports.size
       or reports.any(
         each => not replay.is_open(each.number) or filings.get(each.number)?.at != each.at
@@ -140,9 +144,9 @@ fn check_log(edit db: Store, replay: Replay, reports: [Report], orders: [Order],
 }
 
 // It has to give the jobs too, each with the open reports that it was given.
-fn check_jobs(edit db: Store, replay: Replay, rows: RowCounts) {
+fn check_jobs(edit db: Store, replay: Replay) {
   if db.jobs() != replay.jobs
-      or rows.areas != replay.jobs.count((_, job) => job.target is :area(_)) {
+      or db.count_rows(:areas) != replay.jobs.count((_, job) => job.target is :area(_)) {
     fail wrong("the list of jobs doesn't match the log")
   }
 
@@ -153,7 +157,8 @@ fn check_jobs(edit db: Store, replay: Replay, rows: RowCounts) {
     }
   }
 
-  if rows.job_lists != replay.assignments.size or rows.assignments != replay.assignments.size {
+  if db.count_rows(:job_lists) != replay.assignments.size
+      or db.count_rows(:assignments) != replay.assignments.size {
     fail wrong("a report is in a job that the log doesn't have it in")
   }
 }

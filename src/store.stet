@@ -15,12 +15,15 @@ import ./pages { Damaged, Page }
 import ./roster { Roster }
 import ./tree { Tree }
 
-// 0 | radius, min_neighbors, orders made, changes made
-// 1 | the roots of the four tables of jobs
+// settings_key   | radius, min_neighbors, orders made, changes made
+// job_tables_key | the roots of the tables of jobs, once there has been a job
 const summary = Tree { root: 1, key_columns: 1, columns: 5 }
 
+const settings_key = 0
+const job_tables_key = 1
+
 // The tables that a new store has, in the order of their roots.
-const trees = [summary, cells, orders, members, filings, log]
+const first_tables = [summary, cells, orders, members, filings, log]
 
 pub type Store {
   file: Pager,
@@ -58,10 +61,10 @@ pub spec fn Store.has_filed_its_reports(self) -> Bool {
 pub spec fn Store.has_sound_jobs(self) -> Bool { @roster.is_sound(@stored.city) }
 
 pub fn create(folder: Path, rule: Density) {
-  first_row = [0, rule.grid.radius, rule.min_neighbors, 0, 0]
+  row = settings_row(rule, orders_made: 0, changes_made: 0)
   pager.create(
     folder,
-    trees.map(each => each.page(if each == summary { first_row[..] } else { [] })),
+    first_tables.map(each => each.page(if each == summary { row[..] } else { [] })),
   )
 }
 
@@ -73,11 +76,11 @@ pub fn open(folder: Path, access: pager.Access, limits: pager.Limits = pager.Lim
   }
 
   var file = pager.open(folder, access, limits)
-  row = summary.get(edit file, [0]) else fail bad_row("the summary")
+  row = summary.get(edit file, [settings_key]) else fail bad_row("the summary")
   rule = rule_of(row) else fail bad_row("the summary")
   orders_made = Size.of(row[3]) else fail bad_row("the summary")
   changes_made = Size.of(row[4]) else fail bad_row("the summary")
-  job_tables = summary.get(edit file, [1]).map(roots => JobTables.at(roots[1..]))
+  job_tables = summary.get(edit file, [job_tables_key]).map(roots => job_tables_of(roots))
   Store {
     file,
     job_tables,
@@ -88,8 +91,12 @@ pub fn open(folder: Path, access: pager.Access, limits: pager.Limits = pager.Lim
   }
 }
 
+fn settings_row(rule: Density, orders_made: Size, changes_made: Size) -> [Int; 5] {
+  [settings_key, rule.grid.radius, rule.min_neighbors, orders_made, changes_made]
+}
+
 fn rule_of(row: [Int]) -> Density? {
-  if row[0] != 0 { return none }
+  if row[0] != settings_key { return none }
   Density { grid: Grid { radius: try Radius.of(row[1]) }, min_neighbors: try Threshold.of(row[2]) }
 }
 
@@ -99,7 +106,7 @@ pub fn show_settings(folder: Path, show: fn(Density)) {
   var salvaged: Page? = none
   row = {
     var file = pager.open_and_salvage(folder, summary.root, edit salvaged)
-    summary.get(edit file, [0]) else fail bad_row("the summary")
+    summary.get(edit file, [settings_key]) else fail bad_row("the summary")
   } catch Damaged(damage) {
     if salvaged is some(page)
         and summary.first_row(page) is some(first)
@@ -128,13 +135,10 @@ pub fn Store.new_order_number(edit self) -> OrderNumber {
 }
 
 fn Store.put_summary(edit self) {
-  summary.put(edit @file, [
-    0,
-    @density.grid.radius,
-    @density.min_neighbors,
-    @orders_made,
-    @changes_made,
-  ])
+  summary.put(edit @file, settings_row(@density, @orders_made, @changes_made))
 }
+
+// Every table that the store has so far.
+fn Store.tables(self) -> List<Tree> { first_tables.list() + (@job_tables?.all() else []) }
 
 fn point_of(x: Int, y: Int) -> Point? { Point { x: try Coordinate.of(x), y: try Coordinate.of(y) } }

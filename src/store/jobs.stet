@@ -11,35 +11,55 @@ data JobTables {
   areas: Tree?,       // job | lowest x and y, highest x and y
 }
 
-fn JobTables.at(roots: [Int]) -> JobTables {
+fn JobTables.new(jobs: Int, lists: Int, assignments: Int) -> JobTables {
   JobTables {
-    jobs: Tree { root: roots[0], key_columns: 1, columns: 5 },
-    lists: Tree { root: roots[1], key_columns: 2, columns: 2 },
-    assignments: Tree { root: roots[2], key_columns: 1, columns: 2 },
-    areas: if roots[3] == 0 { none } else { Tree { root: roots[3], key_columns: 1, columns: 5 } },
+    jobs: Tree { root: jobs, key_columns: 1, columns: 5 },
+    lists: Tree { root: lists, key_columns: 2, columns: 2 },
+    assignments: Tree { root: assignments, key_columns: 1, columns: 2 },
+    areas: none,
   }
+}
+
+fn areas_at(root: Int) -> Tree { Tree { root, key_columns: 1, columns: 5 } }
+
+// The summary's row has their roots in this order.
+fn JobTables.all(self) -> List<Tree> {
+  var all: List<Tree> = [@jobs, @lists, @assignments]
+  if @areas is some(areas) { all.push(areas) }
+  all
+}
+
+fn JobTables.row(self) -> List<Int> {
+  var row = [job_tables_key] + @all().map(each => each.root)
+  row.grow_to(summary.columns, 0)
+  row
+}
+
+fn job_tables_of(row: [Int]) -> JobTables {
+  var tables = JobTables(row[1], row[2], row[3])
+  if row[4] != 0 { tables.areas = areas_at(row[4]) }
+  tables
 }
 
 fn Store.job_tables_to_write(edit self) -> JobTables {
   if @job_tables is some(tables) { return tables }
-  roots = List.filled_by(3, _ => tree.plant(edit @file))
-  @file.raise_version(pager.version_with_jobs)
-  @put_job_roots([roots[0], roots[1], roots[2], 0])
+  tables = JobTables(tree.plant(edit @file), tree.plant(edit @file), tree.plant(edit @file))
+  @put_job_tables(tables, pager.version_with_jobs)
+  tables
 }
 
 fn Store.areas_to_write(edit self) -> Tree {
-  JobTables { jobs, lists, assignments, areas } = @job_tables_to_write()
-  if areas is some(made) { return made }
-  root = tree.plant(edit @file)
-  @file.raise_version(pager.version_with_sweeps)
-  @put_job_roots([jobs.root, lists.root, assignments.root, root]).areas else panic("it has a root")
+  tables = @job_tables_to_write()
+  if tables.areas is some(areas) { return areas }
+  areas = areas_at(tree.plant(edit @file))
+  @put_job_tables(JobTables { ..tables, areas }, pager.version_with_sweeps)
+  areas
 }
 
-fn Store.put_job_roots(edit self, roots: [Int; 4]) -> JobTables {
-  summary.put(edit @file, [1, roots[0], roots[1], roots[2], roots[3]])
-  tables = JobTables.at(roots)
+fn Store.put_job_tables(edit self, tables: JobTables, version_needed: Int) {
+  @file.raise_version(version_needed)
+  summary.put(edit @file, tables.row())
   @job_tables = tables
-  tables
 }
 
 fn Store.target_of(edit self, job_row: [Int]) -> Target? {
