@@ -60,8 +60,8 @@ pub fn add_totals(edit out: Text, totals: Totals) {
 }
 
 // These are the words that `init` takes, so the numbers have no commas.
-pub fn add_settings(edit out: Text, rule: Density) {
-  out.add("--radius {rule.grid.radius} --neighbors {rule.min_neighbors}\n")
+pub fn of_settings(rule: Density) -> Text {
+  "--radius {rule.grid.radius} --neighbors {rule.min_neighbors}\n"
 }
 
 // Describes a report whether it's open or closed. Returns none if there has never been one.

@@ -34,6 +34,11 @@ claim never uses io.File.resize except [pager.Pager.replay]
 // No run goes around the queue for a store, except to make one.
 claim never uses io.Folder.lock except [pager.lock_in_turn, pager.create]
 
+// Recovery writes, so even a query has the store alone for that.
+claim before pager.recover(_, _) {
+  last io.Folder.lock(shared: is_shared) returned _ and not is_shared
+}
+
 // Keeps one work order for each dense patch of pothole reports.
 data Options {
   folder: cli.File,  // the store's folder
@@ -139,27 +144,38 @@ fn record_all(folder: Path, requests: [Request], group: GroupSize) -> RefusedReq
   refused
 }
 
+type OnDamage = print_nothing | print_what_was_read
+
 // The store is let go before the answer is printed, so a slow reader of that holds nobody up.
-fn query<E>(folder: Path, answer: fn(edit Store, edit Text) fails E) {
+fn query<E>(
+  folder: Path,
+  answer: fn(edit Store, edit Text) fails E | Damaged,
+  on_damage: OnDamage = :print_nothing,
+) {
   var out = ""
   {
     var db = store.open(folder, :reading)
     answer(edit db, edit out)
+  } catch Damaged(damage) {
+    if on_damage is :print_what_was_read { io.write_stdout(out) }
+    fail damage
   }
 
   io.write_stdout(out)
 }
 
-// For a query that helps to rebuild a store. What it has by the time it meets damage is printed
-// too.
-fn salvage<E>(answer: fn(edit Text) fails E | Damaged) {
-  var out = ""
-  answer(edit out) catch Damaged(damage) {
-    io.write_stdout(out)
-    fail damage
-  }
+fn show_log(folder: Path, after: Count) {
+  query(folder, on_damage: :print_what_was_read, answer: (edit db, edit out) => {
+    if after > db.changes_made { fail Refusal.beyond_the_log(db.changes_made) }
+    db.scan_log(after, entry => lines.add_entry(edit out, entry))
+  })
+}
 
-  io.write_stdout(out)
+// This is no `query`, since it answers even from a store that won't open.
+fn show_settings(folder: Path) {
+  found = store.read_settings(folder)
+  io.write_stdout(lines.of_settings(found.rule))
+  if found.damage is some(damage) { fail damage }
 }
 
 fn run(folder: Path, command: Command) {
@@ -210,14 +226,8 @@ fn run(folder: Path, command: Command) {
         lines.add_report(edit out, edit db, report)
       }
     })
-    :log(options) => salvage((edit out) => {
-      var db = store.open(folder, :reading)
-      if options.after > db.changes_made { fail Refusal.beyond_the_log(db.changes_made) }
-      db.scan_log(options.after, entry => lines.add_entry(edit out, entry))
-    })
-    :settings => salvage((edit out) => {
-      store.show_settings(folder, rule => lines.add_settings(edit out, rule))
-    })
+    :log(options) => show_log(folder, options.after)
+    :settings => show_settings(folder)
     :check => query(folder, (edit db, edit out) => lines.add_totals(edit out, audit.check(edit db)))
   }
 }

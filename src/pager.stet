@@ -134,44 +134,45 @@ pub fn create(path: Path, first_pages: [Page]) {
   folder.save(page_file, bytes)
 }
 
-// Waits for its turn. Readers share the store, and a writer has it alone.
 pub fn open(path: Path, access: Access, limits: Limits = Limits {}) -> Pager {
-  open_with(path, access, limits, _ => {})
+  wait_for_turn(path, access).open(limits)
 }
 
-// Opens the store to read. First, in case that fails, it sets `found` to this page as the page file
-// has it, if it's readable. The journal may have a later copy.
-pub fn open_and_salvage(path: Path, number: Size, edit found: Page?) -> Pager {
-  open_with(path, :reading, Limits {}, file => {
-    if load(file, 0) is some(page) { refuse_unknown_version(page) }
-    found = load(file, number)
-  })
-}
+// A run's hold on a store, before any of that has been read or checked.
+pub type Turn { access: Access, folder: io.Folder, lock: io.Lock, file: io.File, has_journal: Bool }
 
-// Lends the page file to `peek` once the store is locked, and before anything is checked.
-fn open_with<E>(path: Path, access: Access, limits: Limits, peek: fn(io.File) fails E) -> Pager {
-  // Recovery writes, so even a reader has the store alone for that.
-  claim before recover(_, _, _, _, _) {
-    last io.Folder.lock(shared: is_shared) returned _ and not is_shared
-  }
-
+// Readers share the store, and a writer has it alone. So does a reader that finds a journal, since
+// recovery writes.
+pub fn wait_for_turn(path: Path, access: Access) -> Turn {
   if access is :reading {
     folder = open_folder(path, :reading)
-    shared_lock = lock_in_turn(folder, :reading)
+    lock = lock_in_turn(folder, :reading)
     if not folder.exists(journal_file) {
       file = folder.open(page_file)
-      peek(file)
-      return from_page_file(folder, shared_lock, file, limits)
+      return Turn { access, folder, lock, file, has_journal: false }
     }
   }
 
   folder = open_folder(path, :writing)
   lock = lock_in_turn(folder, :writing)
   file = folder.open_to_write(page_file, create: false)
-  peek(file)
-  if folder.exists(journal_file) { return recover(folder, lock, file, limits, access) }
-  if access is :writing { refuse_hard_link(file) }
-  from_page_file(folder, lock, file, limits)
+  has_journal = folder.exists(journal_file)
+  Turn { access, folder, lock, file, has_journal }
+}
+
+// Returns the page file's own copy of a page, if that's readable, however damaged the rest of the
+// store is. The journal may have a later copy.
+pub fn Turn.salvage(self, number: Size) -> Page? {
+  if load(@file, 0) is some(page) { refuse_unknown_version(page) }
+  load(@file, number)
+}
+
+pub fn Turn.open(take self, limits: Limits = Limits {}) -> Pager {
+  if @has_journal { return recover(self, limits) }
+  if @access is :writing { refuse_hard_link(@file) }
+  Turn { folder, lock, file, .. } = take self
+  header = header_of(load(file, 0) else fail unreadable(0))
+  Pager { folder, lock, file, limits, header, checkpointed: header }
 }
 
 // Another folder that links to the page file has its own lock and journal. A link can be made at
@@ -193,29 +194,14 @@ fn open_folder(path: Path, access: Access) -> io.Folder {
   folder
 }
 
-fn from_page_file(
-  take folder: io.Folder,
-  take lock: io.Lock,
-  take file: io.File,
-  limits: Limits,
-) -> Pager {
-  header = header_of(load(file, 0) else fail unreadable(0))
-  Pager { folder, lock, file, limits, header, checkpointed: header }
-}
-
-fn recover(
-  take folder: io.Folder,
-  take lock: io.Lock,
-  take file: io.File,
-  limits: Limits,
-  access: Access,
-) -> Pager {
+fn recover(take turn: Turn, limits: Limits) -> Pager {
   // No answer comes from a commit that a power cut could still take away.
   claim if succeeds {
     Pager.replay returned _
       or any io.Folder.sync_all(_, paths) returned _ { paths.has(journal_file) and paths.has("") }
   }
 
+  Turn { access, folder, lock, file, .. } = take turn
   journal.Contents { head, pages: changed, .. } = journal.read(folder.read(journal_file))
   header = header_of(changed.get(0) else fail unreadable(0))
 

@@ -11,7 +11,7 @@ import ./history {
 }
 import ./ledger { Ledger }
 import ./pager { Pager }
-import ./pages { Damaged, Page }
+import ./pages { Damaged }
 import ./roster { Roster }
 import ./tree { Tree }
 
@@ -100,24 +100,26 @@ fn rule_of(row: [Int]) -> Density? {
   Density { grid: Grid { radius: try Radius.of(row[1]) }, min_neighbors: try Threshold.of(row[2]) }
 }
 
-// Shows the settings. If the store is damaged, it shows them before it fails, so long as the
-// summary's one page is readable. They never change, so any copy of that page will do.
-pub fn show_settings(folder: Path, show: fn(Density)) {
-  var salvaged: Page? = none
-  row = {
-    var file = pager.open_and_salvage(folder, summary.root, edit salvaged)
-    summary.get(edit file, [settings_key]) else fail bad_row("the summary")
+// The settings, and the damage that was met on the way to them, if there was any.
+pub data FoundSettings { rule: Density, damage: Damaged? = none }
+
+// Even a damaged store gives its settings, so long as the summary's one page is readable. They
+// never change, so any copy of that page will do.
+pub fn read_settings(folder: Path) -> FoundSettings {
+  turn = pager.wait_for_turn(folder, :reading)
+  salvaged = salvage_rule(turn)
+  {
+    var file = turn.open()
+    row = summary.get(edit file, [settings_key]) else fail bad_row("the summary")
+    FoundSettings { rule: rule_of(row) else fail bad_row("the summary") }
   } catch Damaged(damage) {
-    if salvaged is some(page)
-        and summary.first_row(page) is some(first)
-        and rule_of(first) is some(rule) {
-      show(rule)
-    }
-
-    fail damage
+    FoundSettings { rule: salvaged else fail damage, damage }
   }
+}
 
-  show(rule_of(row) else fail bad_row("the summary"))
+fn salvage_rule(turn: pager.Turn) -> Density? {
+  page = try turn.salvage(summary.root)
+  rule_of(try summary.first_row(page))
 }
 
 fn bad_row(what: Str) -> Damaged { Damaged { what: "the row for {what} is missing or invalid" } }
