@@ -13,13 +13,19 @@ pub data Head { salt: Int, commits: Size, page_count: Size }
 // What the whole commits add up to: the latest copy of each page.
 pub data Contents { head: Head, commits: Size, pages: Map<Int, Page> }
 
-// What comes before the records. Earlier builds wrote one short head, and confirmed nothing.
-data Start { head: Head, confirmed: Size? }
+// What comes before the records, and how to read those. It has all that differs between formats.
+data Start {
+  head: Head,
+  size: Size,           // in bytes
+  seals_places: Bool,   // whether a record's checksum depends on its place, as well as on the salt
+  last_required: Int,   // A journal that lacks this commit is damaged.
+  last_confirmed: Int,  // Nobody has been told of a commit after this one.
+}
 
 data Record { commit: Int, is_last: Bool, number: Int, page: Page }
 
 const heads_bytes = 2 * page_bytes
-const short_head_bytes = 32
+const old_head_bytes = 32
 const record_bytes = 24 + page_bytes
 
 // Each head has a page of its own, so that a torn write reaches nothing else.
@@ -76,18 +82,43 @@ fn read_start(bytes: [u8]) -> Start? {
   match (read_head(bytes, 0), read_head(bytes, 1)) {
     (some((head, first)), some((other, second))) => {
       if head != other { return none }
-      Start { head, confirmed: max(first, second) }
+      start_confirming(head, max(first, second))
     }
 
     // The one that's unreadable may have confirmed the next commit.
     (some((head, commit)), none) | (none, some((head, commit))) => {
-      Start { head, confirmed: try Size.of(commit + 1) }
+      start_confirming(head, try Size.of(commit + 1))
     }
-    (none, none) => {
-      words = try pages.unseal(try bytes.slice(0, short_head_bytes), 0)
-      Start { head: try head_of(words), confirmed: none }
-    }
+    (none, none) => read_old_start(bytes)
   }
+}
+
+fn start_confirming(head: Head, commit: Size) -> Start {
+  Start {
+    head,
+    size: heads_bytes,
+    seals_places: true,
+    last_required: commit,
+    last_confirmed: commit,
+  }
+}
+
+// Builds from before the confirmations wrote one short head. Only the commit that was saved with it
+// is sure to be there, but any whole one may have been printed, so each counts as confirmed.
+fn read_old_start(bytes: [u8]) -> Start? {
+  words = try pages.unseal(try bytes.slice(0, old_head_bytes), 0)
+  head = try head_of(words)
+  Start {
+    head,
+    size: old_head_bytes,
+    seals_places: false,
+    last_required: head.commits + 1,
+    last_confirmed: Int.max_value(),
+  }
+}
+
+fn Start.seed(self, place: Size) -> Int {
+  if @seals_places { @head.salt ^ place } else { @head.salt }
 }
 
 fn read_record(bytes: [u8], seed: Int) -> Record? {
@@ -99,15 +130,12 @@ fn read_record(bytes: [u8], seed: Int) -> Record? {
 // Leaves out a torn last commit, or with `only_confirmed` any that's still to be confirmed. Fails
 // for any damage that a crash can't have caused.
 pub fn read(bytes: [u8], only_confirmed: Bool = false) -> Contents {
-  Start { head, confirmed } = read_start(bytes)
-    else fail Damaged { what: "the journal's head is unreadable" }
-  is_old = confirmed is none
-  records = bytes[(if is_old { short_head_bytes } else { heads_bytes })..]
-  var contents = Contents { head, commits: head.commits, pages: Map() }
+  start = read_start(bytes) else fail Damaged { what: "the journal's head is unreadable" }
+  var contents = Contents { head: start.head, commits: start.head.commits, pages: Map() }
   var pending = List<Record>(), is_torn = false
-  for place, chunk in records.chunks(record_bytes) {
-    if only_confirmed and confirmed == contents.commits { break }
-    record = read_record(chunk, if is_old { head.salt } else { head.salt ^ place }) else {
+  for place, chunk in bytes[start.size..].chunks(record_bytes) {
+    if only_confirmed and contents.commits == start.last_confirmed { break }
+    record = read_record(chunk, start.seed(place)) else {
       is_torn = true
       continue
     }
@@ -121,7 +149,7 @@ pub fn read(bytes: [u8], only_confirmed: Bool = false) -> Contents {
     }
   }
 
-  if contents.commits < (confirmed else (head.commits + 1)) { fail missing(contents.commits + 1) }
+  if contents.commits < start.last_required { fail missing(contents.commits + 1) }
   contents
 }
 
