@@ -25,17 +25,21 @@ pub data Limits { cache: Size = 16_384, journal: Size = 16_384 }
 data Header {
   commits: Size,
   page_count: Size,
-  first_free: Size,          // starts a chain of free pages, or is 0
-  fingerprint: Int = 0,      // of every page that has been committed, to tell page files apart
-  old_fingerprint: Int = 0,  // the page file's, when this commit's journal began
-  version: Int = first_version,
+  first_free: Size,              // starts a chain of free pages, or is 0
+  fingerprint: Int = 0,          // of every page that has been committed, to tell page files apart
+  old_fingerprint: Int = 0,      // the page file's, when this commit's journal began
+  version: Int = first_version,  // the oldest format that can hold this store
 }
 
 const magic = 0x706f_7468_6f6c_6573  // "potholes"
+
+// A store's version is only raised once it needs to be, so that earlier builds can open it until
+// then.
 const first_version = 1
 pub const version_with_jobs = 2    // Earlier builds wouldn't keep the tables of jobs in step.
 pub const version_with_sweeps = 3  // Earlier builds would call a sweep's rows damaged.
-const version = version_with_sweeps
+const newest_version = version_with_sweeps
+
 const free_mark = -1
 const page_file = "pages"
 const journal_file = "journal"
@@ -80,7 +84,9 @@ fn Header.page(self) -> Page {
 }
 
 fn refuse_unknown_version(page: Page) {
-  if page[0] != magic or not first_version <= page[1] <= version { fail Problem.unknown_version }
+  if page[0] != magic or not first_version <= page[1] <= newest_version {
+    fail Problem.unknown_version
+  }
 }
 
 fn header_of(page: Page) -> Header {
@@ -203,38 +209,57 @@ fn recover(take turn: Turn, limits: Limits) -> Pager {
 
   Turn { access, folder, lock, file, .. } = take turn
   journal.Contents { head, pages: changed, .. } = journal.read(folder.read(journal_file))
-  header = header_of(changed.get(0) else fail unreadable(0))
+  header = header_among(changed)
+  refuse_foreign_journal(file, head, header)
 
+  var pager = Pager { folder, lock, file, limits, header, checkpointed: header, changed }
+  pager.replay(head) catch io.Error(e) {
+    if access is :writing or e.reason is not :full { fail e }
+    pager.answer_from_journal()
+  }
+
+  pager
+}
+
+fn header_among(journaled: Map<Int, Page>) -> Header {
+  header_of(journaled.get(0) else fail unreadable(0))
+}
+
+// Fails unless a crash of the journal's own store could have left this page file. `last` is the
+// header in the journal's last commit.
+fn refuse_foreign_journal(file: io.File, head: journal.Head, last: Header) {
   // A checkpoint that was cut short may have torn page 0, and then there's nothing to compare.
-  if load(file, 0) is some(page) and not fits_journal(header_of(page), head, header) {
+  if load(file, 0) is some(page) and not fits_journal(header_of(page), head, last) {
     fail Damaged { what: "the journal doesn't belong to the page file" }
   }
 
   // The journal's own page file only grows, from its size at the start to that of the last commit.
-  if not head.page_count * page_bytes <= file.size() <= header.page_count * page_bytes {
+  if not head.page_count * page_bytes <= file.size() <= last.page_count * page_bytes {
     fail Damaged { what: "the page file's size doesn't fit the journal" }
   }
-
-  var pager = Pager { folder, lock, file, limits, header, checkpointed: header, changed }
-  pager.replay(head) catch io.Error(e) {
-    // On a full disk, a reader can still answer from the journal's pages.
-    if access is :writing or e.reason is not :full { fail e }
-    pager.folder.sync_all([journal_file, ""])
-
-    // Only confirmed commits are sure to be on the disk. The replay may have confirmed one more,
-    // and begun to write it to the page file, so this reads the journal as it is now.
-    pager.changed = journal.read(pager.folder.read(journal_file), only_confirmed: true).pages
-    pager.header = header_of(pager.changed.get(0) else fail unreadable(0))
-  }
-
-  pager
 }
 
 // Whether a page file is the one that the journal began with, or the one that its last commit
 // gives.
 fn fits_journal(found: Header, head: journal.Head, last: Header) -> Bool {
   if found.commits != head.commits { return found == last }
-  found.fingerprint == last.old_fingerprint or last.fingerprint == 0
+
+  // A build from before the fingerprints didn't note the page file's, even if that had one. So for
+  // its journal, the count of commits has to do.
+  is_from_before_fingerprints = last.fingerprint == 0
+  is_from_before_fingerprints or found.fingerprint == last.old_fingerprint
+}
+
+// On a full disk, the journal can't be replayed, but a reader can still answer from its pages.
+fn Pager.answer_from_journal(edit self) {
+  proved require @uncommitted.is_empty() and @clean.is_empty()
+
+  @folder.sync_all([journal_file, ""])
+
+  // Only confirmed commits are sure to be on the disk. The replay may have confirmed one more, and
+  // begun to write it to the page file, so this reads the journal as it is now.
+  @changed = journal.read(@folder.read(journal_file), only_confirmed: true).pages
+  @header = header_among(@changed)
 }
 
 // Whether the latest look at a file's links found no other name, and nothing has been written

@@ -9,14 +9,19 @@ part of pager
 const places = 1 << 60
 type Place = Int where 0 <= it < places
 
+// Readers and writers each have a band of bytes, with one for every place. A page file has at most
+// 1 << 60 bytes, and a lock can't start beyond 1 << 62, so these are the last two bands that fit.
+// Builds can only see each other's places while they agree on these numbers.
+const readers_band = 2 * places
+const writers_band = 3 * places
+
 const near_places = 8
 const time_before_notice = 10s  // The folder's lock gives its own notice after as long.
 
-// Readers and writers each have a byte for every place.
 fn byte_of(access: Access, place: Place) -> Int {
   match access {
-    :reading => 2 * places + place
-    :writing => 3 * places + place
+    :reading => readers_band + place
+    :writing => writers_band + place
   }
 }
 
@@ -41,9 +46,15 @@ fn is_held_up(queue: io.File, access: Access, place: Int) -> Bool {
 }
 
 // Returns the first place behind all who are waiting. Runs that come together may get the same one.
+//
+// A run can only ask whether any byte of a range is locked, and not which, so it has to search.
+// Places start from 0 again whenever the queue empties, so the back is nearly always close to that.
+// Doubling finds an upper bound there in a step or two, where halving all the places would take 60.
 fn back_of(queue: io.File) -> Place {
   var low: Place = 0, high: Place = 0
   while high < places - 1 and is_anyone_from(queue, high) { (low, high) = (high + 1, 2 * high + 1) }
+
+  // Someone is at `low - 1` or later, unless `low` is 0, and nobody is at `high` or later.
   while low < high {
     middle = (low + high) / 2
     if is_anyone_from(queue, middle) { low = middle + 1 } else { high = middle }
