@@ -12,11 +12,11 @@ import ./store { Store }
 // know whether a change got through can send it again.
 pub type Outcome = recorded(Entry) | repeated(ChangeNumber, Change)
 
+// Why a change can't be made. A query for something unknown is refused in the same words.
 pub type Refusal =
   | number_taken(ReportNumber, Point)
   | unknown_report(ReportNumber)
   | unknown_order(OrderNumber)
-  | beyond_the_log(last: Size)
   | nothing_free(OrderNumber)
   | nothing_to_sweep(Area)
   | job_taken(JobNumber, Target)
@@ -30,7 +30,6 @@ pub Refusal is Shown {
       :number_taken(number, at) => "report {number} was already added, at {at}"
       :unknown_report(number) => "there's no report {number}"
       :unknown_order(order) => "there's no open order {order}"
-      :beyond_the_log(last) => "the store's last change is {last}"
       :nothing_free(order) => "order {order} has no free report"
       :nothing_to_sweep(area) => "there's no free report from {area.low} to {area.high}"
       :job_taken(job, :order(order)) => "job {job} was already dispatched, to order {order}"

@@ -92,6 +92,7 @@ Options is cli.Cli { folder as "STORE", command as "COMMAND" }
 Corners is cli.Cli { x1 as "X1", y1 as "Y1", x2 as "X2", y2 as "Y2" }
 
 type RefusedRequest { line: Int?, refusal: Refusal }
+type BeyondTheLog { last: Size }
 
 fn make_changes(folder: Path, requests: [Request], group: GroupSize = 1) {
   with Backlog = printer.new_backlog() {
@@ -166,7 +167,7 @@ fn query<E>(
 
 fn show_log(folder: Path, after: Count) {
   query(folder, on_damage: :print_what_was_read, answer: (edit db, edit out) => {
-    if after > db.changes_made { fail Refusal.beyond_the_log(db.changes_made) }
+    if after > db.changes_made { fail BeyondTheLog { last: db.changes_made } }
     db.scan_log(after, entry => lines.add_entry(edit out, entry))
   })
 }
@@ -252,6 +253,7 @@ fn main() -> u8 {
         place = if request.line is some(line) { "line {line}: " } else { "" }
         stop(:refused, "{place}{request.refusal}")
       }
+      BeyondTheLog(beyond) => stop(:refused, "the store's last change is {beyond.last}")
       batch.BadLine(bad) => stop(:misused, "line {bad.line}: {bad.flaw.message}")
       pager.Problem(:already_a_store) => stop(:refused, "there's a store there already")
       pager.Problem(:no_store) => stop(:misused, "there's no store there. Make one with init")
