@@ -6,6 +6,7 @@ import ./grid { Area, Point }
 import ./history { Announcement, Change, ChangeNumber, Entry, Filing, Job, JobNumber, Target }
 import ./joining
 import ./pager
+import ./promises
 import ./store { Store }
 
 // A change that has been recorded before is a repeat, and does nothing. So a caller who doesn't
@@ -43,161 +44,54 @@ pub Refusal is Shown {
 }
 
 // Updates the clusters and logs the change with its announcements, all for the next commit.
+// The claims are grouped by how the call ends. ledger.stet explains `reads_agree`.
 pub fn record(edit db: Store, change: Change) -> Outcome {
-  spec was_right = (old db).is_sound() and (old db).has_filed_its_reports()
+  spec was_right = promises.has_right_reports(old db)
   spec jobs_were_right = was_right and (old db).has_sound_jobs()
-  spec earlier = old db.stored.city
 
-  // The orders still match a fresh calculation, for just the reports that are open.
-  claim if db.reads_agree and was_right and (succeeds or fails Refusal) {
-    db.is_sound() and db.has_filed_its_reports()
-  }
+  // These hold however it ends.
+  claim promises.keeps_every_number_on_file(old db, db)
+  claim if db.reads_agree { promises.reopens_no_report(old db, db) }
+  claim if change is :sweep(_, _) { promises.has_written_no_report_or_order() }
+  claim pager.Pager.commit never called
 
-  claim if db.reads_agree and was_right and succeeds and result is :recorded(_) {
-    match change {
-      :add(number, at) => identical(db.stored.city, earlier.with_report(number, at))
-      :close(number) => db.stored.city == earlier.without(number)
-      :finish(job) => db.stored.city.rule == earlier.rule and every number: ReportNumber {
-        db.stored.city.places.get(number)
-          == if (old db.roster).has(job, number) { none } else { earlier.places.get(number) }
+  // Unless damage or a file error stops it halfway, it leaves a right store right, and it takes
+  // effect just if it should.
+  claim if db.reads_agree and (succeeds or fails Refusal) {
+    took_effect = succeeds and result is :recorded(_)
+    (if was_right { promises.has_right_reports(db) })
+      and (if jobs_were_right { db.has_sound_jobs() })
+      and (if change is :add(number, _) { db.filed.has(number) })
+      and if jobs_were_right or change is not :dispatch(_, _) | :sweep(_, _) {
+        took_effect == promises.should_take_effect(old db, change)
       }
-      :dispatch(_, _) | :sweep(_, _) | :cancel(_) => identical(db.stored, old db.stored)
-    }
   }
 
-  claim if fails Refusal or (succeeds and result is :repeated(_, _)) {
-    identical(db.stored, old db.stored) and identical(db.roster, old db.roster)
-  }
-
-  // A report's number stays on file for good, and a report is added just if its number is new.
-  claim every number: ReportNumber {
-    if (old db.filed).has(number) { db.filed.has(number) }
-  }
-
-  claim if db.reads_agree and (succeeds or fails Refusal) and change is :add(number, _) {
-    db.filed.has(number) and (succeeds and result is :recorded(_)) == not (old db.filed).has(number)
-  }
-
-  // Closing a report takes effect just if it's on file as open.
-  claim if db.reads_agree and (succeeds or fails Refusal) and change is :close(number) {
-    (succeeds and result is :recorded(_))
-      == ((old db.filed).get(number) is some(filing) and filing.closed_by is none)
-  }
-
-  // A report that has been closed stays closed.
-  claim every number: ReportNumber {
-    if db.reads_agree and is_closed(old db.filed, number) { is_closed(db.filed, number) }
-  }
-
-  claim if db.reads_agree and succeeds and change is :close(number) { is_closed(db.filed, number) }
-
-  // Jobs still have only open reports, and none of them twice.
-  claim if db.reads_agree and jobs_were_right and (succeeds or fails Refusal) {
-    db.has_sound_jobs()
-  }
-
-  // A job that's out has just the reports that it was given and that are still open. Those
-  // are the ones that a finish takes from the city, as claimed above, and files as closed.
-  claim if db.reads_agree and jobs_were_right and succeeds {
-    every job: JobNumber {
-      every number: ReportNumber {
-        if (old db.roster).jobs.has(job) {
-          db.roster.has(job, number)
-            == ((old db.roster).has(job, number)
-              and db.stored.city.is_open(number)
-              and db.roster.is_out(job))
-        }
+  // These hold whether it takes effect or is a repeat.
+  claim if db.reads_agree and succeeds {
+    (if change is :close(number) { promises.is_closed(db, number) })
+      and if jobs_were_right {
+        promises.leaves_jobs_their_open_reports(old db, db)
+          and promises.sweeps_nothing_from_outside(old db, db, change)
       }
-    }
   }
 
-  claim if db.reads_agree and succeeds and change is :finish(job) and result is :recorded(entry) {
-    every number: ReportNumber {
-      if (old db.roster).has(job, number) {
-        db.filed.get(number)?.closed_by == entry.number
-      } else {
-        db.filed.get(number) == (old db.filed).get(number)
-      }
-    }
-  }
-
-  // A dispatch takes effect just if its number is new and its order has a free report, and then the
-  // job gets just those.
-  claim if db.reads_agree
-      and jobs_were_right
-      and (succeeds or fails Refusal)
-      and change is :dispatch(job, order) {
-    (succeeds and result is :recorded(_))
-      == (not (old db.roster).jobs.has(job)
-        and any number: ReportNumber { is_waiting(old db, order, number) })
-  }
-
-  claim if db.reads_agree
-      and jobs_were_right
-      and succeeds
-      and change is :dispatch(job, order)
-      and result is :recorded(_) {
-    every number: ReportNumber {
-      db.roster.has(job, number) == is_waiting(old db, order, number)
-    }
-  }
-
-  // A sweep takes effect just if its number is new and its area has a free report, and then the job
-  // gets just those.
-  claim if db.reads_agree
-      and jobs_were_right
-      and (succeeds or fails Refusal)
-      and change is :sweep(job, area) {
-    (succeeds and result is :recorded(_))
-      == (not (old db.roster).jobs.has(job)
-        and any number: ReportNumber { is_free_inside(old db, area, number) })
-  }
-
-  claim if db.reads_agree
-      and jobs_were_right
-      and succeeds
-      and change is :sweep(job, area)
-      and result is :recorded(_) {
-    every number: ReportNumber {
-      db.roster.has(job, number) == is_free_inside(old db, area, number)
-    }
-  }
-
-  // Whichever job gains a report by a sweep, it's none from beyond the edges.
-  claim if db.reads_agree and jobs_were_right and succeeds and change is :sweep(_, area) {
-    every job: JobNumber {
-      every number: ReportNumber {
-        if db.roster.has(job, number) and not (old db.roster).has(job, number) {
-          earlier.places.get(number) is some(at)
-            and not (at.x < area.low.x
-              or at.x > area.high.x
-              or at.y < area.low.y
-              or at.y > area.high.y)
-        }
-      }
-    }
-  }
-
-  // However a sweep ends, it has written no report, filing or order.
-  claim if change is :sweep(_, _) {
-    Store.put_report never called
-      and Store.remove_report never called
-      and Store.put_filing never called
-      and Store.new_order_number never called
-  }
-
-  // A finish or a cancel takes effect just if the job is out.
-  claim if db.reads_agree
-      and (succeeds or fails Refusal)
-      and change is :finish(job) | :cancel(job) {
-    (succeeds and result is :recorded(_)) == (old db.roster).is_out(job)
-  }
-
-  // Nothing else makes, ends or alters a job.
+  // A change that takes effect does all that it says, and no more.
   claim if db.reads_agree and succeeds and result is :recorded(entry) {
-    every job: JobNumber {
-      db.roster.jobs.get(job) == job_after(change, entry.number, job, (old db.roster).jobs.get(job))
-    }
+    promises.alters_just_its_own_job(old db, db, change, entry.number)
+      and promises.files_a_finished_job_as_closed(old db, db, change, entry.number)
+      and (if was_right { promises.alters_just_its_own_reports(old db, db, change) })
+      and if jobs_were_right {
+        promises.gives_a_new_job_its_free_reports(old db, db, change)
+      }
+  }
+
+  // A repeat or a refusal changes no cluster and no job.
+  claim if fails Refusal or (succeeds and result is :repeated(_, _)) {
+    identical(db.stored, old db.stored)
+      and identical(db.roster, old db.roster)
+      and joining.add never called
+      and dividing.close never called
   }
 
   // A report is added only if its number has never been used, and closed only if it's open.
@@ -209,37 +103,13 @@ pub fn record(edit db: Store, change: Change) -> Outcome {
   }
 
   // What's logged is this change and just what it caused, and it's logged exactly once.
-  claim before Store.append_to_log(_, logged, announcements) {
-    logged == change and match change {
-      :add(_, _) => joining.add returned announcements
-      :close(_) => dividing.close returned announcements
-      :finish(job) => any Store.job_list(_, listed) returned reports {
-        listed == job and any dividing.close returned orders {
-          announcements == reports.map(report => Announcement.closed(report)) + orders
-        }
-      }
-      :cancel(job) => any Store.job_list(_, listed) returned reports {
-        listed == job and announcements == reports.map(report => Announcement.released(report))
-      }
-      :dispatch(_, order) => any crews.free_reports(_, asked) returned reports {
-        asked == order and announcements == reports.map(report => Announcement.assigned(report))
-      }
-      :sweep(_, area) => any crews.free_reports_inside(_, asked) returned reports {
-        asked == area and announcements == reports.map(report => Announcement.assigned(report))
-      }
-    }
-  }
-
   claim if succeeds {
     Store.append_to_log.calls.size == Int(result is :recorded(_))
   }
 
-  // A repeat or a refusal changes no cluster, and nothing is committed halfway.
-  claim if fails Refusal or (succeeds and result is :repeated(_, _)) {
-    joining.add never called and dividing.close never called
+  claim before Store.append_to_log(_, logged, announcements) {
+    logged == change and promises.are_what_it_caused(change, announcements)
   }
-
-  claim pager.Pager.commit never called
 
   match change {
     :add(number, at) => add(edit db, number, at)
@@ -361,22 +231,4 @@ fn cancel(edit db: Store, number: JobNumber) -> Outcome {
   crews.unassign_all(edit db, number, reports)
   db.put_job(number, Job { ..job, state: :canceled(entry.number) })
   :recorded(entry)
-}
-
-spec fn is_closed(filed: SpecMap<ReportNumber, Filing>, number: ReportNumber) -> Bool {
-  filed.get(number) is some(filing) and filing.closed_by is not none
-}
-
-// What's on file for a job once this change has taken effect, as the change numbered `by`.
-spec fn job_after(change: Change, by: ChangeNumber, number: JobNumber, before: Job?) -> Job? {
-  match (change, before) {
-    (:dispatch(job, order), none) if job == number => Job {
-      target: :order(order),
-      dispatched_by: by,
-    }
-    (:sweep(job, area), none) if job == number => Job { target: :area(area), dispatched_by: by }
-    (:finish(job), some(out)) if job == number => Job { ..out, state: :finished(by) }
-    (:cancel(job), some(out)) if job == number => Job { ..out, state: :canceled(by) }
-    else => before
-  }
 }
