@@ -10,6 +10,7 @@ import server/scenarios {
 }
 import ./history
 import ./journal
+import ./pages { page_bytes }
 
 // Runs a command that has to succeed, and returns what it prints.
 fn ok(command: Str, input: Str = "") -> Text {
@@ -22,12 +23,88 @@ fn failure(exit_code: u8, message: Str, stdout: Str = "") -> CommandResult {
   CommandResult { exit_code, stdout, stderr: "potholes: {message}\n" }
 }
 
+fn unreadable(page: Int, stdout: Str = "") -> CommandResult {
+  failure(4, "the store is damaged: page {page} is unreadable", stdout)
+}
+
+// Scenes
+
+fn with_no_store(scene: fn()) { scenarios.run(main, autostart: false, scene) }
+
 // Starts with two orders along a street, which a report at 0 0 would merge.
 fn with_two_orders(scene: fn()) {
-  scenarios.run(main, autostart: false, () => {
+  with_no_store(() => {
     _ = ok("init --radius 10 --neighbors 2")
     for at, x in [-30, -20, -10, 10, 20, 30] { _ = ok("add {at + 1} {x} 0") }
     scene()
+  })
+}
+
+// After `with_two_orders`, these merge, divide and dissolve an order, with a repeat among them.
+const street = "add 7 0 0\n\nclose 7\nadd 8 0 5\nadd 8 0 5\nclose 1\n"
+
+// After `with_two_orders`, each of these stands alone, and so prints just one line.
+const twenty_adds = List.filled_by(20, at => "add {at + 7} {100 * (at + 1)} 0\n").join("")
+
+// The queries that show all that a change can alter.
+const state: [Text] = ["db log", "db reports", "db check"]
+const state_with_jobs: [Text] = ["db log", "db reports", "db jobs", "db check"]
+
+// Files
+
+fn bytes_of(path: Str) -> List<u8> { read_file_bytes(path) else panic("{path} is missing") }
+
+fn page_file() -> List<u8> { bytes_of("db/pages") }
+
+// `read_file_bytes` would find a hard-linked file by only one of its names.
+fn files_of(folder: Str) -> List<(Text, List<u8>)> {
+  main_host().run_function(() => {
+    io.list_names("./{folder}").map(name => (copy name, io.read("./{folder}/{name}")))
+  })
+}
+
+// Mishaps
+
+fn flip_bit(path: Str, at: Int) {
+  var bytes = bytes_of(path)
+  bytes[at] ^= 1
+  write_file(path, bytes)
+}
+
+fn spoil_page(number: Int) { flip_bit("db/pages", number * page_bytes + 40) }
+
+// Leaves the change in the store's journal, as a run does that's killed before its checkpoint.
+fn leave_journal(folder: Path, change: history.Change) {
+  main_host().run_function(() => {
+    var db = store.open(folder, :writing)
+    _ = engine.record(edit db, change)
+    db.commit()
+  })
+}
+
+// An apply prints its first change after about 35 file operations, and each later commit takes 6.
+// So at this one, an apply of `twenty_adds` has five commits in its journal, and most are still to
+// come.
+const after_five_commits = 60
+
+// Returns what apply printed before it was killed at this file operation, or none if it finished.
+fn kill_apply_at(operation: Int, changes: Str) -> Text? {
+  (result, killed) = sim.pause_at_file_operation(
+    operation,
+    1m,
+    () => run_command("db apply", input: changes),
+    caller => sim.kill(caller),
+  )
+
+  _ = try killed
+  result.stdout
+}
+
+fn swap_folders() {
+  main_host().run_function(() => {
+    io.rename("db", "spare")
+    io.rename("other", "db")
+    io.rename("spare", "other")
   })
 }
 
@@ -74,7 +151,7 @@ test "reports are shown as cores, attached, alone or closed" with scenarios {
 
 test "a report between two orders goes to the lower of its tied cores, and not the older order"
     with scenarios {
-  scenarios.run(main, autostart: false, () => {
+  with_no_store(() => {
     _ = ok("init --radius 10 --neighbors 3")
     east = "add 5 10 0\nadd 6 15 0\nadd 7 16 0\nadd 8 20 0\n"
     west = "add 2 -10 0\nadd 3 -15 0\nadd 4 -16 0\n"
@@ -153,13 +230,13 @@ test "a command that's refused says why, and changes nothing" with scenarios {
 
 test "a follower of the log is told when the store is behind it, as after a restore"
     with scenarios {
-  scenarios.run(main, autostart: false, () => {
+  with_no_store(() => {
     _ = ok("init --radius 25 --neighbors 2")
     expect run_command("db log --after 1") == failure(1, "the store's last change is 0")
     expect ok("log --after 0") == ""
 
     _ = ok("apply", "add 1 0 0\nadd 2 15 20\n")
-    backup = read_file_bytes("db/pages") else panic("the store has been made")
+    backup = page_file()
     _ = ok("apply", "add 3 30 40\nadd 2 15 20\nsweep 1 0 0 15 20\nfinish 1\n")
     expect ok("log --after 4") == """
       change 5: finish 1
@@ -181,7 +258,7 @@ test "a follower of the log is told when the store is behind it, as after a rest
 }
 
 test "the largest numbers work" with scenarios {
-  scenarios.run(main, autostart: false, () => {
+  with_no_store(() => {
     last = Int.max_value()
     _ = ok("init --radius 1000000000 --neighbors 1")
     _ = ok("add {last} 1000000000 1000000000")
@@ -190,8 +267,6 @@ test "the largest numbers work" with scenarios {
     expect ok("close {last}") == "change 4: close {last}\nchange 4: order 1 dissolved\n"
   })
 }
-
-const street = "add 7 0 0\n\nclose 7\nadd 8 0 5\nadd 8 0 5\nclose 1\n"
 
 test "apply records what the single commands would, however its changes are grouped"
     with scenarios {
@@ -235,7 +310,7 @@ test "apply changes nothing if a line can't be read" with scenarios {
 }
 
 test "apply changes nothing if its last line is unfinished" with scenarios {
-  scenarios.run(main, autostart: false, () => {
+  with_no_store(() => {
     _ = ok("init --radius 10 --neighbors 1")
     expect ok("apply", "add 12 0 0\r\nadd 13 5 0\n\nadd 123 500 500\n  ") == """
       change 1: add 12 0 0
@@ -398,7 +473,7 @@ test "waiting has the orders with the most free reports first, and then by numbe
 }
 
 test "jobs keep their reports while orders grow, merge and divide" with scenarios {
-  scenarios.run(main, autostart: false, () => {
+  with_no_store(() => {
     _ = ok("init --radius 10 --neighbors 2")
     morning = """
       add 1 0 0
@@ -542,7 +617,7 @@ test "jobs keep their reports while orders grow, merge and divide" with scenario
 }
 
 test "a sweep takes a stretch of street, and its job is like any other" with scenarios {
-  scenarios.run(main, autostart: false, () => {
+  with_no_store(() => {
     _ = ok("init --radius 10 --neighbors 2")
     avenue = List.filled_by(9, at => "add {at + 1} {10 * at} 0\n").join("")
     others = "add 20 35 -30\nadd 21 40 -31\nadd 22 45 -20\nclose 22\nadd 30 -500 -500\n"
@@ -708,7 +783,7 @@ test "a sweep with a backward rectangle is a bad command, even for a known job" 
 }
 
 test "a sweep of the whole map reaches its corners, whatever the radius" with scenarios {
-  scenarios.run(main, autostart: false, () => {
+  with_no_store(() => {
     _ = ok("init --radius {each(1, 1_000_000_000)} --neighbors 1")
     (low, high, last) = (-1_000_000_000, 1_000_000_000, Int.max_value())
     _ = ok("apply", "add {last} {low} {low}\nadd 2 {high} {high}\nadd 1 {low} {high}\n")
@@ -741,10 +816,9 @@ test "a refused line doesn't hide that output was lost" with scenarios {
 
 test "apply stops soon after its output is closed, and a second try makes the rest" with scenarios {
   with_two_orders(() => {
-    changes = List.filled_by(20, at => "add {at + 7} {100 * (at + 1)} 0\n").join("")
-    expect_closed_output(changes)
+    expect_closed_output(twenty_adds)
     expect ok("check") == "ok: 8 open reports, 2 orders, 8 changes\n"
-    _ = ok("apply", changes)
+    _ = ok("apply", twenty_adds)
     expect ok("check") == "ok: 26 open reports, 2 orders, 26 changes\n"
   })
 }
@@ -756,12 +830,13 @@ test "whichever page is damaged, check says so, and no query gives a wrong answe
     answers = queries.map(command => ok(command))
 
     page = each(0..7)
-    var bytes = read_file_bytes("db/pages") else panic("the store has been made")
-    if each(false, true) { bytes[page * 4096 + 40] ^= 1 } else { bytes.truncate(page * 4096 + 40) }
-    write_file("db/pages", bytes)
+    if each(false, true) {
+      spoil_page(page)
+    } else {
+      write_file("db/pages", page_file()[..page * page_bytes + 40])
+    }
 
-    damaged = failure(4, "the store is damaged: page {page} is unreadable")
-    expect run_command("db check") == damaged
+    expect run_command("db check") == unreadable(page)
     for at, command in queries {
       result = run_command("db {command}")
       expect result == CommandResult { stdout: answers[at] }
@@ -774,15 +849,13 @@ test "whichever page of the jobs is damaged, a command that needs it says so" wi
   with_two_orders(() => {
     _ = ok("dispatch 1 2")
     page = each(7..10)
-    var bytes = read_file_bytes("db/pages") else panic("the store has been made")
-    bytes[page * 4096 + 40] ^= 1
-    write_file("db/pages", bytes)
+    spoil_page(page)
+    before = page_file()
     for command in ["check", "job 1", "finish 1", "cancel 1"] {
-      expect run_command("db {command}")
-        == failure(4, "the store is damaged: page {page} is unreadable")
+      expect run_command("db {command}") == unreadable(page)
     }
 
-    expect read_file_bytes("db/pages") == bytes
+    expect page_file() == before
   })
 }
 
@@ -790,20 +863,15 @@ test "if the page of the sweeps' rectangles is damaged, a command that needs it 
     with scenarios {
   with_two_orders(() => {
     _ = ok("sweep 1 0 0 99 0")
-    var bytes = read_file_bytes("db/pages") else panic("the store has been made")
-    bytes[10 * 4096 + 40] ^= 1
-    write_file("db/pages", bytes)
+    spoil_page(10)
     for command in ["check", "job 1", "finish 1", "sweep 1 0 0 99 0"] {
-      expect run_command("db {command}")
-        == failure(4, "the store is damaged: page 10 is unreadable")
+      expect run_command("db {command}") == unreadable(10)
     }
   })
 }
 
-const state: [Text] = ["db log", "db reports", "db check"]
-
 test "whatever fails, a store is made whole or not at all" with scenarios {
-  scenarios.run(main, autostart: false, () => {
+  with_no_store(() => {
     check_all_or_nothing("db init --radius 10 --neighbors 2", reads: ["db check"])
   })
 }
@@ -818,8 +886,6 @@ test "whatever fails, a division happens whole or not at all" with scenarios {
     check_all_or_nothing("db close 7", reads: state)
   })
 }
-
-const state_with_jobs: [Text] = ["db log", "db reports", "db jobs", "db check"]
 
 test "whatever fails, a store's first job is made whole or not at all" with scenarios {
   with_two_orders(() => check_all_or_nothing("db dispatch 1 2", reads: state_with_jobs))
@@ -886,7 +952,7 @@ test "two commands at once act as if one ran after the other" with scenarios {
 }
 
 test "of two inits at once, one makes the store" with scenarios {
-  scenarios.run(main, autostart: false, () => {
+  with_no_store(() => {
     check_concurrent("db init --radius 1 --neighbors 1", "db init --radius 2 --neighbors 2")
   })
 }
@@ -970,15 +1036,6 @@ test "each command that has waited for ten seconds says so" with scenarios {
   })
 }
 
-// Leaves the change in the store's journal, as a run does that's killed before its checkpoint.
-fn leave_journal(folder: Path, change: history.Change) {
-  main_host().run_function(() => {
-    var db = store.open(folder, :writing)
-    _ = engine.record(edit db, change)
-    db.commit()
-  })
-}
-
 test "two commands that find a journal at once act as if one ran after the other" with scenarios {
   set_time_limit(120s)
   (first, second) = (each("db check", "db close 2"), each("db check", "db close 2"))
@@ -997,27 +1054,14 @@ test "a store that has lost its page file is damaged" with scenarios {
   })
 }
 
-// Returns what apply printed before it was killed at this file operation, or none if it finished.
-fn kill_apply_at(operation: Int, changes: Str) -> Text? {
-  (result, killed) = sim.pause_at_file_operation(
-    operation,
-    1m,
-    () => run_command("db apply", input: changes),
-    caller => sim.kill(caller),
-  )
-
-  _ = try killed
-  result.stdout
-}
-
 test "if printed changes are lost from the journal, each command says so and alters no file"
     with scenarios {
   with_two_orders(() => {
-    changes = List.filled_by(20, at => "add {at + 7} {100 * (at + 1)} 0\n").join("")
-    printed = kill_apply_at(60, changes) else panic("there are more operations than that")
+    printed = kill_apply_at(after_five_commits, twenty_adds)
+      else panic("there are more operations than that")
     expect printed.lines().size >= 4
 
-    var harmed = read_file_bytes("db/journal") else panic("the run was killed")
+    var harmed = bytes_of("db/journal")
     if each(false, true) {
       harmed.truncate(harmed.size / 2)
     } else {
@@ -1025,13 +1069,13 @@ test "if printed changes are lost from the journal, each command says so and alt
     }
 
     write_file("db/journal", harmed)
-    page_file = read_file_bytes("db/pages")
+    before = page_file()
     queries = ["check", "log", "orders", "order 1", "reports", "report 1"]
     for command in queries.list() + ["add 99 0 0", "close 1", "apply"] {
       result = run_command("db {command}", input: "close 1\n")
       expect result.exit_code == 4 and result.stdout == ""
       expect result.stderr.starts_with("potholes: the store is damaged: commit ")
-      expect read_file_bytes("db/journal") == harmed and read_file_bytes("db/pages") == page_file
+      expect bytes_of("db/journal") == harmed and page_file() == before
     }
   })
 }
@@ -1039,9 +1083,10 @@ test "if printed changes are lost from the journal, each command says so and alt
 test "whenever a writer is killed, what a query then shows on a full disk outlasts a power cut"
     with scenarios {
   with_two_orders(() => {
-    operation = each(1..=60)
+    past_the_end = 60  // The run has fewer file operations than this, so each is tried.
+    operation = each(1..=past_the_end)
     printed = kill_apply_at(operation, "add 7 0 0\nclose 7\n")
-    if operation == 60 { expect printed is none }  // So no operation was left out.
+    if operation == past_the_end { expect printed is none }
 
     main_host().edit_disk(disk => { disk.free_bytes = 0 })
     shown = ok("log --after 6")
@@ -1050,18 +1095,10 @@ test "whenever a writer is killed, what a query then shows on a full disk outlas
   })
 }
 
-fn swap_folders() {
-  main_host().run_function(() => {
-    io.rename("db", "spare")
-    io.rename("other", "db")
-    io.rename("spare", "other")
-  })
-}
-
 test "whenever two stores swap names, a command works on one of them and leaves the other alone"
     with scenarios {
   set_time_limit(120s)
-  scenarios.run(main, autostart: false, () => {
+  with_no_store(() => {
     has_journals = each(false, true)
     for (folder, number) in [("db", 1), ("other", 2)] {
       expect run_command("{folder} init --radius 10 --neighbors 1").exit_code == 0
@@ -1069,10 +1106,11 @@ test "whenever two stores swap names, a command works on one of them and leaves 
       if not has_journals { expect run_command("{folder} check").exit_code == 0 }
     }
 
-    (command, operation) = (each("add 3 50 0", "log"), each(1..=90))
+    past_the_end = 90  // The run has fewer file operations than this, so each is tried.
+    (command, operation) = (each("add 3 50 0", "log"), each(1..=past_the_end))
     (printed, swapped) =
       sim.pause_at_file_operation(operation, 1m, () => ok(command), _ => swap_folders())
-    if operation == 90 { expect swapped is none }  // So no operation was left out.
+    if operation == past_the_end { expect swapped is none }
 
     (one, two) = ("change 1: add 1 0 0\n", "change 1: add 2 0 0\n")
     logs = ["db", "other"].map(folder => run_command("{folder} log").stdout).sorted()
@@ -1096,13 +1134,6 @@ fn link_backup(names: [Str] = ["pages", "journal"]) {
 }
 
 fn unlink_backup() { main_host().run_function(() => io.remove_tree("backup")) }
-
-// `read_file_bytes` would find a hard-linked file by only one of its names.
-fn files_of(folder: Str) -> List<(Text, List<u8>)> {
-  main_host().run_function(() => {
-    io.list_names("./{folder}").map(name => (copy name, io.read("./{folder}/{name}")))
-  })
-}
 
 const hard_linked = "the file pages has another hard link, so it can't be changed. Make a real copy of the store's folder, as cp -R does, and use that"
 
@@ -1141,27 +1172,26 @@ test "a query doesn't recover a hard-linked store" with scenarios {
 test "a run that's hard-linked between its commits adds nothing to the journal that they share"
     with scenarios {
   with_two_orders(() => {
-    changes = List.filled_by(20, at => "add {at + 7} {100 * (at + 1)} 0\n").join("")
     (result, linked) = sim.pause_at_file_operation(
-      each(50..60),
+      each(after_five_commits - 10..after_five_commits),  // That's more than one whole commit.
       1m,
-      () => run_command("db apply", input: changes),
+      () => run_command("db apply", input: twenty_adds),
       _ => {
         link_backup()
-        read_file_bytes("db/journal") else panic("the run has made some commits")
+        bytes_of("db/journal")
       },
     )
 
     expect result == failure(3, hard_linked, stdout: result.stdout)
     before = linked else panic("there are more operations than that")
-    after = read_file_bytes("db/journal") else panic("the run was stopped")
+    after = bytes_of("db/journal")
     expect journal.read(after).commits <= journal.read(before).commits + 1
   })
 }
 
 // Counts the pages that differ, with any that only one of the files has.
 fn pages_apart(one: [u8], other: [u8]) -> Int {
-  (these, those) = (one.chunks(4096).list(), other.chunks(4096).list())
+  (these, those) = (one.chunks(page_bytes).list(), other.chunks(page_bytes).list())
   List
     .filled_by(max(these.size, those.size), at => these.get(at) != those.get(at))
     .count(is_apart => is_apart)
@@ -1172,22 +1202,23 @@ test "whenever the page file is hard-linked, it's left alone from then on, and n
   set_time_limit(120s)
   with_two_orders(() => {
     if each(false, true) { leave_journal("db", :close(1)) }
-    (command, operation) = (each("apply", "log"), each(1..=120))
+    past_the_end = 120  // The run has fewer file operations than this, so each is tried.
+    (command, operation) = (each("apply", "log"), each(1..=past_the_end))
     (result, linked) = sim.pause_at_file_operation(
       operation,
       1m,
       () => run_command("db {command}", input: "add 7 0 0\nclose 7\n"),
       _ => {
         link_backup(["pages"])
-        read_file_bytes("db/pages") else panic("the store has been made")
+        page_file()
       },
     )
 
-    if operation == 120 { expect linked is none }  // So no operation was left out.
+    if operation == past_the_end { expect linked is none }
     before = linked else return
 
     // No program can stop the one write that it was about to make.
-    expect pages_apart(before, read_file_bytes("db/pages") else panic("it stays")) <= 1
+    expect pages_apart(before, page_file()) <= 1
     expect result == CommandResult { stdout: result.stdout }
       or result == failure(3, hard_linked, stdout: result.stdout)
 
@@ -1196,19 +1227,13 @@ test "whenever the page file is hard-linked, it's left alone from then on, and n
   })
 }
 
-fn flip_bit(path: Str, at: Int) {
-  var bytes = read_file_bytes(path) else panic("the file has been made")
-  bytes[at] ^= 1
-  write_file(path, bytes)
-}
-
 test "a small store's journal isn't replayed over a large store whose first page is unreadable"
     with scenarios {
   with_two_orders(() => {
     _ = ok("apply --group 300", List.filled_by(300, at => "add {at + 7} {5 * at} 0\n").join(""))
     expect run_command("small init --radius 10 --neighbors 2").exit_code == 0
     leave_journal("small", :add(1, Point { x: 0, y: 0 }))
-    write_file("db/journal", read_file_bytes("small/journal") else panic("it was left"))
+    write_file("db/journal", bytes_of("small/journal"))
     flip_bit("db/pages", 0)
 
     before = files_of("db")
@@ -1223,7 +1248,7 @@ data LogPage { number: Int, change: Int, line: Int }
 
 fn log_pages(bytes: [u8]) -> List<LogPage> {
   var found = List<LogPage>()
-  for number, sealed in bytes.chunks(4096) {
+  for number, sealed in bytes.chunks(page_bytes) {
     words = pages.unseal(sealed, number) else panic("the store is sound")
     if words[..2] == [6, 0] {
       found.push(LogPage { number, change: words[3], line: words[4] })
@@ -1234,20 +1259,15 @@ fn log_pages(bytes: [u8]) -> List<LogPage> {
 }
 
 test "a bad page at the end of the log doesn't hide the changes before it" with scenarios {
-  scenarios.run(main, autostart: false, () => {
+  with_no_store(() => {
     _ = ok("init --radius 10 --neighbors 1")
     changes = List.filled_by(200, at => "add {at + 1} {100 * at} 0\n").join("")
     printed = ok("apply --group 200", changes).lines().map(line => "{line}\n")
-    last = log_pages(read_file_bytes("db/pages") else panic("it's made")).last()
-      else panic("it has some")
-    flip_bit("db/pages", last.number * 4096 + 40)
+    last = log_pages(page_file()).last() else panic("it has some")
+    spoil_page(last.number)
 
     // Two pages have 168 changes, but the last of those might go on in the third.
-    expect run_command("db log") == failure(
-      4,
-      "the store is damaged: page {last.number} is unreadable",
-      printed[..167].join(""),
-    )
+    expect run_command("db log") == unreadable(last.number, stdout: printed[..167].join(""))
   })
 }
 
@@ -1274,15 +1294,15 @@ fn change_of_line(line: Str) -> Int {
 
 test "whichever page is bad, log prints just the whole changes that come before it" with scenarios {
   set_time_limit(120s)
-  scenarios.run(main, autostart: false, () => {
+  with_no_store(() => {
     var rng = random.new(each(0..6))
     _ = ok("init --radius 10 --neighbors 1")
     sound = ok("apply --group 999", random_changes(edit rng)).lines().map(line => "{line}\n")
-    bytes = read_file_bytes("db/pages") else panic("the store has been made")
+    bytes = page_file()
     of_log = log_pages(bytes)
-    for number in 0..bytes.size / 4096 {
+    for number in 0..bytes.size / page_bytes {
       write_file("db/pages", bytes)
-      flip_bit("db/pages", number * 4096 + rng.below(4096))
+      flip_bit("db/pages", number * page_bytes + rng.below(page_bytes))
 
       // The line before a bad page may or may not end its change, so that change is left out.
       first_lost = match of_log.first_where(page => page.number == number) {
@@ -1296,15 +1316,14 @@ test "whichever page is bad, log prints just the whole changes that come before 
 
       for after in [0, rng.below(max(first_lost, 1))] {
         whole = sound.filter(line => after < change_of_line(line) < first_lost).join("")
-        expect run_command("db log --after {after}")
-          == failure(4, "the store is damaged: page {number} is unreadable", whole)
+        expect run_command("db log --after {after}") == unreadable(number, stdout: whole)
       }
     }
   })
 }
 
 test "settings prints what init was given" with scenarios {
-  scenarios.run(main, autostart: false, () => {
+  with_no_store(() => {
     expect run_command("db settings") == failure(2, "there's no store there. Make one with init")
     options = each(
       "--radius 25 --neighbors 2",
@@ -1330,17 +1349,17 @@ test "whatever is damaged, settings prints them if their page is readable, and a
       :absent => {}
       :garbled => {
         leave_journal("db", :close(1))
-        flip_bit("db/journal", 3 * 4096)
+        flip_bit("db/journal", 3 * page_bytes)
       }
       :foreign => {
         expect run_command("other init --radius 77 --neighbors 7").exit_code == 0
         expect run_command("other apply", input: "add 1 0 0\nsweep 1 0 0 0 0\n").exit_code == 0
         leave_journal("other", :close(1))
-        write_file("db/journal", read_file_bytes("other/journal") else panic("it was left"))
+        write_file("db/journal", bytes_of("other/journal"))
       }
     }
 
-    if bad_page is some(page) { flip_bit("db/pages", page * 4096 + 40) }
+    if bad_page is some(page) { spoil_page(page) }
     before = files_of("db")
     result = run_command("db settings")
     expect result.stdout == if bad_page == 1 { "" } else { "--radius 10 --neighbors 2\n" }
@@ -1357,12 +1376,12 @@ test "whatever is damaged, settings prints them if their page is readable, and a
 
 test "settings reads nothing from a store of a later format, even beside a journal" with scenarios {
   with_two_orders(() => {
-    bytes = read_file_bytes("db/pages") else panic("the store has been made")
-    var header = pages.unseal(bytes[..4096], 0) else panic("the header is sound")
+    bytes = page_file()
+    var header = pages.unseal(bytes[..page_bytes], 0) else panic("the header is sound")
     var later = List<u8>()
     header[1] = 99
     pages.seal(edit later, header, 0)
-    write_file("db/pages", later + bytes[4096..])
+    write_file("db/pages", later + bytes[page_bytes..])
     if each(false, true) { write_file("db/journal", "of a later format") }
     expect run_command("db settings") == failure(4, "the store's format is unknown")
   })
@@ -1370,20 +1389,21 @@ test "settings reads nothing from a store of a later format, even beside a journ
 
 test "whenever a damaged store swaps names with a sound one, settings speaks of just one"
     with scenarios {
-  scenarios.run(main, autostart: false, () => {
+  with_no_store(() => {
     (damaged, sound) = ("--radius 1 --neighbors 1", "--radius 2 --neighbors 2")
     _ = ok("init {damaged}")
     write_file("db/journal", "garbled")
     expect run_command("other init {sound}").exit_code == 0
 
-    operation = each(1..=40)
+    past_the_end = 40  // The run has fewer file operations than this, so each is tried.
+    operation = each(1..=past_the_end)
     (result, swapped) = sim.pause_at_file_operation(
       operation,
       1m,
       () => run_command("db settings"),
       _ => swap_folders(),
     )
-    if operation == 40 { expect swapped is none }  // So no operation was left out.
+    if operation == past_the_end { expect swapped is none }
     expect [(4, "{damaged}\n"), (0, "{sound}\n")].has((Int(result.exit_code), result.stdout))
   })
 }
@@ -1392,7 +1412,7 @@ test "whenever a damaged store swaps names with a sound one, settings speaks of 
 test "the page file's format hasn't changed" with scenarios {
   with_two_orders(() => {
     _ = ok("apply", street)
-    bytes = read_file_bytes("db/pages") else panic("the store has been made")
+    bytes = page_file()
     expect crc.crc32(0, bytes) == 256970984
     expect crc.crc32(0, without_fingerprints(bytes)) == 3509786075
   })
@@ -1402,25 +1422,24 @@ test "the page file's format hasn't changed" with scenarios {
 test "the format of jobs and sweeps hasn't changed" with scenarios {
   with_two_orders(() => {
     _ = ok("apply", "dispatch 1 1\ncancel 1\nsweep 2 -30 -1 10 2\nfinish 2\nsweep 3 20 0 30 0\n")
-    bytes = read_file_bytes("db/pages") else panic("the store has been made")
+    bytes = page_file()
     expect crc.crc32(0, bytes) == 3218363502
   })
 }
 
 // Returns the page file as a build from before the fingerprints would have written it.
 fn without_fingerprints(bytes: [u8]) -> List<u8> {
-  header = pages.unseal(bytes[..4096], 0) else panic("the header is sound")
+  header = pages.unseal(bytes[..page_bytes], 0) else panic("the header is sound")
   var earlier = List<u8>()
   pages.seal(edit earlier, header[..5].list() + [0, 0] + header[7..].list(), 0)
-  earlier.extend(bytes[4096..])
+  earlier.extend(bytes[page_bytes..])
   earlier
 }
 
 test "whatever fails, a store that has no fingerprint yet takes a change whole or not at all"
     with scenarios {
   with_two_orders(() => {
-    bytes = read_file_bytes("db/pages") else panic("the store has been made")
-    write_file("db/pages", without_fingerprints(bytes))
+    write_file("db/pages", without_fingerprints(page_file()))
     expect ok("check") == "ok: 6 open reports, 2 orders, 6 changes\n"
     check_all_or_nothing("db add 7 0 0", reads: state)
   })
