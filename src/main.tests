@@ -1,4 +1,4 @@
-// These tests run the real main on a simulated machine.
+// What the tests in commands/ share. They run the real main on a simulated machine.
 import crc
 import file_details
 import random
@@ -13,13 +13,13 @@ import ./journal
 import ./pages { page_bytes }
 
 // Runs a command that has to succeed, and returns what it prints.
-fn ok(command: Str, input: Str = "") -> Text {
+pub fn ok(command: Str, input: Str = "") -> Text {
   result = run_command("db {command}", input: input)
   expect result.exit_code == 0 and result.stderr == ""
   result.stdout
 }
 
-fn failure(exit_code: u8, message: Str, stdout: Str = "") -> CommandResult {
+pub fn failure(exit_code: u8, message: Str, stdout: Str = "") -> CommandResult {
   CommandResult { exit_code, stdout, stderr: "potholes: {message}\n" }
 }
 
@@ -29,10 +29,10 @@ fn unreadable(page: Int, stdout: Str = "") -> CommandResult {
 
 // Scenes
 
-fn with_no_store(scene: fn()) { scenarios.run(main, autostart: false, scene) }
+pub fn with_no_store(scene: fn()) { scenarios.run(main, autostart: false, scene) }
 
 // Starts with two orders along a street, which a report at 0 0 would merge.
-fn with_two_orders(scene: fn()) {
+pub fn with_two_orders(scene: fn()) {
   with_no_store(() => {
     _ = ok("init --radius 10 --neighbors 2")
     for at, x in [-30, -20, -10, 10, 20, 30] { _ = ok("add {at + 1} {x} 0") }
@@ -41,10 +41,10 @@ fn with_two_orders(scene: fn()) {
 }
 
 // After `with_two_orders`, these merge, divide and dissolve an order, with a repeat among them.
-const street = "add 7 0 0\n\nclose 7\nadd 8 0 5\nadd 8 0 5\nclose 1\n"
+pub const street = "add 7 0 0\n\nclose 7\nadd 8 0 5\nadd 8 0 5\nclose 1\n"
 
 // After `with_two_orders`, each of these stands alone, and so prints just one line.
-const twenty_adds = List.filled_by(20, at => "add {at + 7} {100 * (at + 1)} 0\n").join("")
+pub const twenty_adds = List.filled_by(20, at => "add {at + 7} {100 * (at + 1)} 0\n").join("")
 
 // The queries that show all that a change can alter.
 const state: [Text] = ["db log", "db reports", "db check"]
@@ -54,7 +54,7 @@ const state_with_jobs: [Text] = ["db log", "db reports", "db jobs", "db check"]
 
 fn bytes_of(path: Str) -> List<u8> { read_file_bytes(path) else panic("{path} is missing") }
 
-fn page_file() -> List<u8> { bytes_of("db/pages") }
+pub fn page_file() -> List<u8> { bytes_of("db/pages") }
 
 // `read_file_bytes` would find a hard-linked file by only one of its names.
 fn files_of(folder: Str) -> List<(Text, List<u8>)> {
@@ -74,7 +74,7 @@ fn flip_bit(path: Str, at: Int) {
 fn spoil_page(number: Int) { flip_bit("db/pages", number * page_bytes + 40) }
 
 // Leaves the change in the store's journal, as a run does that's killed before its checkpoint.
-fn leave_journal(folder: Path, change: history.Change) {
+pub fn leave_journal(folder: Path, change: history.Change) {
   main_host().run_function(() => {
     var db = store.open(folder, :writing)
     _ = engine.record(edit db, change)
@@ -105,235 +105,6 @@ fn swap_folders() {
     io.rename("db", "spare")
     io.rename("other", "db")
     io.rename("spare", "other")
-  })
-}
-
-test "two orders merge, divide and dissolve, and the log has each announcement" with scenarios {
-  with_two_orders(() => {
-    expect ok("orders") == "order 1: 3 reports, 1 core\norder 2: 3 reports, 1 core\n"
-    merger = ok("add 7 0 0")
-    expect merger == "change 7: add 7 0 0\nchange 7: order 2 merged into order 1\n"
-    expect ok("orders") == "order 1: 7 reports, 5 cores\n"
-    division = ok("close 7")
-    expect division == "change 8: close 7\nchange 8: order 3 divided from order 1\n"
-    ending = ok("close 1")
-    expect ending == "change 9: close 1\nchange 9: order 1 dissolved\n"
-
-    expect ok("close 7") == "repeat of change 8: close 7\n"
-    expect ok("log --after 6") == merger + division + ending
-    expect ok("log").starts_with("""
-      change 1: add 1 -30 0
-      change 2: add 2 -20 0
-      change 3: add 3 -10 0
-      change 3: order 1 created
-      change 4: add 4 10 0
-      """)
-  })
-}
-
-test "reports are shown as cores, attached, alone or closed" with scenarios {
-  with_two_orders(() => {
-    _ = ok("close 1")
-    members = """
-      report 4 at 10 0: 1 neighbor, attached to core 5 of order 2
-      report 5 at 20 0: 2 neighbors, core of order 2
-      report 6 at 30 0: 1 neighbor, attached to core 5 of order 2
-
-      """
-
-    alone = "report 2 at -20 0: 1 neighbor, alone\nreport 3 at -10 0: 1 neighbor, alone\n"
-    expect ok("reports") == alone + members
-    expect ok("order 2") == "order 2: 3 reports, 1 core\n" + members
-    expect ok("report 5") == "report 5 at 20 0: 2 neighbors, core of order 2\n"
-    expect ok("report 1") == "report 1 at -30 0: closed by change 7\n"
-  })
-}
-
-test "a report between two orders goes to the lower of its tied cores, and not the older order"
-    with scenarios {
-  with_no_store(() => {
-    _ = ok("init --radius 10 --neighbors 3")
-    east = "add 5 10 0\nadd 6 15 0\nadd 7 16 0\nadd 8 20 0\n"
-    west = "add 2 -10 0\nadd 3 -15 0\nadd 4 -16 0\n"
-    expect ok("apply", east + west + "add 9 0 0\nadd 1 500 500\nadd 10 -500 0\nclose 10\n") == """
-      change 1: add 5 10 0
-      change 2: add 6 15 0
-      change 3: add 7 16 0
-      change 4: add 8 20 0
-      change 4: order 1 created
-      change 5: add 2 -10 0
-      change 6: add 3 -15 0
-      change 7: add 4 -16 0
-      change 8: add 9 0 0
-      change 8: order 2 created
-      change 9: add 1 500 500
-      change 10: add 10 -500 0
-      change 11: close 10
-
-      """
-
-    expect run_command("db add 10 -500 1") == failure(1, "report 10 was already added, at -500 0")
-    expect run_command("db init --radius 10 --neighbors 3")
-      == failure(1, "there's a store there already")
-    expect ok("reports") == """
-      report 1 at 500 500: 0 neighbors, alone
-      report 2 at -10 0: 3 neighbors, core of order 2
-      report 3 at -15 0: 2 neighbors, attached to core 2 of order 2
-      report 4 at -16 0: 2 neighbors, attached to core 2 of order 2
-      report 5 at 10 0: 4 neighbors, core of order 1
-      report 6 at 15 0: 3 neighbors, core of order 1
-      report 7 at 16 0: 3 neighbors, core of order 1
-      report 8 at 20 0: 3 neighbors, core of order 1
-      report 9 at 0 0: 2 neighbors, attached to core 2 of order 2
-
-      """
-
-    expect ok("orders") == "order 1: 4 reports, 4 cores\norder 2: 4 reports, 1 core\n"
-    expect ok("order 2") == """
-      order 2: 4 reports, 1 core
-      report 2 at -10 0: 3 neighbors, core of order 2
-      report 3 at -15 0: 2 neighbors, attached to core 2 of order 2
-      report 4 at -16 0: 2 neighbors, attached to core 2 of order 2
-      report 9 at 0 0: 2 neighbors, attached to core 2 of order 2
-
-      """
-
-    expect ok("report 10") == "report 10 at -500 0: closed by change 11\n"
-  })
-}
-
-test "a command that's refused says why, and changes nothing" with scenarios {
-  with_two_orders(() => {
-    before = ok("log")
-    expect run_command("db add 1 5 5") == failure(1, "report 1 was already added, at -30 0")
-    expect run_command("db close 9") == failure(1, "there's no report 9")
-    expect run_command("db report 9") == failure(1, "there's no report 9")
-    expect run_command("db order 9") == failure(1, "there's no open order 9")
-    expect run_command("db init --radius 1 --neighbors 1")
-      == failure(1, "there's a store there already")
-    expect run_command("elsewhere orders")
-      == failure(2, "there's no store there. Make one with init")
-    for arguments in [
-      "db add 0 0 0",
-      "db add 9 1000000001 0",
-      "db add 9 0 1.5",
-      "db log --after -1",
-      "new init --radius 0 --neighbors 1",
-      "new init --radius 1 --neighbors -1",
-    ] {
-      expect run_command(arguments).exit_code == 2
-    }
-
-    expect ok("log") == before
-  })
-}
-
-test "a follower of the log is told when the store is behind it, as after a restore"
-    with scenarios {
-  with_no_store(() => {
-    _ = ok("init --radius 25 --neighbors 2")
-    expect run_command("db log --after 1") == failure(1, "the store's last change is 0")
-    expect ok("log --after 0") == ""
-
-    _ = ok("apply", "add 1 0 0\nadd 2 15 20\n")
-    backup = page_file()
-    _ = ok("apply", "add 3 30 40\nadd 2 15 20\nsweep 1 0 0 15 20\nfinish 1\n")
-    expect ok("log --after 4") == """
-      change 5: finish 1
-      change 5: report 1 closed
-      change 5: report 2 closed
-      change 5: order 1 dissolved
-
-      """
-
-    expect ok("log --after 5") == ""
-    for after in [6, Int.max_value()] {
-      expect run_command("db log --after {after}") == failure(1, "the store's last change is 5")
-    }
-
-    write_file("db/pages", backup)
-    expect run_command("db log --after 5") == failure(1, "the store's last change is 2")
-    expect ok("log --after 2") == ""
-  })
-}
-
-test "the largest numbers work" with scenarios {
-  with_no_store(() => {
-    last = Int.max_value()
-    _ = ok("init --radius 1000000000 --neighbors 1")
-    _ = ok("add {last} 1000000000 1000000000")
-    _ = ok("add 1 -1000000000 -1000000000")
-    expect ok("add 2 0 1000000000") == "change 3: add 2 0 1000000000\nchange 3: order 1 created\n"
-    expect ok("close {last}") == "change 4: close {last}\nchange 4: order 1 dissolved\n"
-  })
-}
-
-test "apply records what the single commands would, however its changes are grouped"
-    with scenarios {
-  with_two_orders(() => {
-    printed = ok("apply --group {each(1, 2, Int.max_value())}", street)
-    expect printed == """
-      change 7: add 7 0 0
-      change 7: order 2 merged into order 1
-      change 8: close 7
-      change 8: order 3 divided from order 1
-      change 9: add 8 0 5
-      repeat of change 9: add 8 0 5
-      change 10: close 1
-      change 10: order 1 dissolved
-
-      """
-
-    log = ok("log")
-    expect ok("apply", street).lines().all(line => line.starts_with("repeat of change"))
-    expect ok("apply", "") == "" and ok("log") == log
-  })
-}
-
-test "apply keeps what came before a refused line, and nothing after it" with scenarios {
-  with_two_orders(() => {
-    kept = "change 7: add 7 99 0\n"
-    expect run_command("db apply --group {each(1, 9)}", input: "add 7 99 0\nclose 8\nadd 8 0 0\n")
-      == failure(1, "line 2: there's no report 8", stdout: kept)
-    expect ok("log --after 6") == kept
-  })
-}
-
-const not_a_change = "expected add REPORT X Y, close REPORT, dispatch JOB ORDER, sweep JOB X1 Y1 X2 Y2, finish JOB or cancel JOB, with numbers in range"
-
-test "apply changes nothing if a line can't be read" with scenarios {
-  with_two_orders(() => {
-    expect run_command("db apply", input: "add 7 0 0\nadd 8\n")
-      == failure(2, "line 2: {not_a_change}")
-    expect ok("log --after 6") == ""
-  })
-}
-
-test "apply changes nothing if its last line is unfinished" with scenarios {
-  with_no_store(() => {
-    _ = ok("init --radius 10 --neighbors 1")
-    expect ok("apply", "add 12 0 0\r\nadd 13 5 0\n\nadd 123 500 500\n  ") == """
-      change 1: add 12 0 0
-      change 2: add 13 5 0
-      change 2: order 1 created
-      change 3: add 123 500 500
-
-      """
-
-    for (command, input, line) in [
-      ("apply", "close 12", 1),
-      ("apply --group 2", "add 5 9 0\nclose 13\nadd 7 100 25", 3),
-      ("apply", "close 13\r\nclose 123\r", 2),
-      ("apply", "close 13\n\nclo", 3),
-    ] {
-      expect run_command("db {command}", input: input)
-        == failure(2, "line {line}: the last line is unfinished, as it has no line end")
-    }
-
-    expect run_command("db apply", input: "add 8\nclose 12") == failure(2, "line 1: {not_a_change}")
-    expect ok("apply", "add 5 9 0\nadd 7 100 2500\nclose 123\n")
-      == "change 4: add 5 9 0\nchange 5: add 7 100 2500\nchange 6: close 123\n"
-    expect ok("check") == "ok: 4 open reports, 1 order, 6 changes\n"
   })
 }
 
@@ -798,28 +569,6 @@ test "a sweep of the whole map reaches its corners, whatever the radius" with sc
 
     expect ok("log --after 3") == printed
       and ok("check") == "ok: 3 open reports, 0 orders, 4 changes\n"
-  })
-}
-
-fn expect_closed_output(changes: Str) {
-  process = start_command("db apply")
-  process.close_output()
-  process.type_text(changes)
-  process.close_input()
-  expect process.wait_for_exit(1m) == 3
-  expect process.stderr() == "potholes: \"standard output\": it's closed\n"
-}
-
-test "a refused line doesn't hide that output was lost" with scenarios {
-  with_two_orders(() => expect_closed_output("add 7 0 0\nclose 99\n"))
-}
-
-test "apply stops soon after its output is closed, and a second try makes the rest" with scenarios {
-  with_two_orders(() => {
-    expect_closed_output(twenty_adds)
-    expect ok("check") == "ok: 8 open reports, 2 orders, 8 changes\n"
-    _ = ok("apply", twenty_adds)
-    expect ok("check") == "ok: 26 open reports, 2 orders, 26 changes\n"
   })
 }
 
@@ -1319,23 +1068,6 @@ test "whichever page is bad, log prints just the whole changes that come before 
         expect run_command("db log --after {after}") == unreadable(number, stdout: whole)
       }
     }
-  })
-}
-
-test "settings prints what init was given" with scenarios {
-  with_no_store(() => {
-    expect run_command("db settings") == failure(2, "there's no store there. Make one with init")
-    options = each(
-      "--radius 25 --neighbors 2",
-      "--radius 1 --neighbors 0",
-      "--radius 1000000000 --neighbors 5000",
-    )
-    _ = ok("init {options}")
-    expect ok("settings") == "{options}\n"
-
-    _ = ok("apply", "add 1 0 0\nsweep 1 0 0 0 0\n")
-    leave_journal("db", :finish(1))
-    expect ok("settings") == "{options}\n" and read_file_bytes("db/journal") is none
   })
 }
 
