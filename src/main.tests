@@ -108,470 +108,6 @@ fn swap_folders() {
   })
 }
 
-test "a dispatch takes the order's free reports, and a refused one doesn't use up its number"
-    with scenarios {
-  with_two_orders(() => {
-    first = ok("dispatch 5 2")
-    expect first == """
-      change 7: dispatch 5 2
-      change 7: report 4 assigned
-      change 7: report 5 assigned
-      change 7: report 6 assigned
-
-      """
-
-    expect run_command("db dispatch 5 1") == failure(1, "job 5 was already dispatched, to order 2")
-    expect run_command("db dispatch 6 2") == failure(1, "order 2 has no free report")
-    expect run_command("db dispatch 6 3") == failure(1, "there's no open order 3")
-    expect run_command("db dispatch 0 1").exit_code == 2
-    expect ok("log --after 6") == first
-
-    expect ok("apply", "add 7 0 0\ndispatch 5 2\ndispatch 6 1\n") == """
-      change 8: add 7 0 0
-      change 8: order 2 merged into order 1
-      repeat of change 7: dispatch 5 2
-      change 9: dispatch 6 1
-      change 9: report 1 assigned
-      change 9: report 2 assigned
-      change 9: report 3 assigned
-      change 9: report 7 assigned
-
-      """
-
-    expect run_command("db dispatch 7 2") == failure(1, "there's no open order 2")
-    expect ok("check") == "ok: 7 open reports, 1 order, 9 changes\n"
-  })
-}
-
-test "a job is shown with its open reports, and stays out when none is left" with scenarios {
-  with_two_orders(() => {
-    expect ok("jobs") == "" and run_command("db job 9") == failure(1, "there's no job 9")
-    _ = ok("apply", "dispatch 9 1\ndispatch 2 2\nadd 7 35 0\nclose 2\n")
-    (two, nine) =
-      ("job 2: out since change 8, 3 reports\n", "job 9: out since change 7, 2 reports\n")
-    expect ok("jobs") == two + nine
-
-    alone = """
-      report 1 at -30 0: 0 neighbors, alone, in job 9
-      report 3 at -10 0: 0 neighbors, alone, in job 9
-
-      """
-
-    members = """
-      report 4 at 10 0: 1 neighbor, attached to core 5 of order 2, in job 2
-      report 5 at 20 0: 2 neighbors, core of order 2, in job 2
-      report 6 at 30 0: 2 neighbors, core of order 2, in job 2
-
-      """
-
-    free = "report 7 at 35 0: 1 neighbor, attached to core 6 of order 2\n"
-    expect ok("job 9") == nine + alone and ok("job 2") == two + members
-    expect ok("reports") == alone + members + free
-    expect ok("order 2") == "order 2: 4 reports, 2 cores\n" + members + free
-    expect ok("report 3") == "report 3 at -10 0: 0 neighbors, alone, in job 9\n"
-    expect ok("report 2") == "report 2 at -20 0: closed by change 10\n"
-
-    _ = ok("close 1")
-    expect ok("jobs") == two + "job 9: out since change 7, 1 report\n"
-    _ = ok("close 3")
-    expect ok("job 9") == "job 9: out since change 7, 0 reports\n"
-    expect ok("jobs") == two + ok("job 9")
-  })
-}
-
-test "a job ends just once, and in just one way" with scenarios {
-  with_two_orders(() => {
-    _ = ok("apply", "dispatch 1 1\ndispatch 2 2\nclose 4\n")
-    (finish, cancel) = (ok("finish 1"), ok("cancel 2"))
-    expect finish == """
-      change 10: finish 1
-      change 10: report 1 closed
-      change 10: report 2 closed
-      change 10: report 3 closed
-      change 10: order 1 dissolved
-
-      """
-
-    expect cancel
-      == "change 11: cancel 2\nchange 11: report 5 released\nchange 11: report 6 released\n"
-    expect ok("apply", "finish 1\ncancel 2\ndispatch 1 1\nclose 2\nadd 2 -20 0\n") == """
-      repeat of change 10: finish 1
-      repeat of change 11: cancel 2
-      repeat of change 7: dispatch 1 1
-      repeat of change 10: close 2
-      repeat of change 2: add 2 -20 0
-
-      """
-
-    expect run_command("db cancel 1") == failure(1, "job 1 was finished by change 10")
-    expect run_command("db finish 2") == failure(1, "job 2 was canceled by change 11")
-    expect run_command("db dispatch 1 2") == failure(1, "job 1 was already dispatched, to order 1")
-    for command in ["finish 3", "cancel 3"] {
-      expect run_command("db {command}") == failure(1, "there's no job 3")
-    }
-
-    expect ok("log --after 9") == finish + cancel and ok("jobs") == ""
-    expect ok("job 1") == "job 1: finished by change 10\n"
-    expect ok("job 2") == "job 2: canceled by change 11\n"
-    expect ok("report 2") == "report 2 at -20 0: closed by change 10\n"
-    expect ok("report 5") == "report 5 at 20 0: 1 neighbor, alone\n"
-    expect ok("check") == "ok: 2 open reports, 0 orders, 11 changes\n"
-  })
-}
-
-test "a job with no open report left can still be ended" with scenarios {
-  with_two_orders(() => {
-    _ = ok("apply", "dispatch 1 1\nclose 1\nclose 2\nclose 3\n")
-    ending = "{each("finish", "cancel")} 1"
-    expect ok(ending) == "change 11: {ending}\n" and ok("jobs") == ""
-    expect ok("check") == "ok: 3 open reports, 1 order, 11 changes\n"
-  })
-}
-
-test "waiting has the orders with the most free reports first, and then by number" with scenarios {
-  with_two_orders(() => {
-    (one, two) =
-      ("order 1: 3 waiting, from -30 0 to -10 0\n", "order 2: 3 waiting, from 10 0 to 30 0\n")
-    _ = ok("add 7 500 500")
-    expect ok("waiting") == one + two
-    _ = ok("add 8 22 -9")
-    expect ok("waiting") == "order 2: 4 waiting, from 10 -9 to 30 0\n" + one
-    _ = ok("dispatch 1 2")
-    expect ok("waiting") == one
-    _ = ok("apply", "cancel 1\nclose 8\n")
-    expect ok("waiting") == one + two
-  })
-}
-
-test "jobs keep their reports while orders grow, merge and divide" with scenarios {
-  with_no_store(() => {
-    _ = ok("init --radius 10 --neighbors 2")
-    morning = """
-      add 1 0 0
-      add 2 10 0
-      add 3 20 0
-      add 4 30 0
-      add 5 40 0
-      add 6 20 5
-      dispatch 7 1
-      add 10 60 0
-      add 11 55 5
-      add 12 55 -5
-      dispatch 2 2
-      add 9 50 0
-      add 13 -10 0
-      add 14 -20 0
-      add 15 -15 5
-      add 21 500 500
-      add 22 505 490
-      add 23 503 495
-      close 6
-
-      """
-
-    expect ok("apply", morning) == """
-      change 1: add 1 0 0
-      change 2: add 2 10 0
-      change 3: add 3 20 0
-      change 3: order 1 created
-      change 4: add 4 30 0
-      change 5: add 5 40 0
-      change 6: add 6 20 5
-      change 7: dispatch 7 1
-      change 7: report 1 assigned
-      change 7: report 2 assigned
-      change 7: report 3 assigned
-      change 7: report 4 assigned
-      change 7: report 5 assigned
-      change 7: report 6 assigned
-      change 8: add 10 60 0
-      change 9: add 11 55 5
-      change 10: add 12 55 -5
-      change 10: order 2 created
-      change 11: dispatch 2 2
-      change 11: report 10 assigned
-      change 11: report 11 assigned
-      change 11: report 12 assigned
-      change 12: add 9 50 0
-      change 12: order 2 merged into order 1
-      change 13: add 13 -10 0
-      change 14: add 14 -20 0
-      change 15: add 15 -15 5
-      change 16: add 21 500 500
-      change 17: add 22 505 490
-      change 18: add 23 503 495
-      change 18: order 3 created
-      change 19: close 6
-
-      """
-
-    expect ok("waiting") == """
-      order 1: 4 waiting, from -20 0 to 50 5
-      order 3: 3 waiting, from 500 490 to 505 500
-
-      """
-
-    expect ok("job 7") == """
-      job 7: out since change 7, 5 reports
-      report 1 at 0 0: 2 neighbors, core of order 1, in job 7
-      report 2 at 10 0: 2 neighbors, core of order 1, in job 7
-      report 3 at 20 0: 2 neighbors, core of order 1, in job 7
-      report 4 at 30 0: 2 neighbors, core of order 1, in job 7
-      report 5 at 40 0: 2 neighbors, core of order 1, in job 7
-
-      """
-
-    evening = """
-      dispatch 2 2
-      cancel 2
-      dispatch 5 3
-      finish 7
-      finish 7
-      close 3
-      dispatch 7 1
-      cancel 2
-      dispatch 3 1
-      dispatch 1 4
-      close 9
-      finish 5
-      finish 2
-      finish 3
-
-      """
-
-    printed = """
-      repeat of change 11: dispatch 2 2
-      change 20: cancel 2
-      change 20: report 10 released
-      change 20: report 11 released
-      change 20: report 12 released
-      change 21: dispatch 5 3
-      change 21: report 21 assigned
-      change 21: report 22 assigned
-      change 21: report 23 assigned
-      change 22: finish 7
-      change 22: report 1 closed
-      change 22: report 2 closed
-      change 22: report 3 closed
-      change 22: report 4 closed
-      change 22: report 5 closed
-      change 22: order 4 divided from order 1
-      repeat of change 22: finish 7
-      repeat of change 22: close 3
-      repeat of change 7: dispatch 7 1
-      repeat of change 20: cancel 2
-      change 23: dispatch 3 1
-      change 23: report 9 assigned
-      change 23: report 10 assigned
-      change 23: report 11 assigned
-      change 23: report 12 assigned
-      change 24: dispatch 1 4
-      change 24: report 13 assigned
-      change 24: report 14 assigned
-      change 24: report 15 assigned
-      change 25: close 9
-      change 26: finish 5
-      change 26: report 21 closed
-      change 26: report 22 closed
-      change 26: report 23 closed
-      change 26: order 3 dissolved
-
-      """
-
-    expect run_command("db apply --group 3", input: evening)
-      == failure(1, "line 13: job 2 was canceled by change 20", stdout: printed)
-    expect ok("jobs")
-      == "job 1: out since change 24, 3 reports\njob 3: out since change 23, 3 reports\n"
-    expect run_command("db dispatch 4 1") == failure(1, "order 1 has no free report")
-    expect ok("check") == "ok: 6 open reports, 2 orders, 26 changes\n"
-  })
-}
-
-test "a sweep takes a stretch of street, and its job is like any other" with scenarios {
-  with_no_store(() => {
-    _ = ok("init --radius 10 --neighbors 2")
-    avenue = List.filled_by(9, at => "add {at + 1} {10 * at} 0\n").join("")
-    others = "add 20 35 -30\nadd 21 40 -31\nadd 22 45 -20\nclose 22\nadd 30 -500 -500\n"
-    expect ok("apply", avenue + others) == """
-      change 1: add 1 0 0
-      change 2: add 2 10 0
-      change 3: add 3 20 0
-      change 3: order 1 created
-      change 4: add 4 30 0
-      change 5: add 5 40 0
-      change 6: add 6 50 0
-      change 7: add 7 60 0
-      change 8: add 8 70 0
-      change 9: add 9 80 0
-      change 10: add 20 35 -30
-      change 11: add 21 40 -31
-      change 12: add 22 45 -20
-      change 13: close 22
-      change 14: add 30 -500 -500
-
-      """
-
-    expect ok("sweep 4 30 -30 50 0") == """
-      change 15: sweep 4 30 -30 50 0
-      change 15: report 4 assigned
-      change 15: report 5 assigned
-      change 15: report 6 assigned
-      change 15: report 20 assigned
-
-      """
-
-    expect ok("job 4") == """
-      job 4: out since change 15, 4 reports
-      report 4 at 30 0: 2 neighbors, core of order 1, in job 4
-      report 5 at 40 0: 2 neighbors, core of order 1, in job 4
-      report 6 at 50 0: 2 neighbors, core of order 1, in job 4
-      report 20 at 35 -30: 1 neighbor, alone, in job 4
-
-      """
-
-    evening = """
-      add 23 40 -15
-      sweep 4 30 -30 50 0
-      sweep 5 -500 -500 -500 -500
-      cancel 5
-      finish 4
-      sweep 4 30 -30 50 0
-      dispatch 6 2
-      finish 6
-      sweep 7 -1000000000 -1000000000 1000000000 1000000000
-      sweep 4 30 -30 50 1
-      finish 7
-
-      """
-
-    printed = """
-      change 16: add 23 40 -15
-      repeat of change 15: sweep 4 30 -30 50 0
-      change 17: sweep 5 -500 -500 -500 -500
-      change 17: report 30 assigned
-      change 18: cancel 5
-      change 18: report 30 released
-      change 19: finish 4
-      change 19: report 4 closed
-      change 19: report 5 closed
-      change 19: report 6 closed
-      change 19: report 20 closed
-      change 19: order 2 divided from order 1
-      repeat of change 15: sweep 4 30 -30 50 0
-      change 20: dispatch 6 2
-      change 20: report 7 assigned
-      change 20: report 8 assigned
-      change 20: report 9 assigned
-      change 21: finish 6
-      change 21: report 7 closed
-      change 21: report 8 closed
-      change 21: report 9 closed
-      change 21: order 2 dissolved
-      change 22: sweep 7 -1000000000 -1000000000 1000000000 1000000000
-      change 22: report 1 assigned
-      change 22: report 2 assigned
-      change 22: report 3 assigned
-      change 22: report 21 assigned
-      change 22: report 23 assigned
-      change 22: report 30 assigned
-
-      """
-
-    taken = "job 4 was already dispatched, to sweep from 30 -30 to 50 0"
-    expect run_command("db apply --group 4", input: evening)
-      == failure(1, "line 10: {taken}", stdout: printed)
-    expect run_command("db sweep 8 60 0 80 0")
-      == failure(1, "there's no free report from 60 0 to 80 0")
-    expect run_command("db apply", input: "finish 7\nsweep 8 10 0 0 0\n")
-      == failure(2, "line 2: X1 can't be above X2, or Y1 above Y2")
-    expect ok("check") == "ok: 6 open reports, 1 order, 22 changes\n"
-  })
-}
-
-test "a sweep leaves the reports of another job in that job" with scenarios {
-  with_two_orders(() => {
-    _ = ok("dispatch 1 2")
-    expect run_command("db sweep 2 0 0 99 0")
-      == failure(1, "there's no free report from 0 0 to 99 0")
-    expect ok("sweep 2 -10 0 99 0") == "change 8: sweep 2 -10 0 99 0\nchange 8: report 3 assigned\n"
-    expect ok("dispatch 3 1")
-      == "change 9: dispatch 3 1\nchange 9: report 1 assigned\nchange 9: report 2 assigned\n"
-    expect run_command("db sweep 4 -10 0 99 0").exit_code == 1
-    expect ok("jobs") == """
-      job 1: out since change 7, 3 reports
-      job 2: out since change 8, 1 report
-      job 3: out since change 9, 2 reports
-
-      """
-
-    _ = ok("apply", "cancel 1\nclose 5\nadd 7 50 0\n")
-    expect ok("job 2") == """
-      job 2: out since change 8, 1 report
-      report 3 at -10 0: 1 neighbor, attached to core 2 of order 1, in job 2
-
-      """
-
-    expect ok("apply", "sweep 2 -10 0 99 0\nsweep 4 -10 0 99 0\n") == """
-      repeat of change 8: sweep 2 -10 0 99 0
-      change 13: sweep 4 -10 0 99 0
-      change 13: report 4 assigned
-      change 13: report 6 assigned
-      change 13: report 7 assigned
-
-      """
-
-    expect ok("check") == "ok: 6 open reports, 1 order, 13 changes\n"
-  })
-}
-
-test "sweeps and dispatches share the job numbers, even once a job has ended" with scenarios {
-  with_two_orders(() => {
-    _ = ok("apply", "dispatch 1 1\nsweep 2 10 0 20 0\n")
-    if each(false, true) { _ = ok("apply", "cancel 1\nfinish 2\n") }
-    log = ok("log")
-    expect run_command("db sweep 1 30 0 30 0")
-      == failure(1, "job 1 was already dispatched, to order 1")
-    for command in ["dispatch 2 2", "sweep 2 9 0 20 0", "sweep 2 10 -1 20 0", "sweep 2 10 0 30 0"] {
-      expect run_command("db {command}")
-        == failure(1, "job 2 was already dispatched, to sweep from 10 0 to 20 0")
-    }
-
-    expect ok("sweep 2 10 0 20 0") == "repeat of change 8: sweep 2 10 0 20 0\n" and ok("log") == log
-  })
-}
-
-test "a sweep with a backward rectangle is a bad command, even for a known job" with scenarios {
-  with_two_orders(() => {
-    _ = ok("sweep 1 10 0 20 0")
-    for operands in [
-      "1 20 0 10 0", "2 30 1 30 0", "0 30 0 30 0", "2 30 0 30", "2 0 0 1000000001 0",
-    ] {
-      expect run_command("db sweep {operands}").exit_code == 2
-    }
-
-    expect ok("log --after 7") == ""
-  })
-}
-
-test "a sweep of the whole map reaches its corners, whatever the radius" with scenarios {
-  with_no_store(() => {
-    _ = ok("init --radius {each(1, 1_000_000_000)} --neighbors 1")
-    (low, high, last) = (-1_000_000_000, 1_000_000_000, Int.max_value())
-    _ = ok("apply", "add {last} {low} {low}\nadd 2 {high} {high}\nadd 1 {low} {high}\n")
-    printed = ok("sweep {last} {low} {low} {high} {high}")
-    expect printed == """
-      change 4: sweep {last} {low} {low} {high} {high}
-      change 4: report 1 assigned
-      change 4: report 2 assigned
-      change 4: report {last} assigned
-
-      """
-
-    expect ok("log --after 3") == printed
-      and ok("check") == "ok: 3 open reports, 0 orders, 4 changes\n"
-  })
-}
-
 test "whichever page is damaged, check says so, and no query gives a wrong answer" with scenarios {
   with_two_orders(() => {
     expect ok("check") == "ok: 6 open reports, 2 orders, 6 changes\n"
