@@ -1,19 +1,13 @@
 import system { FakeDisk }
 import ./density { Membership }
 import ./engine
-import ./grid { Grid }
-import ./history { Change }
+import ./samples { new_store, record_all }
 
 with Fs, Disk, FileInfo, FileControl = FakeDisk.new()
 
 // Order 1 has the cores 2 and 3, and order 2 the core 6. Report 8 is closed.
-fn sound_store() -> Store {
-  store.create("db", Density { grid: Grid { radius: 10 }, min_neighbors: 2 })
-  var db = store.open("db", :writing)
-  for at, x in [0, 10, 20, 30, 100, 110, 120, 500] {
-    _ = engine.record(edit db, :add(at + 1, Point { x, y: 0 }))
-  }
-
+fn store_with_two_orders() -> Store {
+  var db = new_store(10, 2, [0, 10, 20, 30, 100, 110, 120, 500].map(x => (x, 0)))
   _ = engine.record(edit db, :close(8))
   db
 }
@@ -42,12 +36,12 @@ table Fault         | message: Str {
 }
 
 test "a sound store passes" {
-  var db = sound_store()
+  var db = store_with_two_orders()
   expect check(edit db) == Totals { reports: 7, orders: 2, changes: 9 }
 }
 
 test "each kind of fault among the reports and the orders is found" {
-  var db = sound_store()
+  var db = store_with_two_orders()
   fault = each(Fault.all)
   match fault {
     :count => db.put_report(Report { ..db.reports()[1], neighbors: 3 })
@@ -75,8 +69,8 @@ test "each kind of fault among the reports and the orders is found" {
 
 // Job 1 is out with the reports 1, 2 and 3. It was given report 4 too, which is closed.
 fn store_with_a_job() -> Store {
-  var db = sound_store()
-  for change in [Change.dispatch(1, 1), :close(4)] { _ = engine.record(edit db, change) }
+  var db = store_with_two_orders()
+  record_all(edit db, [:dispatch(1, 1), :close(4)])
   db
 }
 

@@ -1,22 +1,16 @@
 import random
 import system { FakeDisk }
 import ./audit
-import ./density { Density }
-import ./grid { Grid }
 import ./model { Model }
+import ./samples { create_store, new_store }
 import ./waiting
 
 with Fs, Disk, FileInfo, FileControl = FakeDisk.new()
 
 const here = Point { x: 3, y: 4 }
 
-fn new_store() -> Store {
-  store.create("db", Density { grid: Grid { radius: 10 }, min_neighbors: 0 })
-  store.open("db", :writing)
-}
-
 test "a change is announced once, however often it's sent" {
-  var db = new_store()
+  var db = new_store(10, 0)
   added = Entry { number: 1, change: :add(7, here), announcements: [:created(1)] }
   closed = Entry { number: 2, change: :close(7), announcements: [:dissolved(1)] }
   expect record(edit db, added.change) == :recorded(added)
@@ -28,7 +22,7 @@ test "a change is announced once, however often it's sent" {
 }
 
 test "a number isn't used for another place, even once it's closed" {
-  var db = new_store()
+  var db = new_store(10, 0)
   _ = record(edit db, :add(7, here))
   if each(false, true) { _ = record(edit db, :close(7)) }
   before = (db.log_after(0), db.reports())
@@ -86,10 +80,7 @@ fn run_against_model(edit rng: random.Rng, town: Town, target: Int, edit committ
 test "a town that fills, empties and fills again agrees with the model, through commits and crashes" {
   set_time_limit(120s)
   town = each(Town.all)
-  store.create("db", Density {
-    grid: Grid { radius: town.radius },
-    min_neighbors: town.min_neighbors,
-  })
+  create_store(town.radius, town.min_neighbors)
 
   var rng = random.new(Int(town))
   var plain = Model { radius: town.radius, min_neighbors: town.min_neighbors }
@@ -150,7 +141,7 @@ test "a street with crews agrees with the model, through commits and crashes" (s
   set_time_limit(120s)
   var rng = random.new(seed)
   (min_neighbors, width) = (rng.below(5), 20 + rng.below(130))
-  store.create("db", Density { grid: Grid { radius: 10 }, min_neighbors })
+  create_store(10, min_neighbors)
   var committed = Model { radius: 10, min_neighbors }
   for _ in 0..4 {
     var db = store.open("db", :writing, cramped), plain = copy committed

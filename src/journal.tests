@@ -1,6 +1,6 @@
-const head = Head { salt: 77, commits: 10, page_count: 4 }
+import ./samples { filled }
 
-fn filled(word: Int) -> Page { List.filled(pages.page_words, word) }
+const head = Head { salt: 77, commits: 10, page_count: 4 }
 
 // Each commit writes page 1 and a page of its own.
 fn pages_of(commit: Int) -> Map<Int, Page> {

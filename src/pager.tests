@@ -1,9 +1,8 @@
 import random
 import system { FakeDisk }
+import ./samples { filled }
 
 with Fs, Disk, FileInfo, FileControl = FakeDisk.new()
-
-fn filled(word: Int) -> Page { List.filled(pages.page_words, word) }
 
 fn first_words(access: Access) -> List<Int> {
   var pager = open("db", access, Limits { cache: 1 })

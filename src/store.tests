@@ -3,15 +3,9 @@ import random
 import system { FakeDisk }
 import ./audit
 import ./engine
+import ./samples { create_store, new_store }
 
 with Fs, Disk, FileInfo, FileControl = FakeDisk.new()
-
-const rule = Density { grid: Grid { radius: 10 }, min_neighbors: 2 }
-
-fn new_store() -> Store {
-  create("db", rule)
-  open("db", :writing)
-}
 
 fn member(number: ReportNumber, x: Coordinate, order: OrderNumber, core: ReportNumber) -> Report {
   Report { number, at: Point { x, y: -3 }, neighbors: 2, membership: Membership { order, core } }
@@ -19,27 +13,27 @@ fn member(number: ReportNumber, x: Coordinate, order: OrderNumber, core: ReportN
 
 test "the settings, the reports and the count of orders outlast the run" (report: Report) {
   {
-    var store = new_store()
+    var store = new_store(10, 2)
     store.put_report(report)
     expect store.new_order_number() == 1
     store.commit()
   }
 
   var store = open("db", :writing)
-  expect store.density == rule and store.reports() == [report]
+  expect store.density == Density { grid: Grid { radius: 10 }, min_neighbors: 2 }
+  expect store.reports() == [report]
   expect store.new_order_number() == 2
 }
 
 test "a search finds the reports within the radius, in whichever cells they are" {
-  var store = new_store()
+  var store = new_store(10, 2)
   for x in -20..=20 { store.put_report(member(x + 21, x, 1, 1)) }
   found = store.reports_near(Point { x: -1, y: -3 }).map(report => Int(report.at.x))
   expect found == List.filled_by(21, at => at - 11)
 }
 
 test "an area's reports are found at once, with its edges, however many cells it has" {
-  create("db", Density { ..rule, grid: Grid { radius: each(1, 10, grid.max_coordinate) } })
-  var store = open("db", :writing)
+  var store = new_store(each(1, 10, grid.max_coordinate), 2)
   marks: List<Coordinate> = [-grid.max_coordinate, -1, 0, 1, grid.max_coordinate]
   places = marks.flat_map(x => marks.map(y => Point { x, y }))
   for at, place in places {
@@ -53,7 +47,7 @@ test "an area's reports are found at once, with its edges, however many cells it
 }
 
 test "an order's list and totals follow its reports" {
-  var store = new_store()
+  var store = new_store(10, 2)
   store.put_report(member(2, 50, 1, 1))
   store.put_report(member(1, 55, 1, 1))
   expect store.orders() == [Order { number: 1, reports: 2, cores: 1 }]
@@ -68,7 +62,7 @@ test "an order's list and totals follow its reports" {
 // The proofs take this for granted, as `reads_agree`.
 test "reads agree with a map of what was put, in a store of many pages" (seed: u16) {
   var rng = random.new(seed), model = Map<ReportNumber, Report>()
-  create("db", rule)
+  create_store(10, 2)
   for _ in 0..3 {
     var store = open("db", :writing, pager.Limits { cache: 3 })
     for step in 0..400 {
@@ -105,7 +99,7 @@ fn expect_agreement(edit rng: random.Rng, edit store: Store, model: Map<ReportNu
   high = Cell { column: low.column + rng.below(5), row: low.row + rng.below(9) }
   expect store.reports_in(Window { low, high }).sorted_by(report => report.number)
     == all.filter(report => {
-      Cell { column, row } = rule.grid.cell_of(report.at)
+      Cell { column, row } = Grid { radius: 10 }.cell_of(report.at)
       low.column <= column <= high.column and low.row <= row <= high.row
     })
 
@@ -124,7 +118,7 @@ fn expect_agreement(edit rng: random.Rng, edit store: Store, model: Map<ReportNu
 }
 
 test "a filing reads back" (number: ReportNumber, filing: Filing) {
-  var store = new_store()
+  var store = new_store(10, 2)
   expect store.filing(number) is none
   store.put_filing(number, filing)
   expect store.filing(number) == filing
@@ -134,7 +128,7 @@ test "jobs read back in the next run" (number: JobNumber, job: Job, others: Map<
   var all = copy others
   all[number] = job
   {
-    var store = new_store()
+    var store = new_store(10, 2)
     expect store.job(number) is none and store.jobs().is_empty()
     for key, each in all { store.put_job(key, each) }
     store.commit()
@@ -148,7 +142,7 @@ test "jobs read back in the next run" (number: JobNumber, job: Job, others: Map<
 // The proofs take this for granted too.
 test "the jobs' lists and the assignments agree with a map, in a store of many pages" (seed: u16) {
   var rng = random.new(seed), model = Map<ReportNumber, JobNumber>()
-  create("db", rule)
+  create_store(10, 2)
   for _ in 0..3 {
     var store = open("db", :writing, pager.Limits { cache: 3 })
     for report in 1..=900 { expect store.assignment(report) == model.get(report) }
@@ -175,7 +169,7 @@ const spot = Area { low: Point { x: 0, y: 0 }, high: Point { x: 0, y: 0 } }
 
 // Builds from before jobs open just version 1, and those from before sweeps open version 2 as well.
 test "a store keeps version 1 until its first job, and version 2 until its first sweep" {
-  create("db", rule)
+  create_store(10, 2)
   steps: List<(Target?, Int)> = if each(false, true) {
     [(none, 1), (:order(1), 2), (none, 2), (:area(spot), 3), (:order(1), 3)]
   } else {
@@ -194,7 +188,7 @@ test "a store keeps version 1 until its first job, and version 2 until its first
 }
 
 test "the log reads back from any point" (changes: List<(Change, List<Announcement>)>) {
-  var store = new_store()
+  var store = new_store(10, 2)
   entries = changes.map(((change, announcements)) => store.append_to_log(change, announcements))
   expect entries.map(entry => (entry.change, copy entry.announcements)) == changes
   for count in 0..=entries.size {
@@ -204,7 +198,7 @@ test "the log reads back from any point" (changes: List<(Change, List<Announceme
 
 // It has cores, attached, lone and closed reports, and each kind of announcement.
 fn store_with_a_history() -> Store {
-  var store = new_store()
+  var store = new_store(10, 2)
   for at, x in [-30, -20, -10, 10, 20, 30, 0, 100, 110, 120, 500] {
     _ = engine.record(edit store, :add(at + 1, Point { x, y: 3 }))
   }

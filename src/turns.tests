@@ -1,5 +1,6 @@
 import random
 import system { FakeDisk }
+import ./samples { filled }
 
 with Fs, Disk, FileInfo, FileControl = FakeDisk.new()
 
