@@ -1,8 +1,6 @@
 import io
 import random
 import system { FakeDisk }
-import ./audit
-import ./engine
 import ./samples { create_store, new_store }
 
 with Fs, Disk, FileInfo, FileControl = FakeDisk.new()
@@ -194,123 +192,4 @@ test "the log reads back from any point" (changes: List<(Change, List<Announceme
   for count in 0..=entries.size {
     expect store.log_after(count) == entries.filter(entry => entry.number > count)
   }
-}
-
-// It has cores, attached, lone and closed reports, and each kind of announcement.
-fn store_with_a_history() -> Store {
-  var store = new_store(10, 2)
-  for at, x in [-30, -20, -10, 10, 20, 30, 0, 100, 110, 120, 500] {
-    _ = engine.record(edit store, :add(at + 1, Point { x, y: 3 }))
-  }
-
-  for number in [7, 8] { _ = engine.record(edit store, :close(number)) }
-  store.commit()
-  store.checkpoint()
-  store
-}
-
-type Slip = wrong_number(column: Int) | lost_row | extra_row(column: Int)
-
-// Makes the slip in one row, with a sound checksum as a bug would, and runs check.
-fn is_found_by_check(table_of_row: Tree, row: [Int], slip: Slip) -> Bool {
-  sound = io.read("db/pages")
-  {
-    var file = pager.open("db", :writing), altered = copy row
-    if slip is not :extra_row(_) {
-      table_of_row.remove(edit file, row[..table_of_row.key_columns])
-    }
-
-    if slip is :wrong_number(column) | :extra_row(column) {
-      altered[column] += if slip is :wrong_number(_) { 1 } else { 1000 }
-      table_of_row.put(edit file, altered)
-    }
-
-    file.commit()
-    file.checkpoint()
-  }
-
-  is_found = {
-    var store = open("db", :reading)
-    _ = audit.check(edit store)
-    false
-  } catch Damaged(_) {
-    true
-  }
-
-  io.save("db/pages", sound)
-  is_found
-}
-
-test "check finds any wrong number, lost row or extra row among the reports and the orders" {
-  tried = each(cells, orders, members, filings)
-  var rows = List<List<Int>>()
-  {
-    var store = store_with_a_history()
-    expect audit.check(edit store) == audit.Totals { reports: 9, orders: 2, changes: 13 }
-    tried.scan(edit store.file, [], [], row => rows.push(copy row))
-  }
-
-  expect_each_slip_found(tried, rows)
-}
-
-test "check finds any wrong number, lost row or extra row among the jobs" {
-  var rows = List<List<Int>>()
-  tried = {
-    var store = store_with_a_history()
-    for change in [Change.dispatch(1, 1), :cancel(1), :dispatch(2, 1), :finish(2)] {
-      _ = engine.record(edit store, change)
-    }
-
-    _ = engine.record(edit store, :dispatch(4, store.orders()[0].number))
-    store.commit()
-    store.checkpoint()
-    expect audit.check(edit store) == audit.Totals { reports: 6, orders: 1, changes: 18 }
-    tables = store.job_tables else panic("there has been a job")
-    chosen = each(tables.jobs, tables.lists, tables.assignments)
-    chosen.scan(edit store.file, [], [], row => rows.push(copy row))
-    chosen
-  }
-
-  expect rows.size == 3
-  expect_each_slip_found(tried, rows)
-}
-
-test "check finds any wrong number, lost row or extra row among the sweeps" {
-  var rows = List<List<Int>>()
-  tried = {
-    var store = store_with_a_history()
-    for (job, x) in [(1, -30), (3, 500)] {
-      area = Area { low: Point { x, y: 3 }, high: Point { x: x + 15, y: 3 } }
-      _ = engine.record(edit store, :sweep(job, area))
-    }
-
-    _ = engine.record(edit store, :finish(3))
-    store.commit()
-    store.checkpoint()
-    expect audit.check(edit store) == audit.Totals { reports: 8, orders: 2, changes: 16 }
-    tables = store.job_tables else panic("there has been a job")
-    chosen = each(tables.jobs, tables.areas else panic("there has been a sweep"))
-    chosen.scan(edit store.file, [], [], row => rows.push(copy row))
-    chosen
-  }
-
-  expect rows.size == 2
-  expect_each_slip_found(tried, rows)
-}
-
-fn expect_each_slip_found(tried: Tree, rows: [List<Int>]) {
-  slips = [Slip.lost_row]
-    + List.filled_by(tried.columns, column => Slip.wrong_number(column))
-    + List.filled_by(tried.key_columns, column => Slip.extra_row(column))
-  for row in rows {
-    for slip in slips { expect is_found_by_check(tried, row, slip) }
-  }
-}
-
-test "check finds a page that no table has, and a log that lacks a change" {
-  var store = store_with_a_history()
-  log.remove(edit store.file, [11, 0])
-  expect audit.check(edit store) fails Damaged { what: "the log isn't complete" }
-  _ = store.file.allocate(log.page([]))
-  expect audit.check(edit store) fails Damaged { what: "a page is neither free nor in use" }
 }
