@@ -1,17 +1,11 @@
 #!/usr/bin/env python3
 """Loads a city into the built program, $PROGRAM, killing it along the way, and compares the result
 with a calculation of its own. The one argument is the number of reports."""
-import collections, math, os, random, subprocess, sys
+import collections, math, random, subprocess, sys
+from program import run, start
 
-PROGRAM = os.environ["PROGRAM"]
 RADIUS, NEIGHBORS = 30, 3
 count = int(sys.argv[1]) if len(sys.argv) > 1 else 60_000
-
-
-def run(*arguments, **options):
-    command = [PROGRAM, "city", *map(str, arguments)]
-    return subprocess.run(command, check=True, stdout=subprocess.PIPE, text=True, **options).stdout
-
 
 # At five neighbors each, clusters are large and thin, so closures often divide them.
 random.seed(1)
@@ -25,24 +19,24 @@ with open("changes", "w") as file:
     file.writelines(f"{change}\n" for change in changes)
 
 # Each run is sent all the changes, and is killed after it has printed so many new lines.
-run("init", "--radius", RADIUS, "--neighbors", NEIGHBORS)
+run("city", f"init --radius {RADIUS} --neighbors {NEIGHBORS}")
 printed = []
 for group, lines in [(1, 10), (1, 3000), (100, count // 3), (1000, count // 3), (10_000, None)]:
     with open("changes") as file:
-        command = [PROGRAM, "city", "apply", "--group", str(group)]
-        process = subprocess.Popen(command, stdin=file, stdout=subprocess.PIPE, text=True)
-    start = len(printed)
+        options = dict(stdin=file, stdout=subprocess.PIPE, text=True)
+        process = start("city", f"apply --group {group}", **options)
+    earlier = len(printed)
     for line in process.stdout:
         if line.startswith("change") and line.endswith("\n"):
-            printed.append(line)
-        if len(printed) - start == lines:
+            printed.append(line.removesuffix("\n"))
+        if len(printed) - earlier == lines:
             process.kill()
     assert process.wait() == (0 if lines is None else -9)
 
-log = run("log").splitlines(keepends=True)
+log = run("city", "log")
 assert len(set(log)) == len(log) and len(set(printed)) == len(printed), "a line came twice"
 assert set(printed) <= set(log), "something that was printed is lost"
-assert [line.split(": ")[1].strip() for line in log if "order" not in line] == changes
+assert [line.split(": ")[1] for line in log if "order" not in line] == changes
 for word in ["created", "merged", "divided", "dissolved"]:
     assert any(word in line for line in log), f"nothing was {word}"
 
@@ -58,7 +52,7 @@ for n, (x, y) in places.items():
     near[n] = [m for gap, m in gaps if gap <= RADIUS**2]
 
 # A cluster takes its order's number from the program's line for its first core.
-shown = dict(zip(sorted(places), run("reports").splitlines(), strict=True))
+shown = dict(zip(sorted(places), run("city", "reports"), strict=True))
 cores = {n for n in places if len(near[n]) >= NEIGHBORS}
 order_of, orders = {}, []
 for first in sorted(cores):
@@ -81,5 +75,5 @@ for n, (x, y) in places.items():
     noun = "neighbor" if len(near[n]) == 1 else "neighbors"
     assert shown[n] == f"report {n} at {x} {y}: {len(near[n]):,} {noun}, {role}", shown[n]
 
-totals = f"ok: {len(places):,} open reports, {len(orders):,} orders, {len(changes):,} changes\n"
-assert run("check") == totals
+totals = f"ok: {len(places):,} open reports, {len(orders):,} orders, {len(changes):,} changes"
+assert run("city", "check") == [totals]

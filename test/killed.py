@@ -2,13 +2,12 @@
 """Kills an apply of the built program, $PROGRAM, and tries copies of the store that it leaves: with
 eight checks at once, and with harm to its journal."""
 import os, pathlib, shutil, signal, subprocess
+import program
 
-PROGRAM = os.environ["PROGRAM"]
 
-
-def start(*command, **options):
+def start(store, command, **options):
     pipes = dict(stdout=subprocess.PIPE, stderr=subprocess.PIPE, text=True)
-    return subprocess.Popen([PROGRAM, *command], **pipes, **options)
+    return program.start(store, command, **pipes, **options)
 
 
 def finish(process):
@@ -24,7 +23,7 @@ def files_of_copy():
     return {path.name: path.read_bytes() for path in pathlib.Path("copy").iterdir()}
 
 
-assert finish(start("city", "init", "--radius", "10", "--neighbors", "1")) == ("", "", 0)
+assert finish(start("city", "init --radius 10 --neighbors 1")) == ("", "", 0)
 pathlib.Path("changes").write_text("".join(f"add {n} {n // 2}00 0\n" for n in range(1, 50_000)))
 with open("changes") as changes:
     writer = start("city", "apply", stdin=changes)
@@ -56,6 +55,6 @@ for harmed in [journal[:half], journal[:half].ljust(len(journal), b"\0")]:
     pathlib.Path("copy/journal").write_bytes(harmed)
     before = files_of_copy()
     for command in ["check", "close 1"]:
-        out, error, code = finish(start("copy", *command.split()))
+        out, error, code = finish(start("copy", command))
         assert (out, code) == ("", 4) and "the store is damaged" in error, error
         assert files_of_copy() == before

@@ -1,17 +1,10 @@
 #!/usr/bin/env python3
 """Fills a store with the built program, $PROGRAM, empties it and fills it again, with a commit for
 each change. So the second run uses freed pages, and goes on after its checkpoints."""
-import os, random, resource, subprocess
+import random, resource
+from program import run
 
-PROGRAM = os.environ["PROGRAM"]
 COUNT = 5000
-
-
-def run(*arguments, lines=()):
-    command = [PROGRAM, "city", *map(str, arguments)]
-    text = "".join(f"{line}\n" for line in lines)
-    options = dict(input=text, check=True, stdout=subprocess.PIPE, text=True)
-    return subprocess.run(command, **options).stdout
 
 
 def scattered(numbers):
@@ -20,16 +13,16 @@ def scattered(numbers):
 
 random.seed(1)
 first, second = range(1, COUNT + 1), range(COUNT + 1, 2 * COUNT + 1)
-run("init", "--radius", 1, "--neighbors", 2)
-run("apply", "--group", COUNT, lines=scattered(first) + [f"close {n}" for n in first])
+run("city", "init --radius 1 --neighbors 2")
+run("city", f"apply --group {COUNT}", scattered(first) + [f"close {n}" for n in first])
 
 # These commits come to over 100 MB, but a checkpoint is due once the journal has 16,384 pages.
 # The system refuses a write that takes a file much further than that.
 most_bytes = (16_384 + 100) * (4096 + 24)
 resource.setrlimit(resource.RLIMIT_FSIZE, (most_bytes, most_bytes))
 additions = scattered(second)
-run("apply", lines=additions)
-assert run("reports").splitlines() == [
+run("city", "apply", additions)
+assert run("city", "reports") == [
     f"report {n} at {x} {y}: 0 neighbors, alone" for _, n, x, y in map(str.split, additions)
 ]
-assert run("check") == f"ok: {COUNT:,} open reports, 0 orders, {3 * COUNT:,} changes\n"
+assert run("city", "check") == [f"ok: {COUNT:,} open reports, 0 orders, {3 * COUNT:,} changes"]

@@ -1,24 +1,13 @@
 #!/usr/bin/env python3
 """Has the built program, $PROGRAM, finish a long job along a street, beside several kinds of work
 that came in later. The one argument is the number of reports in the job."""
-import os, random, resource, subprocess, sys
+import random, sys
+from program import run, run_within
 
-PROGRAM = os.environ["PROGRAM"]
 count = int(sys.argv[1]) if len(sys.argv) > 1 else 100_000
 
-# This is processor time, so a busy machine doesn't count. A finish needs a tenth of it.
+# A finish needs a tenth of this.
 MOST_SECONDS = 12 * count / 100_000
-
-
-def run(store, *arguments, lines=()):
-    text = "".join(f"{line}\n" for line in lines)
-    options = dict(input=text, check=True, stdout=subprocess.PIPE, text=True)
-    return subprocess.run([PROGRAM, store, *map(str, arguments)], **options).stdout.splitlines()
-
-
-def seconds_used():
-    usage = resource.getrusage(resource.RUSAGE_CHILDREN)
-    return usage.ru_utime + usage.ru_stime
 
 
 def finish(store, street, later, announcements, orders_left, numbers=range(1, count + 1)):
@@ -26,18 +15,13 @@ def finish(store, street, later, announcements, orders_left, numbers=range(1, co
     changes = [f"add {n} {x} {y}" for n, (x, y) in zip(numbers, street, strict=True)]
     changes.append("dispatch 7 1")
     changes += [f"add {n} {x} {y}" for n, (x, y) in enumerate(later, count + 1)]
-    run(store, "init", "--radius", 10, "--neighbors", 1)
-    run(store, "apply", "--group", 50_000, lines=changes)
+    run(store, "init --radius 10 --neighbors 1")
+    run(store, "apply --group 50000", changes)
     assert run(store, "jobs") == [f"job 7: out since change {count + 1}, {count:,} reports"]
     waiting = [line.split(", from")[0] for line in run(store, "waiting")]
     assert waiting == ([f"order 1: {len(later):,} waiting"] if later else [])
 
-    start = seconds_used()
-    printed = run(store, "finish", 7)
-    seconds = seconds_used() - start
-    print(f"{store}: {seconds:.1f} s")
-    assert seconds < MOST_SECONDS
-
+    printed = run_within(MOST_SECONDS, store, "finish 7")
     last = len(changes) + 1
     expected = ["finish 7"] + [f"report {n} closed" for n in sorted(numbers)] + announcements
     assert printed == [f"change {last}: {line}" for line in expected]

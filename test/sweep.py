@@ -1,35 +1,17 @@
 #!/usr/bin/env python3
 """Has the built program, $PROGRAM, sweep large stores and finish the jobs, with radii from the
 smallest up. The one argument is the number of reports in each store."""
-import os, random, resource, subprocess, sys
+import random, sys
+from program import run, run_within
 
-PROGRAM = os.environ["PROGRAM"]
 count = int(sys.argv[1]) if len(sys.argv) > 1 else 100_000
 EDGE = 1_000_000_000
-
-# This is processor time, so a busy machine doesn't count.
 MOST_SECONDS = 10 * count / 100_000
-
-
-def seconds_used():
-    usage = resource.getrusage(resource.RUSAGE_CHILDREN)
-    return usage.ru_utime + usage.ru_stime
-
-
-def run(store, command, lines=()):
-    text = "".join(f"{line}\n" for line in lines)
-    options = dict(input=text, check=True, stdout=subprocess.PIPE, text=True)
-    return subprocess.run([PROGRAM, store, *command.split()], **options).stdout.splitlines()
 
 
 def timed(store, change):
     """Returns the change's lines, without its number."""
-    start = seconds_used()
-    printed = run(store, change)
-    seconds = seconds_used() - start
-    print(f"{store}: {change}: {seconds:.1f} s")
-    assert seconds < MOST_SECONDS
-    return [line.split(": ")[1] for line in printed]
+    return [line.split(": ")[1] for line in run_within(MOST_SECONDS, store, change)]
 
 
 def sweep(store, radius, places, part):

@@ -3,36 +3,34 @@
 reports. A command of the other kind still has to get its turn."""
 import fcntl, itertools, os, subprocess, time
 from concurrent.futures import ThreadPoolExecutor
+from program import run, start
 
-PROGRAM = os.environ["PROGRAM"]
 CALLERS = 4
 numbers = itertools.count(100_001)
 
 
-def run(command, changes=""):
-    """Returns how many seconds it took."""
-    start = time.monotonic()
-    options = dict(input=changes, check=True, stdout=subprocess.DEVNULL, text=True, timeout=30)
-    subprocess.run([PROGRAM, "city", *command.split()], **options)
-    return time.monotonic() - start
+def seconds_for(command, lines=()):
+    began = time.monotonic()
+    run("city", command, lines, timeout=30)
+    return time.monotonic() - began
 
 
 def check():
-    return run("check")
+    return seconds_for("check")
 
 
 def add():
     number = next(numbers)
-    return run(f"add {number} {10 * number} 0")
+    return seconds_for(f"add {number} {10 * number} 0")
 
 
 def load():
     batch = itertools.islice(numbers, 5000)
-    return run("apply --group 5000", "".join(f"add {n} {10 * n} 0\n" for n in batch))
+    return seconds_for("apply --group 5000", [f"add {n} {10 * n} 0" for n in batch])
 
 
 def report():
-    return run("report 1")
+    return seconds_for("report 1")
 
 
 def try_among(repeated, command):
@@ -60,8 +58,8 @@ def try_among(repeated, command):
     assert max(waits) < max(2, 5 * usual)
 
 
-run("init --radius 10 --neighbors 1")
-run("apply --group 10000", "".join(f"add {n} {10 * n} 0\n" for n in range(1, 100_001)))
+run("city", "init --radius 10 --neighbors 1", timeout=30)
+run("city", "apply --group 10000", [f"add {n} {10 * n} 0" for n in range(1, 100_001)], timeout=30)
 try_among(check, add)
 try_among(load, report)
 
@@ -70,10 +68,10 @@ try_among(load, report)
 folder = os.open("city", os.O_RDONLY)
 fcntl.flock(folder, fcntl.LOCK_SH)
 report()
-change = subprocess.Popen([PROGRAM, "city", "close", "1"])
+change = start("city", "close 1")
 try:
     for _ in range(30):
-        subprocess.run([PROGRAM, "city", "report", "1"], stdout=subprocess.DEVNULL, timeout=1)
+        run("city", "report 1", timeout=1)
         time.sleep(0.1)
     raise AssertionError("queries keep going ahead of the change")
 except subprocess.TimeoutExpired:
