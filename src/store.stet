@@ -108,13 +108,14 @@ pub data FoundSettings { rule: Density, damage: Damaged? = none }
 pub fn read_settings(folder: Path) -> FoundSettings {
   turn = pager.wait_for_turn(folder, :reading)
   salvaged = salvage_rule(turn)
-  {
+  row = {
     var file = turn.open()
-    row = summary.get(edit file, [settings_key]) else fail bad_row("the summary")
-    FoundSettings { rule: rule_of(row) else fail bad_row("the summary") }
+    summary.get(edit file, [settings_key]) else fail bad_row("the summary")
   } catch Damaged(damage) {
-    FoundSettings { rule: salvaged else fail damage, damage }
+    return FoundSettings { rule: salvaged else fail damage, damage }
   }
+
+  FoundSettings { rule: rule_of(row) else fail bad_row("the summary") }
 }
 
 fn salvage_rule(turn: pager.Turn) -> Density? {

@@ -23,6 +23,16 @@ test "the settings, the reports and the count of orders outlast the run" (report
   expect store.new_order_number() == 2
 }
 
+test "settings that were committed out of range aren't replaced by the page file's older copy" {
+  {
+    var store = new_store(10, 2)
+    summary.put(edit store.file, [settings_key, 0, 2, 0, 0])
+    store.commit()
+  }
+
+  expect read_settings("db") fails Damaged { what: "the row for the summary is missing or invalid" }
+}
+
 test "a search finds the reports within the radius, in whichever cells they are" {
   var store = new_store(10, 2)
   for x in -20..=20 { store.put_report(member(x + 21, x, 1, 1)) }
