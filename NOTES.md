@@ -18,12 +18,12 @@
 ## Other rules
 
 ### Work orders
-- The settings are fixed when a store is made. Distance is measured in a straight line on a flat map, and reports at the same place are separate reports, and neighbors.
+- Reports at the same place are separate reports, and neighbors.
 - In a merger, the order that had the most cores before the change keeps its number. In a division, the piece that has the most after the whole change does. A tie goes to the lowest order number in a merger, and to the piece with the lowest-numbered core in a division. The other pieces get new numbers, in the order of their lowest cores.
 - Each order that begins or ends has an announcement of its own, and one that loses its last core is dissolved. Orders that lose cores in one change are taken by number. Nothing is announced for an order that only gains or loses reports, or for a report that moves to another order's core.
 
 ### Jobs
-- A job stays out until it's finished or canceled, even with no report left.
+- A job stays out even when none of its reports is left open.
 - A report that stands alone is in no order, so only a sweep can put it in a job, and `waiting` doesn't count it. One that's in a job stays in it when it comes to stand alone.
 
 ### Repeats and refusals
@@ -48,5 +48,5 @@
 - `settings` reads only the journal and the first two pages, so it exits with 0 if the damage is elsewhere. It prints nothing from a store whose format is unknown.
 
 ### Earlier builds
-- A build that's too early for a store calls its format unknown, and one that's too early for a journal calls the store damaged. Both leave it alone.
-- If a journal or the page file that it began with is from a build before the fingerprints, only the count of commits and the size may tell two stores apart.
+- A build that refuses a store for its jobs or sweeps calls its format unknown. One from before the journal's confirmations can't read this build's journals, and calls the store damaged. Both leave it alone.
+- If a journal or the page file that it began with is from a build that gave page files no fingerprint, only the count of commits and the size may tell two stores apart.
